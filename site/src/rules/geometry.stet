@@ -1,0 +1,128 @@
+// Points, lines and convex outlines. They're all in whole numbers, so no answer depends on
+// rounding.
+
+pub const units_per_meter = 20
+
+// The field is a few hundred units across. This range is only here to keep products small.
+pub type Coordinate = Int where -10_000 <= it <= 10_000
+
+// As on the screen, x runs to the right and y runs down.
+pub data Point { x: Coordinate, y: Coordinate }
+
+pub fn Point.new(x: Coordinate, y: Coordinate) -> Point { Point { x, y } }
+
+pub fn distance_squared(a: Point, b: Point) -> Int {
+  (a.x - b.x) * (a.x - b.x) + (a.y - b.y) * (a.y - b.y)
+}
+
+pub data Line { from: Point, to: Point }
+
+// This is positive for a point to the right of the line, negative to its left, and zero on it.
+pub fn Line.side(self, point: Point) -> Int {
+  (@to.x - @from.x) * (point.y - @from.y) - (@to.y - @from.y) * (point.x - @from.x)
+}
+
+fn Line.has_between(self, a: Point, b: Point) -> Bool { (@side(a) > 0) != (@side(b) > 0) }
+
+// Whether two lines cross between their ends. Neither may have an end on the other.
+pub fn Line.crosses(self, other: Line) -> Bool {
+  @has_between(other.from, other.to) and other.has_between(@from, @to)
+}
+
+// Whether one group of points is all on the line's right, and the other all on its left. Either
+// may touch it.
+fn Line.separates(self, right: [Point], left: [Point]) -> Bool {
+  @from != @to and left.all(point => @side(point) <= 0) and right.all(point => @side(point) >= 0)
+}
+
+// A straight line can be drawn between the two groups. So the shapes that they span may touch, but
+// neither reaches inside the other.
+pub spec fn are_separated(a: [Point], b: [Point]) -> Bool {
+  any line: Line { line.separates(a, b) or line.separates(b, a) }
+}
+
+// A convex shape, with its corners in clockwise order. It may be just a line, with two corners.
+pub type Outline {
+  pub readonly corners: List<Point>,
+  pub readonly low: Point,
+  pub readonly high: Point,
+}
+  claim every corner in @corners {
+    @low.x <= corner.x <= @high.x and @low.y <= corner.y <= @high.y
+  }
+
+pub fn Outline.new(take corners: List<Point>) -> Outline {
+  var low = Point(10_000, 10_000), high = Point(-10_000, -10_000)
+  for corner in corners {
+    low = Point(min(low.x, corner.x), min(low.y, corner.y))
+    high = Point(max(high.x, corner.x), max(high.y, corner.y))
+  }
+
+  Outline { corners, low, high }
+}
+
+pub fn Line.outline(self) -> Outline {
+  Outline {
+    corners: [@from, @to],
+    low: Point(min(@from.x, @to.x), min(@from.y, @to.y)),
+    high: Point(max(@from.x, @to.x), max(@from.y, @to.y)),
+  }
+}
+
+pub fn square(center: Point, radius: Int) -> Outline {
+  (left, right) = (center.x - radius, center.x + radius)
+  (top, bottom) = (center.y - radius, center.y + radius)
+  Outline([Point(left, top), Point(right, top), Point(right, bottom), Point(left, bottom)])
+}
+
+pub fn Outline.center(self) -> Point { Point((@low.x + @high.x) / 2, (@low.y + @high.y) / 2) }
+
+// The wall that runs clockwise from the corner at `index`.
+fn Outline.wall(self, index: Size) -> Line {
+  require index < @corners.size
+
+  next = if index + 1 == @corners.size { 0 } else { index + 1 }
+  Line { from: @corners[index], to: @corners[next] }
+}
+
+// Whether the point is inside the outline or on its edge.
+pub fn Outline.covers(self, point: Point) -> Bool {
+  if not (@low.x <= point.x <= @high.x and @low.y <= point.y <= @high.y) { return false }
+  for index in 0..@corners.size {
+    if @wall(index).side(point) < 0 { return false }
+  }
+
+  true
+}
+
+// Whether neither outline reaches inside the other. They may touch.
+pub fn Outline.is_clear_of(self, other: Outline) -> Bool {
+  claim if result { are_separated(@corners, other.corners) }
+
+  // Most pairs are far apart, and the first two tests settle those quickly.
+  @ends_before(other) or other.ends_before(self) or @walls_off(other) or other.walls_off(self)
+}
+
+fn Outline.ends_before(self, other: Outline) -> Bool {
+  claim if result {
+    any line: Line { line.separates(@corners, other.corners) }
+  }
+
+  spec right_edge = Line { from: Point(@high.x, 0), to: Point(@high.x, 1) }
+  spec bottom_edge = Line { from: Point(1, @high.y), to: Point(0, @high.y) }
+  prove if @high.x <= other.low.x { right_edge.separates(@corners, other.corners) }
+  prove if @high.y <= other.low.y { bottom_edge.separates(@corners, other.corners) }
+  @high.x <= other.low.x or @high.y <= other.low.y
+}
+
+fn Outline.walls_off(self, other: Outline) -> Bool {
+  claim if result {
+    any line: Line { line.separates(@corners, other.corners) }
+  }
+
+  for index in 0..@corners.size {
+    if @wall(index).separates(@corners, other.corners) { return true }
+  }
+
+  false
+}

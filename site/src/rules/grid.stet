@@ -1,0 +1,58 @@
+// The field is a grid of half-meter cells. Tents and pegs go on the corners of the cells, while
+// walkers and the wind move from one cell to the next.
+import ./geometry { Point }
+
+pub const columns = 32
+pub const rows = 22
+pub const cell_count = columns * rows
+pub const cell_size = 10
+pub const width = columns * cell_size
+pub const height = rows * cell_size
+
+// Cells are numbered row by row, from the top left.
+pub type Cell = Int where 0 <= it < cell_count
+
+pub type Offset = Int where -1 <= it <= 1
+pub type Stride = Int where 10 <= it <= 14
+
+// These are in clockwise order. A stride is the distance to the next cell that way.
+pub table Heading | dx: Offset | dy: Offset | stride: Stride {
+  north           | 0          | -1         | 10
+  northeast       | 1          | -1         | 14
+  east            | 1          | 0          | 10
+  southeast       | 1          | 1          | 14
+  south           | 0          | 1          | 10
+  southwest       | -1         | 1          | 14
+  west            | -1         | 0          | 10
+  northwest       | -1         | -1         | 14
+}
+
+pub fn Heading.turned(self, eighths: Int) -> Heading {
+  Heading.all[(Int(self) + eighths).floor_mod(8)]
+}
+
+pub fn cell_at(column: Int, row: Int) -> Cell? {
+  if 0 <= column < columns and 0 <= row < rows { row * columns + column } else { none }
+}
+
+pub fn cell_under(point: Point) -> Cell? {
+  cell_at(point.x.floor_div(cell_size), point.y.floor_div(cell_size))
+}
+
+pub fn neighbor(cell: Cell, heading: Heading) -> Cell? {
+  cell_at(cell % columns + heading.dx, cell / columns + heading.dy)
+}
+
+// Where a walker stands in a cell. It's just off the center, so that nobody ever stands exactly on
+// a rope or steps exactly over a peg, where it would be unclear which ropes they had crossed.
+pub fn footing(cell: Cell) -> Point {
+  Point(cell % columns * cell_size + 5, cell / columns * cell_size + 4)
+}
+
+// Whether four of the field's cells meet at this point.
+pub fn is_grid_point(point: Point) -> Bool {
+  0 < point.x < width
+    and 0 < point.y < height
+    and point.x % cell_size == 0
+    and point.y % cell_size == 0
+}
