@@ -1,0 +1,61 @@
+// The empty field: its soil, its trees and its tap.
+import random { Rng }
+import ./geometry { Outline, Point, distance_squared }
+import ./grid { Cell, cell_size }
+
+pub type Soil = mud | grass | clay
+
+// A round patch of something other than grass.
+pub data Patch { center: Point, radius: u8, soil: Soil }
+
+pub data Tree { trunk: Point, roots: Outline }
+
+pub fn Tree.new(trunk: Point) -> Tree { Tree { trunk, roots: geometry.square(trunk, cell_size) } }
+
+// The tap stands in the middle of some `paving`, which is kept clear of tents and ropes.
+pub data Field { tap: Cell, paving: Outline, trees: List<Tree>, patches: List<Patch> }
+
+pub fn Field.new(tap: Point, trees: List<Tree> = [], patches: List<Patch> = []) -> Field {
+  cell = grid.cell_under(tap) else panic("the tap has to be in the field")
+  Field { tap: cell, paving: geometry.square(tap, 15), trees, patches }
+}
+
+// Where patches overlap, the later one lies on top.
+pub fn Field.soil_at(self, point: Point) -> Soil {
+  patch = @patches.last_where(it => distance_squared(it.center, point) < Int(it.radius) * it.radius)
+  patch?.soil else :grass
+}
+
+pub fn Field.has_tree_at(self, point: Point) -> Bool { @trees.any(tree => tree.trunk == point) }
+
+// Lays out a field. The ground round the tap is always muddy.
+pub fn generate(edit rng: Rng) -> Field {
+  tap = Point(rng.between(8, 23) * cell_size + 5, rng.between(5, 16) * cell_size + 5)
+  spots = spread_out(edit rng, tap, 6)
+  patches: List<Patch> = [
+    Patch { center: spots[3], radius: 38, soil: :clay },
+    Patch { center: spots[4], radius: 34, soil: :clay },
+    Patch { center: spots[5], radius: 34, soil: :mud },
+    Patch { center: tap, radius: 41, soil: :mud },
+  ]
+
+  Field(tap, trees: spots[..3].map(spot => Tree(spot)), patches: patches)
+}
+
+// Picks grid points that keep away from the tap and each other, by taking the roomiest of a few
+// tries for each.
+fn spread_out(edit rng: Rng, tap: Point, count: Size) -> List<Point> {
+  var taken: List<Point> = [tap]
+  for _ in 0..count {
+    tries = List.filled_by(24, _ => inland_point(edit rng))
+    roomiest =
+      tries.max_by(point => taken.map(other => distance_squared(point, other)).min() else 0)
+    taken.push(roomiest else panic("there are always some tries"))
+  }
+
+  taken[1..]
+}
+
+fn inland_point(edit rng: Rng) -> Point {
+  Point(rng.between(4, grid.columns - 4) * cell_size, rng.between(4, grid.rows - 4) * cell_size)
+}

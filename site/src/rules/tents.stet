@@ -1,0 +1,65 @@
+// The shapes of tent, and the ground that one takes up once it's placed.
+import ./geometry { Outline, Point }
+import ./grid { Cell, cell_size }
+
+pub table Shape | label: Str {
+  wedge         | "wedge"
+  tipi          | "tipi"
+  ridge         | "ridge tent"
+  dome          | "dome"
+  tunnel        | "tunnel tent"
+  bell          | "bell tent"
+}
+
+// A shape's corners, in cells, with its door to the south. Each corner has one rope.
+fn Shape.floor_plan(self) -> List<(Int, Int)> {
+  match self {
+    :wedge => [(0, -2), (1, -2), (2, 2), (-1, 2)]
+    :tipi => [(-1, -1), (2, -1), (2, 2), (-1, 2)]
+    :ridge => [(-1, -2), (2, -2), (2, 2), (-1, 2)]
+    :dome => [(-1, -2), (2, -2), (3, 0), (2, 2), (-1, 2), (-2, 0)]
+    :tunnel => [(-1, -3), (2, -3), (2, 0), (2, 3), (-1, 3), (-1, 0)]
+    :bell => [(-1, -3), (2, -3), (4, -1), (4, 2), (2, 4), (-1, 4), (-3, 2), (-3, -1)]
+  }
+}
+
+pub type Column = Int where 0 <= it <= grid.columns
+pub type Row = Int where 0 <= it <= grid.rows
+pub type QuarterTurns = Int where 0 <= it <= 3
+
+pub data Placement { column: Column, row: Row, turns: QuarterTurns = 0 }
+
+// Turns a point of the floor plan clockwise, and moves it into place.
+fn Placement.locate(self, x: Int, y: Int) -> Point {
+  (right, down) = match @turns {
+    0 => (x, y)
+    1 => (-y, x)
+    2 => (-x, -y)
+    3 => (y, -x)
+  }
+
+  Point(@column * cell_size + right, @row * cell_size + down)
+}
+
+// `doormat` is the middle of the cell just outside the door.
+pub type Tent {
+  pub readonly shape: Shape,
+  pub readonly outline: Outline,
+  pub readonly doormat: Point,
+}
+
+pub fn Tent.new(shape: Shape, placement: Placement) -> Tent {
+  plan = shape.floor_plan()
+  corners = plan.map(((x, y)) => placement.locate(x * cell_size, y * cell_size))
+  front = plan.map(corner => corner.1).max() else panic("every shape has corners")
+  doormat = placement.locate(cell_size / 2, front * cell_size + cell_size / 2)
+  Tent { shape, outline: Outline(corners), doormat }
+}
+
+// This is none if the door opens onto the hedge.
+pub fn Tent.doorstep(self) -> Cell? { grid.cell_under(@doormat) }
+
+pub fn Tent.is_in_field(self) -> Bool {
+  (low, high) = (@outline.low, @outline.high)
+  low.x >= 0 and low.y >= 0 and high.x <= grid.width and high.y <= grid.height
+}
