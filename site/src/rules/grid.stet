@@ -56,3 +56,37 @@ pub fn is_grid_point(point: Point) -> Bool {
     and point.x % cell_size == 0
     and point.y % cell_size == 0
 }
+
+// Lists a square of points that includes every grid point within `radius` of the center.
+pub fn points_near(center: Point, radius: u8) -> List<Point> {
+  claim every point: Point {
+    if is_near(center, radius, point) { result.has(point) }
+  }
+
+  (left, right) = (max(center.x - radius, 0), min(center.x + radius, width))
+  (top, bottom) = (max(center.y - radius, 0), min(center.y + radius, height))
+  var points = List<Point>()
+  for row in top / cell_size..bottom / cell_size + 1 {
+    invariant every point: Point {
+      if is_near(center, radius, point) and point.y < row * cell_size { points.has(point) }
+    }
+
+    for column in left / cell_size..right / cell_size + 1 {
+      invariant every point: Point {
+        is_done =
+          point.y < row * cell_size or (point.y == row * cell_size and point.x < column * cell_size)
+        if is_near(center, radius, point) and is_done { points.has(point) }
+      }
+
+      points.push(Point(column * cell_size, row * cell_size))
+    }
+  }
+
+  points
+}
+
+pub spec fn is_near(center: Point, radius: u8, point: Point) -> Bool {
+  is_grid_point(point)
+    and (point.x - center.x).abs() <= radius
+    and (point.y - center.y).abs() <= radius
+}

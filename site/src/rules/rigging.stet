@@ -1,0 +1,187 @@
+// How ropes find their anchors. They're thrown one at a time, in the order that the tents were
+// pitched, and each takes the strongest anchor that's still free and within its reach.
+import ./field { Field }
+import ./geometry { Line, Point, are_separated, distance_squared }
+import ./grid { cell_size }
+import ./site { Site }
+
+pub const reach = 2 * geometry.units_per_meter
+
+// A peg is this much stronger when two tents share it, since each has hammered it home.
+pub const sharing_bonus = 1
+
+// An anchor is a tree, or a peg in some kind of soil. `limit` is the most ropes that it holds.
+pub table Anchor | label: Str     | strength: u8 | limit: u8 {
+  tree           | "Tree"         | 6            | 4
+  clay           | "Peg in clay"  | 4            | 3
+  grass          | "Peg in grass" | 2            | 2
+  mud            | "Peg in mud"   | 1            | 1
+}
+
+// Where a rope leaves its tent. `center` is the middle of that tent.
+pub data Eyelet { tent: Size, corner: Point, center: Point }
+
+// A rope that found no anchor hangs loose, and has no `end`.
+pub data Rope { eyelet: Eyelet, end: Point? }
+
+pub fn Rope.line(self) -> Line? { Line { from: @eyelet.corner, to: try @end } }
+
+pub fn anchor_at(field: Field, spot: Point) -> Anchor {
+  if field.has_tree_at(spot) { return :tree }
+  match field.soil_at(spot) {
+    :clay => :clay
+    :grass => :grass
+    :mud => :mud
+  }
+}
+
+pub fn load_at(ropes: [Rope], spot: Point) -> Size { ropes.count(rope => rope.end == spot) }
+
+// Whether there's a peg here that some other tent uses.
+pub fn is_neighbors_peg(field: Field, ropes: [Rope], tent: Size, spot: Point) -> Bool {
+  not field.has_tree_at(spot) and ropes.any(rope => rope.end == spot and rope.eyelet.tent != tent)
+}
+
+// How well an anchor at this spot holds the given tent.
+pub fn strength_at(field: Field, ropes: [Rope], tent: Size, spot: Point) -> Int {
+  bonus = if is_neighbors_peg(field, ropes, tent, spot) { sharing_bonus } else { 0 }
+  Int(anchor_at(field, spot).strength) + bonus
+}
+
+// A rope has to pull away from its tent, so it can swing only 60 degrees to either side.
+fn Eyelet.faces(self, spot: Point) -> Bool {
+  along =
+    (@corner.x - @center.x) * (spot.x - @corner.x) + (@corner.y - @center.y) * (spot.y - @corner.y)
+  along > 0
+    and 4 * along * along >= distance_squared(@corner, @center) * distance_squared(@corner, spot)
+}
+
+// How far a spot is from where a tidy camper would put the peg, two cells straight out.
+fn Eyelet.untidiness(self, spot: Point) -> Int {
+  (dx, dy) = (@corner.x - @center.x, @corner.y - @center.y)
+  longer = max(max(dx.abs(), dy.abs()), 1)
+  tidy = Point(@corner.x + dx * 2 * cell_size / longer, @corner.y + dy * 2 * cell_size / longer)
+  distance_squared(spot, tidy)
+}
+
+fn misses_tents(site: Site, line: Line) -> Bool {
+  claim if result {
+    every tent in site.tents { are_separated(tent.outline.corners, [line.from, line.to]) }
+  }
+
+  rope = line.outline()
+  site.tents.all(tent => tent.outline.is_clear_of(rope) and not tent.outline.covers(line.to))
+}
+
+fn misses_scenery(field: Field, line: Line) -> Bool {
+  rope = line.outline()
+  field.paving.is_clear_of(rope)
+    and field.trees.all(tree => tree.trunk == line.to or tree.roots.is_clear_of(rope))
+}
+
+pub fn can_reach(site: Site, eyelet: Eyelet, spot: Point) -> Bool {
+  claim if result { grid.is_near(eyelet.corner, reach, spot) }
+
+  line = Line { from: eyelet.corner, to: spot }
+  grid.is_grid_point(spot)
+    and distance_squared(eyelet.corner, spot) <= reach * reach
+    and eyelet.faces(spot)
+    and misses_tents(site, line)
+    and misses_scenery(site.field, line)
+}
+
+// Whether a rope could be tied here, once the `earlier` ropes have taken their places.
+fn is_on_offer(site: Site, earlier: [Rope], eyelet: Eyelet, spot: Point) -> Bool {
+  can_reach(site, eyelet, spot) and load_at(earlier, spot) < anchor_at(site.field, spot).limit
+}
+
+// The rope took an anchor that was on offer, and none that was on offer anywhere was stronger. It's
+// loose only if there was none at all.
+pub spec fn is_best_pick(site: Site, earlier: [Rope], rope: Rope) -> Bool {
+  eyelet = rope.eyelet
+  end = rope.end else return every spot: Point { not is_on_offer(site, earlier, eyelet, spot) }
+  is_on_offer(site, earlier, eyelet, end) and every spot: Point {
+    if is_on_offer(site, earlier, eyelet, spot) {
+      strength_at(site.field, earlier, eyelet.tent, spot)
+        <= strength_at(site.field, earlier, eyelet.tent, end)
+    }
+  }
+}
+
+pub spec fn all_picked_best(site: Site, ropes: [Rope]) -> Bool {
+  every turn in 0..ropes.size { is_best_pick(site, ropes[..turn], ropes[turn]) }
+}
+
+pub spec fn none_overloaded(field: Field, ropes: [Rope]) -> Bool {
+  every spot: Point {
+    ropes.count(rope => rope.end == spot) <= anchor_at(field, spot).limit
+  }
+}
+
+pub spec fn none_through_tents(site: Site, ropes: [Rope]) -> Bool {
+  every rope in ropes {
+    if rope.end is some(end) {
+      every tent in site.tents {
+        are_separated(tent.outline.corners, [rope.eyelet.corner, end])
+      }
+    }
+  }
+}
+
+// Lists every spot that's on offer, with the tidiest first.
+fn offers(site: Site, earlier: [Rope], eyelet: Eyelet) -> List<Point> {
+  claim every spot: Point { result.has(spot) == is_on_offer(site, earlier, eyelet, spot) }
+
+  near = grid.points_near(eyelet.corner, reach)
+  var spots = near.filter(spot => is_on_offer(site, earlier, eyelet, spot))
+  spots.sort_by(spot => eyelet.untidiness(spot))
+  spots
+}
+
+// Of equally strong anchors, the first wins.
+fn strongest(field: Field, earlier: [Rope], tent: Size, spots: [Point]) -> Point? {
+  claim (result is none) == spots.is_empty()
+  claim if result is some(best) {
+    spots.has(best) and every spot in spots {
+      strength_at(field, earlier, tent, spot) <= strength_at(field, earlier, tent, best)
+    }
+  }
+
+  spots.max_by(spot => strength_at(field, earlier, tent, spot))
+}
+
+fn throw_rope(site: Site, earlier: [Rope], eyelet: Eyelet) -> Rope {
+  claim result.eyelet == eyelet and is_best_pick(site, earlier, result)
+
+  Rope { eyelet, end: strongest(site.field, earlier, eyelet.tent, offers(site, earlier, eyelet)) }
+}
+
+pub fn eyelets(site: Site) -> List<Eyelet> {
+  var found = List<Eyelet>()
+  for index, tent in site.tents {
+    for corner in tent.outline.corners {
+      found.push(Eyelet { tent: index, corner, center: tent.outline.center() })
+    }
+  }
+
+  found
+}
+
+// Throws every rope afresh, so a rope that a new tent would stand on finds another anchor.
+pub fn rig(site: Site) -> List<Rope> {
+  claim result.map(rope => rope.eyelet) == eyelets(site)
+  claim all_picked_best(site, result)
+  claim none_overloaded(site.field, result)
+  claim none_through_tents(site, result)
+
+  var ropes = List<Rope>()
+  for eyelet in eyelets(site) {
+    invariant all_picked_best(site, ropes)
+    invariant none_overloaded(site.field, ropes)
+    invariant none_through_tents(site, ropes)
+
+    ropes.push(throw_rope(site, ropes, eyelet))
+  }
+
+  ropes
+}
