@@ -1,0 +1,106 @@
+// The most careful way from each cell to a goal: the fewest ropes first, and then the shortest.
+import ./grid { Cell, Stride, cell_count }
+
+// One stride between neighboring cells, and the number of ropes that it goes over.
+pub data Step { from: Cell, to: Cell, ropes: Size, length: Stride }
+
+pub type Route {
+  pub readonly steps: List<Step> = [],
+  pub readonly ropes: Int = 0,
+  pub readonly length: Int = 0,
+}
+  claim @ropes == ropes_on(@steps) and @length == length_of(@steps)
+
+spec fn ropes_on(walk: [Step]) -> Int { walk.sum(step => Int(step.ropes)) }
+spec fn length_of(walk: [Step]) -> Int { walk.sum(step => Int(step.length)) }
+
+// The walk leads from `start` to `goal` without a gap, and takes only steps that are allowed.
+spec fn is_walk(allowed: [Step], start: Cell, goal: Cell, walk: [Step]) -> Bool {
+  first = walk.first() else return start == goal
+  first.from == start and allowed.has(first) and is_walk(allowed, first.to, goal, walk[1..])
+}
+
+spec fn is_no_worse(walk: [Step], other: [Step]) -> Bool {
+  ropes_on(walk) < ropes_on(other)
+    or (ropes_on(walk) == ropes_on(other) and length_of(walk) <= length_of(other))
+}
+
+// The route gets there, and no walk that gets there is better. It's none only if no walk does.
+pub spec fn is_best_route(allowed: [Step], start: Cell, goal: Cell, found: Route?) -> Bool {
+  route = found else return every walk: List<Step> { not is_walk(allowed, start, goal, walk) }
+  is_walk(allowed, start, goal, route.steps) and every walk: List<Step> {
+    if is_walk(allowed, start, goal, walk) { is_no_worse(route.steps, walk) }
+  }
+}
+
+fn Route.after(self, first: Step) -> Route {
+  var steps: List<Step> = [first]
+  steps.extend(@steps)
+  Route { steps, ropes: first.ropes + @ropes, length: first.length + @length }
+}
+
+// Whether taking this step beats the best route that's known from its cell.
+fn is_shortcut(step: Step, routes: [Route?]) -> Bool {
+  require routes.size == cell_count
+
+  onward = routes[step.to] else return false
+  known = routes[step.from] else return true
+  (step.ropes + onward.ropes, step.length + onward.length) < (known.ropes, known.length)
+}
+
+// Returns a route for each cell. It takes shortcuts until none is left (Bellman-Ford).
+pub fn best_routes(allowed: [Step], goal: Cell) -> List<Route?> {
+  claim result.size == cell_count
+  claim every start: Cell { is_best_route(allowed, start, goal, result[start]) }
+
+  var routes: List<Route?> = List.filled(cell_count, none)
+  routes[goal] = Route {}
+  while allowed.any(step => is_shortcut(step, routes)) {
+    invariant are_real(allowed, goal, routes)
+
+    for step in allowed {
+      invariant are_real(allowed, goal, routes)
+
+      if is_shortcut(step, routes) { routes[step.from] = routes[step.to]?.after(step) }
+    }
+  }
+
+  prove every start: Cell { is_best_route(allowed, start, goal, routes[start]) } by {
+    prove every walk: List<Step> {
+      if is_walk(allowed, start, goal, walk) {
+        routes[start] is some(route) and is_no_worse(route.steps, walk)
+      }
+    } by {
+      no_walk_is_better(allowed, start, goal, routes, walk)
+    }
+  }
+
+  routes
+}
+
+// Each route that's known leads to the goal, and the goal's own is empty.
+spec fn are_real(allowed: [Step], goal: Cell, routes: [Route?]) -> Bool {
+  routes.size == cell_count
+    and (routes[goal] is some(home) and home.steps.is_empty())
+    and every cell: Cell {
+      if routes[cell] is some(route) { is_walk(allowed, cell, goal, route.steps) }
+    }
+}
+
+// Once no single step is a shortcut, no longer walk is one either.
+proof fn no_walk_is_better(
+  allowed: [Step],
+  start: Cell,
+  goal: Cell,
+  routes: [Route?],
+  walk: [Step],
+) {
+  require are_real(allowed, goal, routes)
+  require every step in allowed { not is_shortcut(step, routes) }
+  require is_walk(allowed, start, goal, walk)
+  claim routes[start] is some(route) and is_no_worse(route.steps, walk)
+
+  if walk.size > 0 {
+    no_walk_is_better(allowed, walk[0].to, goal, routes, walk[1..])
+  }
+}
