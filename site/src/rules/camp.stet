@@ -1,0 +1,71 @@
+// A site with its ropes thrown and everyone's route to the tap worked out. The page draws and
+// scores only values of this type, so its claims are the rules that the page keeps.
+import ./field { Field }
+import ./rigging { Rope }
+import ./routes { Route }
+import ./site { Site }
+import ./tents { Tent }
+import ./footpaths
+
+// Why the tents can't stand where they are.
+pub type Obstacle = hedge | tree | tap | tent(Size) | walled_in(Size)
+
+// `routes` has one route for each tent.
+pub type Camp {
+  pub readonly site: Site,
+  pub readonly ropes: List<Rope>,
+  pub readonly routes: List<Route>,
+}
+  // Each rope picks the strongest free anchor within its reach.
+  claim @ropes.map(rope => rope.eyelet) == rigging.eyelets(@site)
+  claim rigging.all_picked_best(@site, @ropes)
+  // No peg holds more ropes than its limit.
+  claim rigging.none_overloaded(@site.field, @ropes)
+  // Ropes never pass through tents.
+  claim rigging.none_through_tents(@site, @ropes)
+  // Walkers choose the route with the fewest ropes to step over, then the shortest.
+  claim all_walk_best(@site, @ropes, @routes)
+
+spec fn all_walk_best(site: Site, ropes: [Rope], chosen: [Route]) -> Bool {
+  steps = footpaths.open_steps(site.solids(), ropes)
+  chosen.size == site.tents.size and every index, tent in site.tents {
+    tent.doorstep() is some(door)
+      and routes.is_best_route(steps, door, site.field.tap, chosen[index])
+  }
+}
+
+pub fn Camp.new(take site: Site) -> Camp {
+  claim if succeeds { result.site == site }
+
+  for index, tent in site.tents {
+    if obstacle_under(site.field, site.tents[..index], tent) is some(obstacle) { fail obstacle }
+  }
+
+  ropes = rigging.rig(site)
+  chosen = routes_to_tap(site, ropes)
+  Camp { site, ropes, routes: chosen }
+}
+
+pub fn Camp.with_tent(self, tent: Tent) -> Camp {
+  Camp(Site { field: @site.field, tents: @site.tents + [tent] })
+}
+
+fn obstacle_under(field: Field, standing: [Tent], tent: Tent) -> Obstacle? {
+  if not tent.is_in_field() { return :hedge }
+  if not field.paving.is_clear_of(tent.outline) { return :tap }
+  if not field.trees.all(tree => tree.roots.is_clear_of(tent.outline)) { return :tree }
+  :tent(try standing.find_where(other => not other.outline.is_clear_of(tent.outline)))
+}
+
+fn routes_to_tap(site: Site, ropes: [Rope]) -> List<Route> {
+  claim if succeeds { all_walk_best(site, ropes, result) }
+
+  from_cell = routes.best_routes(footpaths.open_steps(site.solids(), ropes), site.field.tap)
+  var chosen = List<Route>()
+  for index, tent in site.tents {
+    door = tent.doorstep() else fail Obstacle.walled_in(index)
+    chosen.push(from_cell[door] else fail Obstacle.walled_in(index))
+  }
+
+  chosen
+}

@@ -1,0 +1,82 @@
+import random
+import ./field { Tree }
+import ./geometry { Point }
+import ./grid
+import ./tents { Placement, Shape }
+
+fn tipi(column: tents.Column, row: tents.Row, turns: tents.QuarterTurns = 0) -> Tent {
+  Tent(:tipi, Placement { column, row, turns })
+}
+
+fn camp_of(standing: List<Tent>) -> Camp {
+  Camp(Site { field: Field(Point(105, 195), trees: [Tree(Point(250, 50))]), tents: standing })
+}
+
+// Pitches tents at random until ten are standing.
+fn crowded_camp(seed: Int) -> Camp {
+  var rng = random.new(seed)
+  var camp = Camp(Site { field: field.generate(edit rng) })
+  while camp.site.tents.size < 10 {
+    placement = Placement { column: rng.below(32), row: rng.below(22), turns: rng.below(4) }
+    camp = camp.with_tent(Tent(Shape.all[rng.below(6)], placement)) catch _ { continue }
+  }
+
+  camp
+}
+
+test "a camper whose door faces the tap walks straight to it" {
+  route = camp_of([tipi(10, 10)]).routes[0]
+  expect (route.ropes, route.length) == (0, 70)
+}
+
+test "a camper walks round ropes that can be walked round" {
+  // From (10, 8), it's out past the peg at (7, 7), down to the one at (7, 14), and on to (10, 19).
+  route = camp_of([tipi(11, 11, turns: 2)]).routes[0]
+  expect route.ropes == 0
+  expect route.length == 7 * 14 + 9 * 10
+}
+
+test "ropes that share a peg across a doorway have to be stepped over" {
+  // Two tipis face each other, and share the pegs on both sides of the yard between them.
+  camp = camp_of([tipi(10, 5), tipi(11, 13, turns: 2)])
+  expect camp.routes.map(route => route.ropes) == [1, 1]
+}
+
+test "a tent can't stand on anything" {
+  expect camp_of([tipi(0, 5)]) fails Obstacle.hedge
+  expect camp_of([tipi(25, 5)]) fails Obstacle.tree
+  expect camp_of([tipi(10, 17)]) fails Obstacle.tap
+  expect camp_of([tipi(3, 3), tipi(10, 10), tipi(12, 12)]) fails Obstacle.tent(1)
+}
+
+test "a door can't be blocked, whichever tent came first" {
+  expect camp_of([tipi(20, 20)]) fails Obstacle.walled_in(0)
+  expect camp_of([tipi(10, 5), tipi(10, 8)]) fails Obstacle.walled_in(0)
+  expect camp_of([tipi(10, 8), tipi(10, 5)]) fails Obstacle.walled_in(1)
+}
+
+test "nobody squeezes between two tents that touch at a corner" {
+  expect camp_of([tipi(5, 1, turns: 1), tipi(1, 4)]) fails Obstacle.walled_in(0)
+}
+
+// Counts crossings by solving for where two lines meet, which isn't how the rules do it.
+fn meets(a: Point, b: Point, c: Point, d: Point) -> Bool {
+  divisor = F64((b.x - a.x) * (d.y - c.y) - (b.y - a.y) * (d.x - c.x))
+  along_first = F64((c.x - a.x) * (d.y - c.y) - (c.y - a.y) * (d.x - c.x)) / divisor
+  along_second = F64((c.x - a.x) * (b.y - a.y) - (c.y - a.y) * (b.x - a.x)) / divisor
+  0.0 <= along_first <= 1.0 and 0.0 <= along_second <= 1.0
+}
+
+test "in a crowded camp, walkers keep out of tents and count every rope that they meet" {
+  set_time_limit(2m)
+  camp = crowded_camp(each(1, 2, 3))
+  for route in camp.routes {
+    for step in route.steps {
+      (from, to) = (grid.footing(step.from), grid.footing(step.to))
+      expect camp.site.solids().all(solid => not solid.covers(to))
+      expect step.ropes == camp.ropes.count(
+        rope => rope.end is some(end) and meets(from, to, rope.eyelet.corner, end)
+      )
+    }
+  }
+}
