@@ -8,7 +8,7 @@ import ./tents { Tent }
 import ./footpaths
 
 // Why the tents can't stand where they are.
-pub type Obstacle = hedge | tree | tap | tent(Size) | walled_in(Size)
+pub type Obstacle = fence | tree | tap | tent(Size) | walled_in(Size)
 
 // `routes` has one route for each tent.
 pub type Camp {
@@ -51,7 +51,7 @@ pub fn Camp.with_tent(self, tent: Tent) -> Camp {
 }
 
 fn obstacle_under(field: Field, standing: [Tent], tent: Tent) -> Obstacle? {
-  if not tent.is_in_field() { return :hedge }
+  if not tent.is_in_field() { return :fence }
   if not field.paving.is_clear_of(tent.outline) { return :tap }
   if not field.trees.all(tree => tree.roots.is_clear_of(tent.outline)) { return :tree }
   :tent(try standing.find_where(other => not other.outline.is_clear_of(tent.outline)))

@@ -43,7 +43,7 @@ test "ropes that share a peg across a doorway have to be stepped over" {
 }
 
 test "a tent can't stand on anything" {
-  expect camp_of([tipi(0, 5)]) fails Obstacle.hedge
+  expect camp_of([tipi(0, 5)]) fails Obstacle.fence
   expect camp_of([tipi(25, 5)]) fails Obstacle.tree
   expect camp_of([tipi(10, 17)]) fails Obstacle.tap
   expect camp_of([tipi(3, 3), tipi(10, 10), tipi(12, 12)]) fails Obstacle.tent(1)

@@ -43,11 +43,13 @@ pub fn neighbor(cell: Cell, heading: Heading) -> Cell? {
   cell_at(cell % columns + heading.dx, cell / columns + heading.dy)
 }
 
+pub fn middle(cell: Cell) -> Point {
+  Point(cell % columns * cell_size + 5, cell / columns * cell_size + 5)
+}
+
 // Where a walker stands in a cell. It's just off the center, so that nobody ever stands exactly on
 // a rope or steps exactly over a peg, where it would be unclear which ropes they had crossed.
-pub fn footing(cell: Cell) -> Point {
-  Point(cell % columns * cell_size + 5, cell / columns * cell_size + 4)
-}
+pub fn footing(cell: Cell) -> Point { Point(middle(cell).x, middle(cell).y - 1) }
 
 // Whether four of the field's cells meet at this point.
 pub fn is_grid_point(point: Point) -> Bool {

@@ -56,7 +56,7 @@ pub fn Tent.new(shape: Shape, placement: Placement) -> Tent {
   Tent { shape, outline: Outline(corners), doormat }
 }
 
-// This is none if the door opens onto the hedge.
+// This is none if the door opens onto the fence.
 pub fn Tent.doorstep(self) -> Cell? { grid.cell_under(@doormat) }
 
 pub fn Tent.is_in_field(self) -> Bool {

@@ -11,7 +11,7 @@ test "every tent is convex, and has its doorstep outside" (shape: Shape, turns: 
   expect not tent.outline.is_clear_of(geometry.square(tent.doormat, 6))
 }
 
-test "a tent may touch the hedge, but not go into it" {
+test "a tent may touch the fence, but not go into it" {
   expect Tent(:ridge, Placement { column: 1, row: 2 }).is_in_field()
   expect Tent(:ridge, Placement { column: 30, row: 20 }).is_in_field()
   (column, row) = each((0, 2), (1, 1), (31, 20), (30, 21))

@@ -1,0 +1,24 @@
+import ./field { Field, Tree }
+import ./geometry { Point }
+import ./site { Site }
+import ./tents { Placement, Tent }
+
+fn stars(pull: Size, ropes: Size) -> Int { Review { hold: 8, pull, ropes, length: 0 }.stars() }
+
+test "flapping costs two stars, and being blown flat costs them all" {
+  expect [0, 4, 5, 8, 9].map(pull => stars(pull, 0)) == [5, 5, 3, 3, 0]
+}
+
+test "each rope costs a star, but a tent that stands keeps one" {
+  expect [1, 2, 4, 9].map(ropes => stars(0, ropes)) == [4, 3, 1, 1]
+  expect [1, 2, 3].map(ropes => stars(8, ropes)) == [2, 1, 1]
+}
+
+test "two tipis in a row share pegs, and the second is sheltered" {
+  field = Field(Point(105, 195), trees: [Tree(Point(210, 70))])
+  tents = [10, 16].map(column => Tent(:tipi, Placement { column, row: 10 }))
+  reviews = review_all(Camp(Site { field, tents }), Wind { from: :west, force: :gale })
+  expect reviews.map(review => review.hold) == [2 + 3 + 3 + 2, 3 + 6 + 2 + 3]
+  expect reviews.map(review => review.pull) == [12, 3]
+  expect total_stars(reviews) == 5
+}
