@@ -1,0 +1,72 @@
+// A weekend in progress. It's worked out from the field's number and the player's moves, so those
+// are all that has to be saved, and Undo only has to drop the last move.
+import ./camp { Camp }
+import ./festival { Camper, Day, Festival, FieldNumber, arrivals_per_day }
+import ./reviews
+import ./site { Site }
+import ./tents { Placement, Tent }
+
+pub type Move = pitch(Placement) | turn_away | nightfall | morning
+
+// It's evening once the day's campers are all dealt with, and the weekend is over on its last
+// night.
+pub type Phase = arrivals | evening | night | over
+
+pub type OutOfTurn {}
+
+// `guests` has the owner of each of the camp's tents, and `nights` the stars for each night so far.
+pub data Game {
+  festival: Festival,
+  camp: Camp,
+  guests: List<Camper>,
+  arrived: Size,
+  day: Size,
+  nights: List<Int>,
+  phase: Phase,
+}
+
+pub table allows(phase: Phase, move: Move) -> Bool {
+  :arrivals | :pitch(_) or :turn_away => true
+  :evening  | :nightfall              => true
+  :night    | :morning                => true
+  _         | _                       => false
+}
+
+// Fails if a move is out of turn, or puts a tent where it can't stand.
+pub fn Game.new(number: FieldNumber, moves: [Move]) -> Game {
+  plan = Festival(number)
+  var ground = Site { field: plan.field }, guests = List<Camper>(), nights = List<Int>()
+  var arrived = 0, day = 0, phase = Phase.arrivals
+  for move in moves {
+    if not allows(phase, move) { fail OutOfTurn {} }
+    if move is :pitch(placement) {
+      ground.tents.push(Tent(plan.campers[arrived].shape, placement))
+      guests.push(plan.campers[arrived])
+    }
+
+    match move {
+      :pitch(_) | :turn_away => {
+        arrived += 1
+        if arrived % arrivals_per_day == 0 { phase = :evening }
+      }
+      :nightfall => {
+        nights.push(reviews.total_stars(reviews.review_all(Camp(copy ground), plan.days[day].wind)))
+        phase = if nights.size == plan.days.size { :over } else { :night }
+      }
+      :morning => (day, phase) = (day + 1, :arrivals)
+    }
+  }
+
+  Game { festival: plan, camp: Camp(ground), guests, arrived, day, nights, phase }
+}
+
+pub fn Game.today(self) -> Day { @festival.days[@day] }
+
+// Today's campers who are still waiting at the gate, with the next one first.
+pub fn Game.queue(self) -> List<Camper> {
+  @festival.campers[@arrived..(@day + 1) * arrivals_per_day]
+}
+
+pub fn Game.is_dark(self) -> Bool { @phase is :night | :over }
+
+pub fn Game.stars(self) -> Int { @nights.sum() }
