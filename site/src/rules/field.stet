@@ -32,14 +32,21 @@ pub fn Field.has_tree_at(self, point: Point) -> Bool { @trees.any(tree => tree.t
 pub fn generate(edit rng: Rng) -> Field {
   tap = Point(rng.between(8, 23) * cell_size + 5, rng.between(5, 16) * cell_size + 5)
   spots = spread_out(edit rng, tap, 6)
-  patches: List<Patch> = [
-    Patch { center: spots[3], radius: 38, soil: :clay },
-    Patch { center: spots[4], radius: 34, soil: :clay },
-    Patch { center: spots[5], radius: 34, soil: :mud },
-    Patch { center: tap, radius: 41, soil: :mud },
-  ]
-
+  var patches = List<Patch>()
+  for center in [spots[3], spots[4]] { patches += sprawl(edit rng, center, :clay) }
+  for center in [spots[5], tap] { patches += sprawl(edit rng, center, :mud) }
   Field(tap, trees: spots[..3].map(spot => Tree(spot)), patches: patches)
+}
+
+// A few round patches that overlap, to make one uneven one.
+fn sprawl(edit rng: Rng, center: Point, soil: Soil) -> List<Patch> {
+  var patches: List<Patch> = [Patch { center, radius: 26, soil }]
+  for _ in 0..3 {
+    nearby = Point(center.x + rng.between(-24, 24), center.y + rng.between(-20, 20))
+    patches.push(Patch { center: nearby, radius: u8(rng.between(15, 23)), soil })
+  }
+
+  patches
 }
 
 // Picks grid points that keep away from the tap and each other, by taking the roomiest of a few
