@@ -1,11 +1,29 @@
-import test_tabs { css, open_tab, wait }
-import ./picture/paint
+import test_tabs { css }
+import ./helpers { aim_at, color_at, field_name, open_game, pitch_at }
 
-test "the tap is drawn where the field has it" with test_tabs {
-  tab = open_tab("/")
-  wait(100ms)
-  scale = tab.bounding_box(css("#field")).width / paint.width
-  spot = (paint.at(Festival(1).field.paving.center()) + paint.margin) * scale
-  water = tab.color_at(css("#field"), spot.x, spot.y + 3.0 * scale)
-  expect (water.r, water.g, water.b) == (0x55, 0xb1, 0xdd)
+with test_tabs
+
+// On field 1 the tap is at (195, 115).
+test "the tap is drawn where the field has it" {
+  expect color_at(open_game(), 195, 118) == (0x55, 0xb1, 0xdd)
+}
+
+test "a click pitches one tent, even if it's a double click" {
+  tab = open_game()
+  pitch_at(tab, 13, 7)
+  pitch_at(tab, 13, 7)
+  expect field_name(tab) == "The field, with 1 tent"
+}
+
+test "a click on the tap, a tree or the fence pitches nothing" {
+  tab = open_game()
+  for (column, row) in [(19, 11), (8, 4), (0, 10)] { pitch_at(tab, column, row) }
+  expect field_name(tab) == "The field, with 0 tents"
+}
+
+test "a right click doesn't pitch" {
+  tab = open_game()
+  aim_at(tab, 13, 7)
+  tab.right_click(css("#field"))
+  expect field_name(tab) == "The field, with 0 tents"
 }

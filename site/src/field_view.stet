@@ -1,31 +1,78 @@
-// The canvas that shows the field.
+// The canvas that shows the field, and takes the pointer.
 import browser
-import vectors { vec2 }
-import ./picture/ground
+import ./aim
 import ./picture/paint
-import ./picture/scenery
-import ./rules/field { Field }
+import ./picture/scene { Scene, Timing }
+import ./play
+import ./rules/grid { Cell }
 
-fn animate(canvas: HTMLCanvasElement, field: Field) {
-  pen = paint.fit(canvas, F64(canvas.client_width) * window.device_pixel_ratio) else return
-  backdrop = paint.layer(F64(canvas.width)) else return
-  ground.draw(backdrop, field)
-  loop {
-    seconds = (await Window.next_frame()) / 1000.0
-    paint.overlay(pen, backdrop)
-    for tree in field.trees {
-      scenery.draw_tree(pen, paint.at(tree.trunk), vec2(seconds.sin(), 0.0))
+live shown = current_scene()
+
+fn current_scene() -> Scene {
+  game = play.current
+  standing = Scene { camp: game.camp, guests: game.guests, ghost: none, misfit: none }
+  match aim.trial {
+    :idle => standing
+    :fits(camp) => Scene {
+      ..standing,
+      camp,
+      guests: game.guests + game.queue()[..1],
+      ghost: game.guests.size,
     }
-
-    scenery.draw_bunting(pen, vec2(1.0, 0.0), seconds)
+    :refused(tent, _) => Scene { ..standing, misfit: tent }
   }
 }
 
-pub view FieldView(field: Field) {
+fn pixels_wide(canvas: HTMLCanvasElement) -> F64 {
+  F64(canvas.client_width) * min(window.device_pixel_ratio, 2.0)
+}
+
+fn animate(canvas: HTMLCanvasElement) {
+  var timing = Timing { now: 0.0, ages: [] }
+  var last_frame = await Window.next_frame()
+  loop {
+    size = pixels_wide(canvas)
+    easel = scene.set_up(canvas, size, play.current.festival.field) else return
+    while size == pixels_wide(canvas) {
+      easel.draw(@shown, timing)
+      frame = await Window.next_frame()
+      advance(edit timing, (frame - last_frame) / 1000.0)
+      last_frame = frame
+    }
+  }
+}
+
+fn advance(edit timing: Timing, seconds: F64) {
+  timing.now += seconds
+  timing.ages =
+    List.filled_by(play.current.guests.size, i => (timing.ages.get(i) else 0.0) + seconds)
+}
+
+// The cell that's nearest the pointer. The canvas may be shown at any size.
+fn cell_under(event: PointerEvent) -> Cell {
+  scale = paint.width / event.width
+  x = (event.x * scale - paint.margin).to_int_clamped(0, grid.width - 1)
+  y = (event.y * scale - paint.margin).to_int_clamped(0, grid.height - 1)
+  y / grid.cell_size * grid.columns + x / grid.cell_size
+}
+
+// A finger only aims, since it hides the tent. It pitches with the button.
+fn press(event: PointerEvent) {
+  aim.point_at(cell_under(event))
+  if event.touch { return }
+  if event.button == 2 or event.ctrl { aim.turn() } else if event.button == 0 { aim.pitch() }
+}
+
+pub view FieldView() {
+  live camp = play.current.camp
+
   <canvas
     id="field"
     role="img"
-    aria-label="The field"
-    on.mount={await animate(element, field)}
+    aria-label="The field, with {@camp.site.tents.size.with_noun("tent", "tents")}"
+    on.mount={await animate(element)}
+    on.pointerdown={press(event)}
+    on.pointermove={aim.point_at(cell_under(event))}
+    on.contextmenu={event.prevent_default()}
   ></canvas>
 }

@@ -29,6 +29,13 @@ pub type QuarterTurns = Int where 0 <= it <= 3
 
 pub data Placement { column: Column, row: Row, turns: QuarterTurns = 0 }
 
+// The placement that puts a tent's middle over this cell, so that it turns on the spot.
+pub fn Placement.over(cell: Cell, turns: QuarterTurns) -> Placement {
+  column = cell % grid.columns + (if turns is 1 | 2 { 1 } else { 0 })
+  row = cell / grid.columns + (if turns is 2 | 3 { 1 } else { 0 })
+  Placement { column, row, turns }
+}
+
 // Turns a point of the floor plan clockwise, and moves it into place.
 fn Placement.locate(self, x: Int, y: Int) -> Point {
   (right, down) = match @turns {

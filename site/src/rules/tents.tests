@@ -17,3 +17,7 @@ test "a tent may touch the fence, but not go into it" {
   (column, row) = each((0, 2), (1, 1), (31, 20), (30, 21))
   expect not Tent(:ridge, Placement { column, row }).is_in_field()
 }
+
+test "a tent turns on the spot" (cell: Cell, turns: QuarterTurns) {
+  expect Tent(:bell, Placement.over(cell, turns)).outline.center() == grid.middle(cell)
+}
