@@ -15,7 +15,7 @@ fn seam(inward: F64, height: F64, is_pale: Bool = false) -> Seam {
 fn seams(shape: Shape) -> List<Seam> {
   match shape {
     :wedge => [seam(0.2, 3.0, is_pale: true), seam(1.0, 12.0)]
-    :tipi => [
+    :pyramid => [
       seam(0.3, 6.0),
       seam(0.45, 9.0, is_pale: true),
       seam(0.75, 15.0),
@@ -30,10 +30,10 @@ fn seams(shape: Shape) -> List<Seam> {
 
 // How far the ridge runs behind and in front of the tent's middle.
 table ridge(shape: Shape) -> (F64, F64) {
-  :wedge                  => (-13.0, 8.0)
-  :ridge                  => (-13.0, 12.0)
-  :tunnel                 => (-18.0, 18.0)
-  :tipi or :dome or :bell => (0.0, 0.0)
+  :wedge                     => (-13.0, 8.0)
+  :ridge                     => (-13.0, 12.0)
+  :tunnel                    => (-18.0, 18.0)
+  :pyramid or :dome or :bell => (0.0, 0.0)
 }
 
 // `rise` runs from 0 on the ground to 1 at full height, and `lean` is how far the top is pushed.

@@ -4,8 +4,8 @@ import ./geometry { Point }
 import ./grid
 import ./tents { Placement, Shape }
 
-fn tipi(column: tents.Column, row: tents.Row, turns: tents.QuarterTurns = 0) -> Tent {
-  Tent(:tipi, Placement { column, row, turns })
+fn pyramid(column: tents.Column, row: tents.Row, turns: tents.QuarterTurns = 0) -> Tent {
+  Tent(:pyramid, Placement { column, row, turns })
 }
 
 fn camp_of(standing: List<Tent>) -> Camp {
@@ -25,38 +25,38 @@ fn crowded_camp(seed: Int) -> Camp {
 }
 
 test "a camper whose door faces the tap walks straight to it" {
-  route = camp_of([tipi(10, 10)]).routes[0]
+  route = camp_of([pyramid(10, 10)]).routes[0]
   expect (route.ropes, route.length) == (0, 70)
 }
 
 test "a camper walks round ropes that can be walked round" {
   // From (10, 8), it's out past the peg at (7, 7), down to the one at (7, 14), and on to (10, 19).
-  route = camp_of([tipi(11, 11, turns: 2)]).routes[0]
+  route = camp_of([pyramid(11, 11, turns: 2)]).routes[0]
   expect route.ropes == 0
   expect route.length == 7 * 14 + 9 * 10
 }
 
 test "ropes that share a peg across a doorway have to be stepped over" {
-  // Two tipis face each other, and share the pegs on both sides of the yard between them.
-  camp = camp_of([tipi(10, 5), tipi(11, 13, turns: 2)])
+  // Two pyramids face each other, and share the pegs on both sides of the yard between them.
+  camp = camp_of([pyramid(10, 5), pyramid(11, 13, turns: 2)])
   expect camp.routes.map(route => route.ropes) == [1, 1]
 }
 
 test "a tent can't stand on anything" {
-  expect camp_of([tipi(0, 5)]) fails Obstacle.fence
-  expect camp_of([tipi(25, 5)]) fails Obstacle.tree
-  expect camp_of([tipi(10, 17)]) fails Obstacle.tap
-  expect camp_of([tipi(3, 3), tipi(10, 10), tipi(12, 12)]) fails Obstacle.tent(1)
+  expect camp_of([pyramid(0, 5)]) fails Obstacle.fence
+  expect camp_of([pyramid(25, 5)]) fails Obstacle.tree
+  expect camp_of([pyramid(10, 17)]) fails Obstacle.tap
+  expect camp_of([pyramid(3, 3), pyramid(10, 10), pyramid(12, 12)]) fails Obstacle.tent(1)
 }
 
 test "a door can't be blocked, whichever tent came first" {
-  expect camp_of([tipi(20, 20)]) fails Obstacle.walled_in(0)
-  expect camp_of([tipi(10, 5), tipi(10, 8)]) fails Obstacle.walled_in(0)
-  expect camp_of([tipi(10, 8), tipi(10, 5)]) fails Obstacle.walled_in(1)
+  expect camp_of([pyramid(20, 20)]) fails Obstacle.walled_in(0)
+  expect camp_of([pyramid(10, 5), pyramid(10, 8)]) fails Obstacle.walled_in(0)
+  expect camp_of([pyramid(10, 8), pyramid(10, 5)]) fails Obstacle.walled_in(1)
 }
 
 test "nobody squeezes between two tents that touch at a corner" {
-  expect camp_of([tipi(5, 1, turns: 1), tipi(1, 4)]) fails Obstacle.walled_in(0)
+  expect camp_of([pyramid(5, 1, turns: 1), pyramid(1, 4)]) fails Obstacle.walled_in(0)
 }
 
 // Counts crossings by solving for where two lines meet, which isn't how the rules do it.

@@ -23,7 +23,7 @@ const names: List<Text> = [
 
 // Every festival gets these tents, in its own order, and two bell tents.
 const small_shapes: List<Shape> = [
-  :wedge, :wedge, :tipi, :tipi, :tipi, :ridge, :ridge, :ridge, :ridge,
+  :wedge, :wedge, :pyramid, :pyramid, :pyramid, :ridge, :ridge, :ridge, :ridge,
   :dome, :dome, :dome, :dome, :tunnel, :tunnel, :tunnel,
 ]
 

@@ -14,9 +14,9 @@ test "each rope costs a star, but a tent that stands keeps one" {
   expect [1, 2, 3].map(ropes => stars(8, ropes)) == [2, 1, 1]
 }
 
-test "two tipis in a row share pegs, and the second is sheltered" {
+test "two pyramids in a row share pegs, and the second is sheltered" {
   field = Field(Point(105, 195), trees: [Tree(Point(210, 70))])
-  tents = [10, 16].map(column => Tent(:tipi, Placement { column, row: 10 }))
+  tents = [10, 16].map(column => Tent(:pyramid, Placement { column, row: 10 }))
   reviews = review_all(Camp(Site { field, tents }), Wind { from: :west, force: :gale })
   expect reviews.map(review => review.hold) == [2 + 3 + 3 + 2, 3 + 6 + 2 + 3]
   expect reviews.map(review => review.pull) == [12, 3]

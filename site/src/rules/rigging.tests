@@ -3,25 +3,27 @@ import ./tents { Placement, Tent }
 
 const far_tap = Point(305, 205)
 
-// A tipi at column 10 and row 10 runs from (90, 90) to (120, 120).
-fn tipi(column: tents.Column, row: tents.Row) -> Tent { Tent(:tipi, Placement { column, row }) }
+// A pyramid at column 10 and row 10 runs from (90, 90) to (120, 120).
+fn pyramid(column: tents.Column, row: tents.Row) -> Tent {
+  Tent(:pyramid, Placement { column, row })
+}
 
 fn ends(site: Site) -> List<Point?> { rig(site).map(rope => rope.end) }
 
 test "on open grass, each rope goes straight out from its corner" {
-  site = Site { field: Field(far_tap), tents: [tipi(10, 10)] }
+  site = Site { field: Field(far_tap), tents: [pyramid(10, 10)] }
   expect ends(site) == [Point(70, 70), Point(140, 70), Point(140, 140), Point(70, 140)]
 }
 
 test "a rope takes a tree that's two meters away, but no further" {
-  near = Site { field: Field(far_tap, trees: [Tree(Point(160, 90))]), tents: [tipi(10, 10)] }
-  far = Site { field: Field(far_tap, trees: [Tree(Point(160, 80))]), tents: [tipi(10, 10)] }
+  near = Site { field: Field(far_tap, trees: [Tree(Point(160, 90))]), tents: [pyramid(10, 10)] }
+  far = Site { field: Field(far_tap, trees: [Tree(Point(160, 80))]), tents: [pyramid(10, 10)] }
   expect ends(near)[1] == Point(160, 90)
   expect ends(far)[1] == Point(140, 70)
 }
 
 test "a rope doesn't double back along its tent, even for a tree" {
-  site = Site { field: Field(far_tap, trees: [Tree(Point(150, 100))]), tents: [tipi(10, 10)] }
+  site = Site { field: Field(far_tap, trees: [Tree(Point(150, 100))]), tents: [pyramid(10, 10)] }
   expect ends(site)[1] == Point(140, 70)
 }
 
@@ -31,12 +33,12 @@ test "a rope goes out of its way for clay, and to keep out of mud" {
     Patch { center: Point(140, 70), radius: 5, soil: :mud },
   ]
 
-  site = Site { field: Field(far_tap, patches: patches), tents: [tipi(10, 10)] }
+  site = Site { field: Field(far_tap, patches: patches), tents: [pyramid(10, 10)] }
   expect ends(site)[..2] == [Point(50, 90), Point(140, 60)]
 }
 
 test "a neighbor shares a peg, which then holds both tents better" {
-  site = Site { field: Field(far_tap), tents: [tipi(10, 10), tipi(16, 10)] }
+  site = Site { field: Field(far_tap), tents: [pyramid(10, 10), pyramid(16, 10)] }
   ropes = rig(site)
   expect ropes[1].end == Point(140, 70) and ropes[4].end == Point(140, 70)
   expect strength_at(site.field, ropes, each(0, 1), Point(140, 70)) == 3
@@ -45,7 +47,7 @@ test "a neighbor shares a peg, which then holds both tents better" {
 
 test "four tents round one spot fill it only to its limit" {
   spot = Point(140, 140)
-  around: List<Tent> = [tipi(10, 10), tipi(17, 10), tipi(10, 17), tipi(17, 17)]
+  around: List<Tent> = [pyramid(10, 10), pyramid(17, 10), pyramid(10, 17), pyramid(17, 17)]
   (soil, limit) = each((field.Soil.mud, 1), (field.Soil.grass, 2), (field.Soil.clay, 3))
   ground = Field(far_tap, patches: [Patch { center: spot, radius: 200, soil }])
   expect load_at(rig(Site { field: ground, tents: around }), spot) == limit
@@ -54,10 +56,10 @@ test "four tents round one spot fill it only to its limit" {
 test "a rope won't go through a tent to reach a tree" {
   ground = Field(far_tap, trees: [Tree(Point(160, 90))])
   wedge = Tent(:wedge, Placement { column: 13, row: 10 })
-  expect ends(Site { field: ground, tents: [tipi(10, 10), wedge] })[1] != Point(160, 90)
+  expect ends(Site { field: ground, tents: [pyramid(10, 10), wedge] })[1] != Point(160, 90)
 }
 
 test "a rope with nowhere to go hangs loose" {
-  site = Site { field: Field(far_tap), tents: [tipi(1, 1)] }
+  site = Site { field: Field(far_tap), tents: [pyramid(1, 1)] }
   expect ends(site) == [none, none, Point(50, 50), none]
 }

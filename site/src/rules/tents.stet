@@ -4,7 +4,7 @@ import ./grid { Cell, cell_size }
 
 pub table Shape | label: Str {
   wedge         | "wedge"
-  tipi          | "tipi"
+  pyramid       | "pyramid tent"
   ridge         | "ridge tent"
   dome          | "dome"
   tunnel        | "tunnel tent"
@@ -15,7 +15,7 @@ pub table Shape | label: Str {
 fn Shape.floor_plan(self) -> List<(Int, Int)> {
   match self {
     :wedge => [(0, -2), (1, -2), (2, 2), (-1, 2)]
-    :tipi => [(-1, -1), (2, -1), (2, 2), (-1, 2)]
+    :pyramid => [(-1, -1), (2, -1), (2, 2), (-1, 2)]
     :ridge => [(-1, -2), (2, -2), (2, 2), (-1, 2)]
     :dome => [(-1, -2), (2, -2), (3, 0), (2, 2), (-1, 2), (-2, 0)]
     :tunnel => [(-1, -3), (2, -3), (2, 0), (2, 3), (-1, 3), (-1, 0)]

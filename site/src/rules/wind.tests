@@ -12,9 +12,9 @@ fn tent(
 }
 
 test "the wind picks up again behind a tent, and is untouched in front of it" {
-  // The tipi covers columns 9 to 11.
+  // The pyramid covers columns 9 to 11.
   exposures = [8, 12, 13, 21, 22].map(
-    column => westerly.exposure([tent(:tipi, 10, 10)], 10 * grid.columns + column)
+    column => westerly.exposure([tent(:pyramid, 10, 10)], 10 * grid.columns + column)
   )
   expect exposures == [10, 0, 1, 9, 10]
 }
@@ -25,13 +25,14 @@ test "a tunnel tent catches half as much wind end on" {
 }
 
 test "a diagonal wind meets two walls" {
-  expect Wind { from: :northwest, force: :gale }.pull([], tent(:tipi, 10, 10)) == 14
+  expect Wind { from: :northwest, force: :gale }.pull([], tent(:pyramid, 10, 10)) == 14
 }
 
-test "the fence is no shelter" { expect westerly.pull([], tent(:tipi, 1, 10)) == 12 }
+test "the fence is no shelter" { expect westerly.pull([], tent(:pyramid, 1, 10)) == 12 }
 
 test "a neighbor shelters a tent only from upwind, and better from close by" {
-  pulls = [7, 2, 13].map(column => westerly.pull([tent(:tipi, column, 10)], tent(:tipi, 10, 10)))
+  pulls =
+    [7, 2, 13].map(column => westerly.pull([tent(:pyramid, column, 10)], tent(:pyramid, 10, 10)))
   expect pulls == [0, 6, 12]
 }
 
