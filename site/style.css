@@ -4,18 +4,54 @@
 
 :root {
   --font-heading: "Iowan Old Style", "Palatino Linotype", Palatino, Georgia, serif;
+  --font-size: 15px;
   --radius: 10px;
+  --paper: light-dark(#fffcf3, #1e2442);
+  --gold: light-dark(#b87700, #ffd166);
 }
 
+/* The field is as large as it can be without going off the bottom of the window. */
 main {
-  min-height: 100dvh;
-  padding: 0.75rem 1.25rem 2rem;
-  background: light-dark(#f7f0df, #12162b);
+  display: grid;
+  grid-template-columns: minmax(0, max(28rem, calc((100svh - 6.5rem) * 344 / 244))) 19rem;
+  gap: 0.75rem 1.25rem;
+  justify-content: center;
+  align-content: start;
+  min-height: 100svh;
+  padding: 0.75rem 1.25rem 2.5rem;
+  background-color: light-dark(#f5edd9, #10142a);
+  outline: none;
 }
+
+main > header {
+  display: flex;
+  flex-wrap: wrap;
+  grid-column: 1 / -1;
+  gap: 0.25rem 1rem;
+  align-items: center;
+  justify-content: space-between;
+}
+
+h1 { font-size: 1.9rem; line-height: 1.1; }
+h2 { font-size: 1.5rem; }
 
 #field {
   display: block;
   width: 100%;
   aspect-ratio: 344 / 244;
   border-radius: 14px;
+  background: #5c8f4c;
+}
+
+.buttons { display: flex; gap: 0.5rem; }
+.buttons > * { flex: 1; }
+
+.stars { color: var(--gold); font-size: 1.2rem; letter-spacing: 0.05em; }
+.sleep-snug { color: light-dark(#23753d, #7fdc9a); }
+.sleep-flapping { color: light-dark(#9a5f00, #ffc35c); }
+.sleep-flattened { color: light-dark(#c0271c, #ff8d80); }
+
+@media (width < 760px) {
+  main { grid-template-columns: minmax(0, 1fr); padding-inline: 0.5rem; }
+  h1 { font-size: 1.5rem; }
 }

@@ -16,8 +16,9 @@ var turns: QuarterTurns = 0
 // the player aims somewhere else.
 var is_resting = false
 
-live placement = Placement.over(@cell, @turns)
 pub live camper = play.current.queue().first()
+live middle = @camper.map(next => tents.nearest_inside(next.shape, @cell, @turns)) else @cell
+live placement = Placement.over(@middle, @turns)
 pub live trial = try_out()
 
 fn try_out() -> Trial {

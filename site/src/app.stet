@@ -1,8 +1,15 @@
 import ./field_view { FieldView }
+import ./panel { Panel }
 
 view Page() {
   <main class="light">
-    <header><h1>"The Crowded Campsite"</h1></header>
+    <header>
+      <hgroup>
+        <h1>"The Crowded Campsite"</h1>
+        <p>"Huddle the tents against the wind, but don’t rope off the tap."</p>
+      </hgroup>
+    </header>
     <div class="stage"><FieldView/></div>
+    <Panel/>
   </main>
 }

@@ -15,9 +15,9 @@ test "a click pitches one tent, even if it's a double click" {
   expect field_name(tab) == "The field, with 1 tent"
 }
 
-test "a click on the tap, a tree or the fence pitches nothing" {
+test "a click on the tap or a tree pitches nothing" {
   tab = open_game()
-  for (column, row) in [(19, 11), (8, 4), (0, 10)] { pitch_at(tab, column, row) }
+  for (column, row) in [(19, 11), (8, 4)] { pitch_at(tab, column, row) }
   expect field_name(tab) == "The field, with 0 tents"
 }
 
@@ -26,4 +26,10 @@ test "a right click doesn't pitch" {
   aim_at(tab, 13, 7)
   tab.right_click(css("#field"))
   expect field_name(tab) == "The field, with 0 tents"
+}
+
+test "a click on the fence pitches the tent just inside it" {
+  tab = open_game()
+  pitch_at(tab, 0, 10)
+  expect field_name(tab) == "The field, with 1 tent"
 }

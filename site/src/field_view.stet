@@ -1,26 +1,17 @@
 // The canvas that shows the field, and takes the pointer.
 import browser
 import ./aim
+import ./outlook
 import ./picture/paint
 import ./picture/scene { Scene, Timing }
 import ./play
 import ./rules/grid { Cell }
 
-live shown = current_scene()
-
-fn current_scene() -> Scene {
-  game = play.current
-  standing = Scene { camp: game.camp, guests: game.guests, ghost: none, misfit: none }
-  match aim.trial {
-    :idle => standing
-    :fits(camp) => Scene {
-      ..standing,
-      camp,
-      guests: game.guests + game.queue()[..1],
-      ghost: game.guests.size,
-    }
-    :refused(tent, _) => Scene { ..standing, misfit: tent }
-  }
+live shown = Scene {
+  camp: outlook.camp,
+  guests: outlook.guests,
+  ghost: if aim.trial is :fits(_) { play.current.guests.size } else { none },
+  misfit: if aim.trial is :refused(tent, _) { tent } else { none },
 }
 
 fn pixels_wide(canvas: HTMLCanvasElement) -> F64 {

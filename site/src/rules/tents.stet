@@ -70,3 +70,11 @@ pub fn Tent.is_in_field(self) -> Bool {
   (low, high) = (@outline.low, @outline.high)
   low.x >= 0 and low.y >= 0 and high.x <= grid.width and high.y <= grid.height
 }
+
+// The cell nearest to this one over which the tent is all inside the fence.
+pub fn nearest_inside(shape: Shape, cell: Cell, turns: QuarterTurns) -> Cell {
+  outline = Tent(shape, Placement.over(cell, turns)).outline
+  right = max(-outline.low.x, 0) - max(outline.high.x - grid.width, 0)
+  down = max(-outline.low.y, 0) - max(outline.high.y - grid.height, 0)
+  cell + right / cell_size + down / cell_size * grid.columns
+}

@@ -21,3 +21,13 @@ test "a tent may touch the fence, but not go into it" {
 test "a tent turns on the spot" (cell: Cell, turns: QuarterTurns) {
   expect Tent(:bell, Placement.over(cell, turns)).outline.center() == grid.middle(cell)
 }
+
+test "a tent is moved inside the fence only if it isn't there" (
+  shape: Shape,
+  cell: Cell,
+  turns: QuarterTurns,
+) {
+  moved = nearest_inside(shape, cell, turns)
+  expect Tent(shape, Placement.over(moved, turns)).is_in_field()
+  expect (moved == cell) == Tent(shape, Placement.over(cell, turns)).is_in_field()
+}

@@ -1,0 +1,30 @@
+// The camp that the page shows, which includes a tent that's being tried out, and how it would fare
+// in the wind that the player is looking at.
+import ./aim
+import ./play
+import ./rules/reviews { review_all, total_stars }
+
+// A later night whose forecast the player has asked for, and the day on which they asked.
+data Peek { day: Size, asked_on: Size }
+
+var peek: Peek? = none
+
+pub live day = match @peek {
+  some(it) if it.asked_on == play.current.day and not play.current.is_dark() => it.day
+  else => play.current.day
+}
+
+pub live forecast = play.current.festival.days[@day]
+pub live camp = if aim.trial is :fits(tried) { tried } else { play.current.camp }
+pub live guests = (play.current.guests + play.current.queue())[..@camp.site.tents.size]
+pub live verdicts = review_all(@camp, @forecast.wind)
+
+// The same reviews, without the tent that's being tried out.
+pub live standing_verdicts = review_all(play.current.camp, @forecast.wind)
+
+pub live neighbors_gain =
+  total_stars(@verdicts[..@standing_verdicts.size]) - total_stars(@standing_verdicts)
+
+pub fn can_look_at(later: Size) -> Bool { later >= play.current.day and not play.current.is_dark() }
+
+pub fn look_at(later: Size) { @peek = Peek { day: later, asked_on: play.current.day } }

@@ -1,0 +1,120 @@
+// The panel beside the field: what to do now, who is waiting, and the weather.
+import icons { Icon }
+import ./aim
+import ./outlook
+import ./play
+import ./rules/festival { Camper, arrivals_per_day }
+import ./rules/reviews { Review }
+import ./rules/tents { Placement, Tent }
+import ./words
+
+pub view Panel() {
+  <aside>
+    <Forecast/>
+    <section class="turn" tabindex="-1">
+      if aim.camper is some(camper) { <Arrival camper={camper}/> }
+    </section>
+    if play.current.queue().size > 1 { <Queue/> }
+  </aside>
+}
+
+view Forecast() {
+  <div class="forecast" role="group" aria-label="Wind forecast">
+    for index, day in play.current.festival.days {
+      <button
+        aria-label="{day.name}: {day.wind.force.name} from the {day.wind.from.name}"
+        aria-pressed={index == outlook.day}
+        disabled={not outlook.can_look_at(index)}
+        on.click={outlook.look_at(index)}
+      >
+        <b>{day.name}</b>
+        <span class="vane" style.rotate="{Int(day.wind.from) * 45}deg">
+          <Icon name={icons.move_down}/>
+        </span>
+        <small>{day.wind.force.label}</small>
+      </button>
+    }
+  </div>
+}
+
+view Arrival(camper: Camper) {
+  <hgroup>
+    <p>
+      "{play.current.today().name}, arrival {play.current.arrived % arrivals_per_day + 1} of {arrivals_per_day}"
+    </p>
+    <h2 aria-live="polite">"{camper.name}’s {camper.shape.label}"</h2>
+  </hgroup>
+  <div class="prospect" role="status">
+    match aim.trial {
+      :idle => <p class="hint"><TentIcon camper={camper}/>"Point at some open ground."</p>
+      :refused(_, obstacle) => <p class="hint">
+        <Icon name={icons.ban}/>{words.refusal(obstacle, play.current.guests)}
+      </p>
+      :fits(_) => if outlook.verdicts.last() is some(review) { <Prospect review={review}/> }
+    }
+  </div>
+  <div class="buttons">
+    <button class="primary" disabled={aim.trial is not :fits(_)} on.click={aim.pitch()}>
+      "Pitch here"
+    </button>
+    <button on.click={aim.turn()}><Icon name={icons.rotate_cw}/>"Rotate"</button>
+  </div>
+  <button class="link small" on.click={play.make(:turn_away)}>
+    "No room? Send {camper.name} away"
+  </button>
+}
+
+view Prospect(review: Review) {
+  <dl>
+    <dt>"On {outlook.forecast.name}"</dt>
+    <dd class="stars" role="img" aria-label={review.stars().with_noun("star", "stars")}>
+      {words.star_row(review.stars())}
+    </dd>
+    <dt>"In the wind"</dt>
+    <dd>
+      <b class="sleep-{review.sleep().name}">{review.sleep().label}</b>
+      <small>"pull {review.pull}, hold {review.hold}"</small>
+    </dd>
+    <dt>"To the tap"</dt>
+    <dd>
+      <b class.danger={review.ropes > 0}>{words.ropes(review.ropes)}</b>
+      <small>{words.meters(review.length)}</small>
+    </dd>
+    <dt>"Neighbors"</dt>
+    <dd>
+      <b class.success={outlook.neighbors_gain > 0} class.danger={outlook.neighbors_gain < 0}>
+        {words.gain(outlook.neighbors_gain)}
+      </b>
+    </dd>
+  </dl>
+}
+
+view Queue() {
+  <section class="queue">
+    <h3>"Waiting at the gate"</h3>
+    <ol>
+      for camper in play.current.queue()[1..] { <li><TentIcon camper={camper}/>{camper.name}</li> }
+    </ol>
+  </section>
+}
+
+view TentIcon(camper: Camper) {
+  outline = Tent(camper.shape, Placement { column: 0, row: 0 }).outline
+  (corners, center) = (outline.corners, outline.center())
+
+  <svg
+    class="tent"
+    viewBox="{center.x - 36} {center.y - 36} 72 72"
+    role="img"
+    aria-label={camper.shape.label}
+  >
+    for index, corner in corners key index {
+      next = corners[(index + 1) % corners.size]
+      lightness = 58 - (corner.x + next.x + corner.y + next.y) / 5
+      <polygon
+        points="{corner.x},{corner.y} {next.x},{next.y} {center.x},{center.y}"
+        fill="hsl({camper.hue} 68% {lightness}%)"
+      />
+    }
+  </svg>
+}

@@ -1,0 +1,47 @@
+import test_tabs { BrowserTab, css }
+import ./helpers { aim_at, field_name, open_game, pitch_at }
+
+with test_tabs
+
+fn prospect(tab: BrowserTab) -> List<Text> { tab.texts(css(".prospect dd")) }
+
+test "the panel says how a pitch would do, before it's made" {
+  // Jun's dome gets four pegs in grass and two in the clay to its east, and is four cells wide to
+  // the breeze. Its door is at (19, 6), five cells north of the tap.
+  tab = open_game()
+  aim_at(tab, 19, 4)
+  expect prospect(tab) == ["★★★★★", "Snug pull 8, hold 16", "No ropes 2.5 m", "No change"]
+}
+
+test "a later night's forecast can be tried" {
+  tab = open_game()
+  tab.click("Sunday: gale from the south")
+  aim_at(tab, 19, 4)
+  expect tab.is_visible("On Sunday")
+  expect prospect(tab)[..2] == ["☆☆☆☆☆", "Blown flat pull 20, hold 16"]
+}
+
+test "the panel says why a tent won't fit" {
+  tab = open_game()
+  pitch_at(tab, 13, 4)
+  for (column, row, reason) in [
+    (8, 4, "A tree is in the way."),
+    (19, 11, "The tap has to be kept clear."),
+    (14, 4, "Jun’s tent is in the way."),
+    (13, 8, "That would cut Jun off from the tap."),
+    (13, 21, "There’s no way to the tap from that door. Try rotating the tent."),
+  ] {
+    aim_at(tab, column, row)
+    expect tab.is_visible(reason) and tab.is_disabled("Pitch here")
+  }
+}
+
+test "the queue moves up as campers are pitched or sent away" {
+  tab = open_game()
+  expect tab.texts(css(".queue li")) == ["Wren", "Nell", "Priya", "Rosa", "Sami"]
+  tab.click("Pitch here")
+  tab.click("No room? Send Wren away")
+  expect tab.texts(css(".turn hgroup")) == ["Friday, arrival 3 of 6 Nell’s pyramid tent"]
+  expect tab.texts(css(".queue li")) == ["Priya", "Rosa", "Sami"]
+  expect field_name(tab) == "The field, with 1 tent"
+}
