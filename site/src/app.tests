@@ -1,12 +1,7 @@
 import test_tabs { css }
-import ./helpers { aim_at, color_at, field_name, open_game, pitch_at }
+import ./helpers { aim_at, field_name, open_game, pitch_at }
 
 with test_tabs
-
-// On field 1 the tap is at (195, 115).
-test "the tap is drawn where the field has it" {
-  expect color_at(open_game(), 195, 118) == (0x55, 0xb1, 0xdd)
-}
 
 test "a click pitches one tent, even if it's a double click" {
   tab = open_game()

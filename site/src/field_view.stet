@@ -1,17 +1,34 @@
 // The canvas that shows the field, and takes the pointer.
 import browser
+import vectors { vec2 }
 import ./aim
 import ./outlook
+import ./picture/air { Air }
+import ./picture/easel
 import ./picture/paint
-import ./picture/scene { Scene, Timing }
+import ./picture/scene { Pitch, Scene, Timing }
+import ./picture/trails { Trail }
 import ./play
 import ./rules/grid { Cell }
 
 live shown = Scene {
   camp: outlook.camp,
-  guests: outlook.guests,
+  air: Air(outlook.forecast.wind, outlook.camp.site),
+  pitches: List.filled_by(outlook.guests.size, index => pitch_to_draw(index)),
   ghost: if aim.trial is :fits(_) { play.current.guests.size } else { none },
   misfit: if aim.trial is :refused(tent, _) { tent } else { none },
+}
+
+fn pitch_to_draw(index: Size) -> Pitch {
+  review = outlook.verdicts[index]
+  before = outlook.standing_verdicts.get(index) else review
+  Pitch {
+    tent: outlook.camp.site.tents[index],
+    camper: outlook.guests[index],
+    review,
+    trail: Trail(outlook.camp, index),
+    change: review.stars() - before.stars(),
+  }
 }
 
 fn pixels_wide(canvas: HTMLCanvasElement) -> F64 {
@@ -19,13 +36,13 @@ fn pixels_wide(canvas: HTMLCanvasElement) -> F64 {
 }
 
 fn animate(canvas: HTMLCanvasElement) {
-  var timing = Timing { now: 0.0, ages: [] }
+  var timing = Timing {}
   var last_frame = await Window.next_frame()
   loop {
     size = pixels_wide(canvas)
-    easel = scene.set_up(canvas, size, play.current.festival.field) else return
+    picture = easel.set_up(canvas, size, play.current.festival.field) else return
     while size == pixels_wide(canvas) {
-      easel.draw(@shown, timing)
+      picture.draw(@shown, timing)
       frame = await Window.next_frame()
       advance(edit timing, (frame - last_frame) / 1000.0)
       last_frame = frame
@@ -41,10 +58,7 @@ fn advance(edit timing: Timing, seconds: F64) {
 
 // The cell that's nearest the pointer. The canvas may be shown at any size.
 fn cell_under(event: PointerEvent) -> Cell {
-  scale = paint.width / event.width
-  x = (event.x * scale - paint.margin).to_int_clamped(0, grid.width - 1)
-  y = (event.y * scale - paint.margin).to_int_clamped(0, grid.height - 1)
-  y / grid.cell_size * grid.columns + x / grid.cell_size
+  paint.nearest_cell(vec2(event.x, event.y) * (paint.width / event.width) - paint.margin)
 }
 
 // A finger only aims, since it hides the tent. It pitches with the button.

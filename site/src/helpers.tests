@@ -31,3 +31,20 @@ pub fn color_at(tab: BrowserTab, x: Int, y: Int) -> (Int, Int, Int) {
 }
 
 pub fn field_name(tab: BrowserTab) -> Text { tab.name_of(css("#field")) }
+
+// A whole weekend on field 1. Each pitch is a column, a row and a number of quarter turns.
+const weekend = [
+  (4, 11, 2), (12, 12, 3), (11, 17, 1), (26, 11, 0), (28, 3, 1), (16, 18, 3),
+  (21, 20, 3), (18, 8, 0), (9, 9, 1), (13, 4, 3), (2, 3, 1), (21, 14, 1),
+  (16, 14, 3), (7, 18, 0), (29, 6, 1), (29, 19, 0), (4, 7, 1), (23, 4, 3),
+]
+
+// Pitches one day's tents. Each starts out facing the same way as the last.
+pub fn pitch_day(tab: BrowserTab, day: Int) {
+  for index in day * 6..day * 6 + 6 {
+    (column, row, turns) = weekend[index]
+    turned = if index == 0 { 0 } else { weekend[index - 1].2 }
+    for _ in 0..(turns - turned).floor_mod(4) { tab.click("Rotate") }
+    pitch_at(tab, column, row)
+  }
+}

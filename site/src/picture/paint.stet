@@ -17,6 +17,12 @@ pub const height = field_height + 2.0 * margin
 
 pub fn at(point: Point) -> Vector { vec2(F64(point.x), F64(point.y)) }
 
+pub fn nearest_cell(spot: Vector) -> grid.Cell {
+  column = spot.x.to_int_clamped(0, grid.width - 1) / grid.cell_size
+  row = spot.y.to_int_clamped(0, grid.height - 1) / grid.cell_size
+  row * grid.columns + column
+}
+
 pub fn toward(angle: F64) -> Vector { vec2(angle.cos(), angle.sin()) }
 
 pub fn across(direction: Vector) -> Vector { vec2(-direction.y, direction.x) }
@@ -30,6 +36,8 @@ pub fn scatter(index: Int, salt: Int) -> F64 {
 pub fn anywhere(index: Int, salt: Int) -> Vector {
   vec2(scatter(index, salt) * width, scatter(index, salt + 100) * height) - margin
 }
+
+pub fn clear(pen: Pen) { pen.clear_rect(-margin, -margin, width, height) }
 
 pub fn cover(pen: Pen, color: Str) {
   pen.fill_style = color

@@ -1,0 +1,33 @@
+import test_tabs
+import ./helpers { aim_at, color_at, open_game, pitch_at }
+
+with test_tabs
+
+test "the tap is drawn where the field has it" {
+  expect color_at(open_game(), 195, 118) == (0x55, 0xb1, 0xdd)
+}
+
+test "a peg turns gold once a neighbor shares it" {
+  tab = open_game()
+  pitch_at(tab, 4, 11)
+  expect color_at(tab, 90, 140) == (0xdf, 0xe5, 0xe8)
+  pitch_at(tab, 12, 12)
+  expect color_at(tab, 90, 140) == (0xff, 0xc9, 0x33)
+}
+
+test "a red mark shows where a camper steps over a rope" {
+  // The ropes on both sides of Priya's door run to the tree at (260, 180).
+  tab = open_game()
+  for name in ["Jun", "Wren", "Nell"] { tab.click("No room? Send {name} away") }
+  aim_at(tab, 26, 11)
+  expect color_at(tab, 251, 154) == (0xff, 0x4a, 0x3d)
+}
+
+test "shelter is shaded on the side away from the wind" {
+  tab = open_game()
+  aim_at(tab, 8, 15)
+  (west, east) = (color_at(tab, 235, 115).1, color_at(tab, 295, 115).1)
+  aim_at(tab, 26, 11)
+  expect color_at(tab, 235, 115).1 < west - 15
+  expect color_at(tab, 295, 115).1 == east
+}

@@ -1,0 +1,49 @@
+// Each camper's route to the tap, as a line on the ground.
+import browser
+import ../rules/camp { Camp }
+import ../rules/footpaths
+import ../rules/geometry { Line }
+import ../rules/grid
+import ./paint { Pen, Vector, at }
+
+pub const hazard_color = "#ff4a3d"
+
+// `hazards` are the places where it goes over a rope.
+pub data Trail { points: List<Vector>, hazards: List<Vector> }
+
+pub fn Trail.new(camp: Camp, tent: Size) -> Trail {
+  steps = camp.routes[tent].steps
+  var hazards = List<Vector>()
+  for step in steps {
+    path = footpaths.stride(step.from, step.to)
+    for rope in camp.ropes {
+      if rope.line() is some(line) and path.crosses(line) { hazards.push(meeting(path, line)) }
+    }
+  }
+
+  cells = steps.map(step => step.from) + [camp.site.field.tap]
+  Trail { points: cells.map(cell => at(grid.footing(cell))), hazards }
+}
+
+fn meeting(path: Line, rope: Line) -> Vector {
+  (before, after) = (F64(rope.side(path.from)), F64(rope.side(path.to)))
+  at(path.from).mix(at(path.to), before / (before - after))
+}
+
+// Where many people go the same way, the grass wears into a footpath.
+pub fn Trail.draw_worn(self, pen: Pen) { paint.line(pen, @points, 4.5, "rgb(238 222 165 / 0.17)") }
+
+pub fn Trail.draw_marked(self, pen: Pen, seconds: F64) {
+  pen.save()
+  pen.set_line_dash([0.01, 3.2])
+  pen.line_dash_offset = -seconds * 6.0
+  paint.line(pen, @points, 2.2, "rgb(30 40 60 / 0.6)")
+  paint.stroke(pen, 1.4, "white")
+  pen.restore()
+  for hazard in @hazards { draw_hazard(pen, hazard, 2.0) }
+}
+
+pub fn draw_hazard(pen: Pen, spot: Vector, radius: F64) {
+  paint.disc(pen, spot, radius, hazard_color)
+  paint.stroke(pen, radius * 0.3, "white")
+}
