@@ -55,3 +55,6 @@ h2 { font-size: 1.5rem; }
   main { grid-template-columns: minmax(0, 1fr); padding-inline: 0.5rem; }
   h1 { font-size: 1.5rem; }
 }
+
+.tally { display: grid; grid-template-columns: 1fr auto; gap: 0.35rem 1rem; }
+.tally dd { margin: 0; font-weight: bold; text-align: end; }

@@ -1,8 +1,9 @@
 import ./field_view { FieldView }
 import ./panel { Panel }
+import ./play
 
 view Page() {
-  <main class="light">
+  <main class={if play.current.is_dark() { "dark" } else { "light" }}>
     <header>
       <hgroup>
         <h1>"The Crowded Campsite"</h1>

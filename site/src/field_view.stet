@@ -17,6 +17,7 @@ live shown = Scene {
   pitches: List.filled_by(outlook.guests.size, index => pitch_to_draw(index)),
   ghost: if aim.trial is :fits(_) { play.current.guests.size } else { none },
   misfit: if aim.trial is :refused(tent, _) { tent } else { none },
+  is_dark: play.current.is_dark(),
 }
 
 fn pitch_to_draw(index: Size) -> Pitch {
@@ -44,16 +45,10 @@ fn animate(canvas: HTMLCanvasElement) {
     while size == pixels_wide(canvas) {
       picture.draw(@shown, timing)
       frame = await Window.next_frame()
-      advance(edit timing, (frame - last_frame) / 1000.0)
+      timing.advance(@shown, (frame - last_frame) / 1000.0)
       last_frame = frame
     }
   }
-}
-
-fn advance(edit timing: Timing, seconds: F64) {
-  timing.now += seconds
-  timing.ages =
-    List.filled_by(play.current.guests.size, i => (timing.ages.get(i) else 0.0) + seconds)
 }
 
 // The cell that's nearest the pointer. The canvas may be shown at any size.

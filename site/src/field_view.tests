@@ -18,7 +18,7 @@ test "a peg turns gold once a neighbor shares it" {
 test "a red mark shows where a camper steps over a rope" {
   // The ropes on both sides of Priya's door run to the tree at (260, 180).
   tab = open_game()
-  for name in ["Jun", "Wren", "Nell"] { tab.click("No room? Send {name} away") }
+  helpers.send_away(tab, 3)
   aim_at(tab, 26, 11)
   expect color_at(tab, 251, 154) == (0xff, 0x4a, 0x3d)
 }

@@ -23,6 +23,10 @@ pub fn pitch_at(tab: BrowserTab, column: Int, row: Int) {
   tab.pointer_up()
 }
 
+pub fn send_away(tab: BrowserTab, count: Int) {
+  for _ in 0..count { tab.click(css("button", showing: "No room?")) }
+}
+
 pub fn color_at(tab: BrowserTab, x: Int, y: Int) -> (Int, Int, Int) {
   wait(1s)
   (left, top) = to_pixels(tab, x, y)

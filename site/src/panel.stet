@@ -1,6 +1,7 @@
 // The panel beside the field: what to do now, who is waiting, and the weather.
 import icons { Icon }
 import ./aim
+import ./nightfall { Evening, Night }
 import ./outlook
 import ./play
 import ./rules/festival { Camper, arrivals_per_day }
@@ -12,7 +13,11 @@ pub view Panel() {
   <aside>
     <Forecast/>
     <section class="turn" tabindex="-1">
-      if aim.camper is some(camper) { <Arrival camper={camper}/> }
+      match play.current.phase {
+        :arrivals => if aim.camper is some(camper) { <Arrival camper={camper}/> }
+        :evening => <Evening/>
+        :night | :over => <Night/>
+      }
     </section>
     if play.current.queue().size > 1 { <Queue/> }
   </aside>

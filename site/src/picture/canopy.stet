@@ -37,7 +37,8 @@ table ridge(shape: Shape) -> (F64, F64) {
 }
 
 // `rise` runs from 0 on the ground to 1 at full height, and `lean` is how far the top is pushed.
-pub data Pose { hue: Int, rise: F64 = 1.0, lean: Vector = vec2(0.0, 0.0) }
+// `collapse` runs from 0 for a tent that's standing to 1 for a heap.
+pub data Pose { hue: Int, rise: F64, lean: Vector, collapse: F64, is_lit: Bool = false }
 
 data Model { tent: Tent, pose: Pose, center: Vector, forward: Vector }
 
@@ -45,7 +46,11 @@ data Model { tent: Tent, pose: Pose, center: Vector, forward: Vector }
 fn Model.lift(self, foot: Vector, level: Seam) -> Vector {
   (back, front) = ridge(@tent.shape)
   top = @center + @forward * (foot - @center).dot(@forward).clamp(back, front)
-  foot.mix(top, level.inward) + (@pose.lean / 15.0 - vec2(0.0, 0.16) * @pose.rise) * level.height
+  taut = foot.mix(top, level.inward)
+  crumple = paint.toward(taut.x * 1.7 + taut.y * 2.3) * 4.0 + (@center - taut) * 0.18
+  taut
+    + crumple * @pose.collapse
+    + (@pose.lean / 15.0 - vec2(0.0, 0.16) * @pose.rise) * level.height
 }
 
 pub fn draw(pen: Pen, tent: Tent, pose: Pose) {
@@ -62,10 +67,12 @@ pub fn draw(pen: Pen, tent: Tent, pose: Pose) {
   }
 
   for corner in corners {
-    pole = [corner] + seams(tent.shape).map(level => model.lift(corner, level))
+    pole = ([seam(0.0, 0.0)] + seams(tent.shape)).map(level => model.lift(corner, level))
     paint.line(pen, pole, 0.45, "hsl({pose.hue} 50% 20% / 0.4)")
   }
 
+  if pose.collapse > 0.0 { return }
+  if pose.is_lit { model.draw_lantern(pen) }
   model.draw_door(pen)
 }
 
@@ -86,6 +93,14 @@ fn Model.draw_panel(self, pen: Pen, left: Vector, right: Vector, lower: Seam, up
 }
 
 fn fabric(pose: Pose, sun: F64, is_pale: Bool) -> Text {
+  if pose.is_lit {
+    return if is_pale {
+      "hsl(32 90% {60.0 + 4.0 * sun}%)"
+    } else {
+      "hsl({pose.hue} 78% {40.0 + 6.0 * sun}%)"
+    }
+  }
+
   if is_pale {
     "hsl(42 55% {85.0 + 9.0 * sun}%)"
   } else {
@@ -93,12 +108,23 @@ fn fabric(pose: Pose, sun: F64, is_pale: Bool) -> Text {
   }
 }
 
+// The lantern hangs from the ridge, so its light swings as the tent leans.
+fn Model.draw_lantern(self, pen: Pen) {
+  radius = (at(@tent.outline.corners[0]) - @center).length()
+  paint.trace_path(pen, @tent.outline.corners.map(at))
+  pen.fill_style = paint.fade(pen, @center + @pose.lean * 1.5, radius, "255 225 140", 1.0)
+  pen.global_composite_operation = :screen
+  pen.fill()
+  pen.global_composite_operation = :source_over
+}
+
 fn Model.draw_door(self, pen: Pen) {
   sill = at(@tent.doormat) - @forward * 5.0
   side = paint.across(@forward)
   peak = sill - @forward * 6.0 + @pose.lean * 0.4 - vec2(0.0, 1.2) * @pose.rise
   paint.polygon(pen, [sill - side * 7.5, peak, sill + side * 7.5], fabric(@pose, 0.6, true))
-  paint.polygon(pen, [sill - side * 4.5, peak, sill + side * 4.5], "hsl({@pose.hue} 40% 16%)")
+  inside = if @pose.is_lit { "#fff3c4" } else { "#2c2230" }
+  paint.polygon(pen, [sill - side * 4.5, peak, sill + side * 4.5], inside)
 }
 
 // Draws what lies on the ground: the tent's shadow and its doormat.

@@ -4,16 +4,17 @@ import vectors { vec2 }
 import ../rules/field { Field }
 import ../rules/tents { Tent }
 import ./badges
-import ./canopy
+import ./canopy { Pose }
 import ./ground
+import ./night
 import ./paint { Pen, at }
 import ./ropes
 import ./scene { Scene, Timing }
 import ./scenery
 import ./trails
 
-// The canvas and its layers. `shade` is tiny, so that it blurs as it's stretched to fit.
-pub type Easel { pen: Pen, backdrop: Pen, shade: Pen }
+// The canvas and its layers. `shade` and `light` are small, and blur as they're stretched to fit.
+pub type Easel { pen: Pen, backdrop: Pen, shade: Pen, light: Pen }
 
 pub fn set_up(canvas: HTMLCanvasElement, pixels_wide: F64, field: Field) -> Easel? {
   backdrop = try paint.layer(pixels_wide)
@@ -21,7 +22,8 @@ pub fn set_up(canvas: HTMLCanvasElement, pixels_wide: F64, field: Field) -> Ease
   Easel {
     pen: try paint.fit(canvas, pixels_wide),
     backdrop,
-    shade: try paint.layer(paint.width / 2.0),
+    shade: try paint.layer(paint.width / 8.0),
+    light: try paint.layer(paint.width),
   }
 }
 
@@ -30,8 +32,39 @@ pub fn Easel.draw(self, scene: Scene, timing: Timing) {
   draw_ropes(@pen, scene, timing)
   draw_scenery(@pen, scene, timing)
   draw_tents(@pen, scene, timing)
-  scene.air.draw_streaks(@pen, timing.now, 0.7)
-  draw_notes(@pen, scene, timing)
+  if timing.darkness > 0.0 { @draw_night(scene, timing) }
+  scene.air.draw_streaks(@pen, timing.now, 0.7 - 0.35 * timing.darkness)
+  if not scene.is_dark { draw_notes(@pen, scene, timing) }
+}
+
+// Darkens the daytime picture, and adds whatever shines.
+fn Easel.draw_night(self, scene: Scene, timing: Timing) {
+  night.draw_light(@light, scene, timing)
+  @pen.global_alpha = timing.darkness
+  @pen.global_composite_operation = :multiply
+  paint.overlay(@pen, @light)
+  @pen.global_composite_operation = :source_over
+  draw_straining_ropes(@pen, scene, timing)
+  night.draw_traces(@pen, scene, timing)
+  night.draw_walkers(@pen, scene, timing)
+  night.draw_fairy_lights(@pen, timing.now)
+  for index, pitch in scene.pitches {
+    pose = Pose { ..scene.pose(index, timing), is_lit: true }
+    @pen.global_alpha = timing.darkness * (1.0 - 0.8 * pose.collapse)
+    canopy.draw(@pen, pitch.tent, pose)
+  }
+
+  @pen.global_alpha = 1
+}
+
+// A rope hums, and turns from moonlit blue to hot orange, as it nears its limit.
+fn draw_straining_ropes(pen: Pen, scene: Scene, timing: Timing) {
+  for index, rope in scene.camp.ropes {
+    if scene.collapse(rope.eyelet.tent, timing) > 0.0 { continue }
+    tension = scene.tension(rope)
+    hum = tension * tension * 0.7 * (timing.now * 38.0 + F64(index)).sin()
+    ropes.draw_rope(pen, rope, 1.0, hum, ropes.color_at_night(tension))
+  }
 }
 
 fn Easel.draw_ground(self, scene: Scene, timing: Timing) {
@@ -41,6 +74,7 @@ fn Easel.draw_ground(self, scene: Scene, timing: Timing) {
   paint.overlay(@pen, @shade)
   for pitch in scene.pitches { pitch.trail.draw_worn(@pen) }
   scene.air.draw_grass(@pen, timing.now)
+  ground.draw_tap(@pen, at(scene.camp.site.field.paving.center()))
   for index, pitch in scene.pitches {
     canopy.draw_footprint(@pen, pitch.tent, scene.pose(index, timing))
   }
@@ -49,7 +83,8 @@ fn Easel.draw_ground(self, scene: Scene, timing: Timing) {
 fn draw_ropes(pen: Pen, scene: Scene, timing: Timing) {
   for index, rope in scene.camp.ropes {
     thrown = timing.progress(rope.eyelet.tent, 0.05 * F64(index % 4))
-    ropes.draw_rope(pen, rope, thrown, 5.0 * (1.0 - thrown), ropes.rope_color)
+    slack = 5.0 * (1.0 - thrown) + 2.0 * scene.collapse(rope.eyelet.tent, timing)
+    ropes.draw_rope(pen, rope, thrown, slack, ropes.rope_color)
   }
 
   for rope in scene.camp.ropes { ropes.draw_peg(pen, scene.camp, rope) }
@@ -64,7 +99,12 @@ fn draw_scenery(pen: Pen, scene: Scene, timing: Timing) {
 }
 
 fn draw_tents(pen: Pen, scene: Scene, timing: Timing) {
-  for index, pitch in scene.pitches { canopy.draw(pen, pitch.tent, scene.pose(index, timing)) }
+  for index, pitch in scene.pitches {
+    pose = scene.pose(index, timing)
+
+    // In full darkness, a standing tent is hidden by its glowing self.
+    if timing.darkness < 1.0 or pose.collapse > 0.0 { canopy.draw(pen, pitch.tent, pose) }
+  }
 }
 
 // Draws what helps the player to plan, over the top of the camp itself.

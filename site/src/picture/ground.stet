@@ -17,7 +17,6 @@ pub fn draw(pen: Pen, field: Field) {
   draw_puddles_and_cracks(pen, field)
   pen.restore()
   draw_long_grass(pen)
-  draw_tap(pen, at(field.paving.center()))
   draw_fence(pen)
 }
 
@@ -100,7 +99,7 @@ fn draw_long_grass(pen: Pen) {
   }
 }
 
-fn draw_tap(pen: Pen, center: Vector) {
+pub fn draw_tap(pen: Pen, center: Vector) {
   for i in 0..9 {
     corner = center + vec2(F64(i % 3), F64(i / 3)) * 10.0 - 14.6
     pen.begin_path()

@@ -74,6 +74,19 @@ pub fn disc(pen: Pen, center: Vector, radius: F64, color: Str) {
   pen.fill()
 }
 
+// A color that fades out away from a center. `rgb` is three numbers, such as "255 200 0".
+pub fn fade(pen: Pen, center: Vector, radius: F64, rgb: Str, opacity: F64) -> CanvasGradient {
+  gradient = pen.create_radial_gradient(center.x, center.y, 0, center.x, center.y, radius)
+  gradient.add_color_stop(0, "rgb({rgb} / {opacity.to_fixed(2)})")
+  gradient.add_color_stop(1, "rgb({rgb} / 0)")
+  gradient
+}
+
+pub fn glow(pen: Pen, center: Vector, radius: F64, rgb: Str, opacity: F64) {
+  pen.fill_style = fade(pen, center, radius, rgb, opacity)
+  pen.fill_rect(center.x - radius, center.y - radius, 2.0 * radius, 2.0 * radius)
+}
+
 // Sizes a canvas for the whole picture, and returns a pen that draws on it in the field's units.
 pub fn fit(canvas: HTMLCanvasElement, pixels_wide: F64) -> Pen? {
   canvas.width = pixels_wide.round().to_int_clamped(1, 4096)

@@ -7,6 +7,16 @@ import ./paint { Pen, Vector, at }
 pub const rope_color = "#fffaea"
 pub const shared_peg_color = "#ffc933"
 
+pub fn color_at_night(tension: F64) -> Str {
+  if tension > 0.75 {
+    "#ff8a4d"
+  } else if tension > 0.5 {
+    "#f5c26b"
+  } else {
+    "rgb(190 205 255 / 0.3)"
+  }
+}
+
 // `thrown` is how much of the way the rope has got, and `slack` is how far its middle is off line.
 pub fn draw_rope(pen: Pen, rope: Rope, thrown: F64, slack: F64, color: Str) {
   corner = at(rope.eyelet.corner)

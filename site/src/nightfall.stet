@@ -1,0 +1,40 @@
+// What the panel shows once the day's tents are up.
+import icons { Icon }
+import ./outlook
+import ./play
+import ./rules/reviews { Sleep, total_stars }
+
+pub view Evening() {
+  <hgroup>
+    <p>"{play.current.today().name} evening"</p>
+    <h2>"The gate is shut"</h2>
+  </hgroup>
+  <p>
+    "As it stands, the camp would earn {total_stars(outlook.verdicts).with_noun("star", "stars")} on {outlook.forecast.name} night."
+  </p>
+  <button class="primary" on.click={play.make(:nightfall)}>
+    <Icon name={icons.moon}/>"Let night fall"
+  </button>
+}
+
+pub view Night() {
+  <hgroup role="status">
+    <p>"{play.current.today().name} night"</p>
+    <h2>"{total_stars(outlook.verdicts).with_noun("star", "stars")} tonight"</h2>
+  </hgroup>
+  <dl class="tally">
+    for sleep in Sleep.all {
+      <dt>{sleep.label}</dt>
+      <dd class="sleep-{sleep.name}">
+        {outlook.verdicts.count(review => review.sleep() == sleep)}
+      </dd>
+    }
+    <dt>"Ropes to step over"</dt>
+    <dd>{outlook.verdicts.sum(review => Int(review.ropes))}</dd>
+  </dl>
+  if play.current.phase == :night {
+    <button class="primary" on.click={play.make(:morning)}>
+      <Icon name={icons.sunrise}/>"Sleep until morning"
+    </button>
+  }
+}

@@ -1,0 +1,66 @@
+import test_tabs { BrowserTab, css, wait }
+import ./helpers { color_at, field_name, open_game, pitch_at, send_away }
+
+with test_tabs
+
+fn brightness(tab: BrowserTab, x: Int, y: Int) -> Int {
+  (red, green, blue) = color_at(tab, x, y)
+  (red + green + blue) / 3
+}
+
+// Jun is snug by the clay. Wren is in the northwest corner, where a pull of 6 beats two pegs in
+// grass.
+fn friday_evening() -> BrowserTab {
+  tab = open_game()
+  pitch_at(tab, 19, 4)
+  for _ in 0..3 { tab.click("Rotate") }
+  pitch_at(tab, 0, 0)
+  send_away(tab, 4)
+  tab
+}
+
+test "the night gives the stars that the evening promised" {
+  tab = friday_evening()
+  expect tab.is_visible("As it stands, the camp would earn 5 stars on Friday night.")
+  tab.click("Let night fall")
+  expect tab.is_visible("5 stars tonight")
+  expect tab.texts(css(".tally")) == ["Snug 1 Flapping 0 Blown flat 1 Ropes to step over 0"]
+}
+
+test "the night has its own wind, whichever forecast was showing" {
+  tab = friday_evening()
+  tab.click("Sunday: gale from the south")
+  expect tab.is_visible("As it stands, the camp would earn 0 stars on Sunday night.")
+  tab.click("Let night fall")
+  expect tab.is_visible("5 stars tonight")
+  tab.click("Sleep until morning")
+  expect tab.attribute("Saturday: gusts from the southeast", "aria-pressed") == "true"
+}
+
+test "at night the field is dark, a standing tent glows and a flattened one doesn't" {
+  set_time_limit(2m)
+  tab = friday_evening()
+  expect brightness(tab, 30, 90) > 100
+  tab.click("Let night fall")
+  wait(4s)
+  expect brightness(tab, 30, 90) < 50
+  expect brightness(tab, 195, 42) > 190
+  expect brightness(tab, 20, 15) < 100
+}
+
+test "no tent can be pitched until morning" {
+  tab = friday_evening()
+  pitch_at(tab, 12, 12)
+  tab.click("Let night fall")
+  pitch_at(tab, 11, 12)
+  expect field_name(tab) == "The field, with 2 tents"
+  tab.click("Sleep until morning")
+  pitch_at(tab, 10, 12)
+  expect field_name(tab) == "The field, with 3 tents"
+}
+
+test "a double click doesn't skip the night" {
+  tab = friday_evening()
+  tab.double_click("Let night fall")
+  expect tab.is_visible("Friday night")
+}
