@@ -33,7 +33,10 @@ main > header {
 }
 
 h1 { font-size: 1.9rem; line-height: 1.1; }
-h2 { font-size: 1.5rem; }
+h2 { font-family: var(--font-heading); font-size: 1.5rem; }
+
+.toolbar { display: flex; flex-wrap: wrap; align-items: center; }
+.toolbar output { margin-inline-end: 0.75rem; font-size: 1.3rem; font-weight: bold; }
 
 #field {
   display: block;

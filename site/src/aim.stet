@@ -6,15 +6,14 @@ import ./rules/tents { Placement, QuarterTurns, Tent }
 
 pub type Trial = idle | fits(Camp) | refused(Tent, Obstacle)
 
-// The first tent is offered on open grass.
 const first_cell = 7 * grid.columns + 13
 
 var cell: Cell = first_cell
 var turns: QuarterTurns = 0
 
-// Just after a tent is pitched, the next one would be right on top of it. So it isn't shown until
-// the player aims somewhere else.
-var is_resting = false
+// Each tent starts out right on top of the last one. That's no mistake of the player's, so it isn't
+// shown as refused until they've moved it.
+var has_aimed = false
 
 pub live camper = play.current.queue().first()
 live middle = @camper.map(next => tents.nearest_inside(next.shape, @cell, @turns)) else @cell
@@ -23,22 +22,27 @@ pub live trial = try_out()
 
 fn try_out() -> Trial {
   next = @camper else return :idle
-  if @is_resting { return :idle }
   tent = Tent(next.shape, @placement)
-  :fits(play.current.camp.with_tent(tent) catch obstacle { return :refused(tent, obstacle) })
+  tried = play.current.camp.with_tent(tent) catch obstacle {
+    return if @has_aimed { :refused(tent, obstacle) } else { :idle }
+  }
+
+  :fits(tried)
 }
 
 pub fn point_at(target: Cell) {
   if target == @cell { return }
   @cell = target
-  @is_resting = false
+  @has_aimed = true
 }
 
 pub fn turn() {
   @turns = (@turns + 1) % 4
-  @is_resting = false
+  @has_aimed = true
 }
 
 pub fn pitch() {
-  if @trial is :fits(_) and play.make(:pitch(@placement)) { @is_resting = true }
+  if @trial is :fits(_) and play.make(:pitch(@placement)) { @has_aimed = false }
 }
+
+pub fn reset() { (@cell, @turns, @has_aimed) = (first_cell, 0, false) }

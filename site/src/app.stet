@@ -1,6 +1,7 @@
 import ./field_view { FieldView }
 import ./panel { Panel }
 import ./play
+import ./toolbar { Toolbar }
 
 view Page() {
   <main class={if play.current.is_dark() { "dark" } else { "light" }}>
@@ -9,6 +10,7 @@ view Page() {
         <h1>"The Crowded Campsite"</h1>
         <p>"Huddle the tents against the wind, but don’t rope off the tap."</p>
       </hgroup>
+      <Toolbar/>
     </header>
     <div class="stage"><FieldView/></div>
     <Panel/>

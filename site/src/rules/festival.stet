@@ -7,7 +7,7 @@ import ./wind { Force, Wind }
 
 // A field's number decides its whole festival, so that two people can play the same one.
 pub const field_count = 9999
-pub type FieldNumber = Int where 1 <= it <= field_count
+pub type FieldNumber = Int where 1 <= it <= field_count, "Choose a field from 1 to 9999."
 
 pub const arrivals_per_day = 6
 

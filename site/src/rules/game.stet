@@ -1,5 +1,6 @@
 // A weekend in progress. It's worked out from the field's number and the player's moves, so those
 // are all that has to be saved, and Undo only has to drop the last move.
+import json { Json }
 import ./camp { Camp }
 import ./festival { Camper, Day, Festival, FieldNumber, arrivals_per_day }
 import ./reviews
@@ -7,6 +8,7 @@ import ./site { Site }
 import ./tents { Placement, Tent }
 
 pub type Move = pitch(Placement) | turn_away | nightfall | morning
+pub Move is Json
 
 // It's evening once the day's campers are all dealt with, and the weekend is over on its last
 // night.

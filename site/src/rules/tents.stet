@@ -1,4 +1,5 @@
 // The shapes of tent, and the ground that one takes up once it's placed.
+import json { Json }
 import ./geometry { Outline, Point }
 import ./grid { Cell, cell_size }
 
@@ -27,7 +28,7 @@ pub type Column = Int where 0 <= it <= grid.columns
 pub type Row = Int where 0 <= it <= grid.rows
 pub type QuarterTurns = Int where 0 <= it <= 3
 
-pub data Placement { column: Column, row: Row, turns: QuarterTurns = 0 }
+pub data Placement is Json { column: Column, row: Row, turns: QuarterTurns = 0 }
 
 // The placement that puts a tent's middle over this cell, so that it turns on the spot.
 pub fn Placement.over(cell: Cell, turns: QuarterTurns) -> Placement {

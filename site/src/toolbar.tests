@@ -1,0 +1,60 @@
+import test_tabs { css, open_blank_tab }
+import ./helpers { field_name, open_game, pitch_at, send_away }
+
+with test_tabs
+
+test "Undo takes back pitches and refusals one at a time, even after a reload" {
+  tab = open_game()
+  expect tab.is_disabled("Undo")
+  pitch_at(tab, 13, 7)
+  send_away(tab, 1)
+  tab.reload()
+  tab.click("Undo")
+  expect tab.is_visible("Wren’s ridge tent") and field_name(tab) == "The field, with 1 tent"
+  tab.click("Undo")
+  expect tab.is_visible("Jun’s dome") and field_name(tab) == "The field, with 0 tents"
+}
+
+test "a night can't be undone" {
+  tab = open_game()
+  send_away(tab, 6)
+  expect tab.is_enabled("Undo")
+  tab.click("Let night fall")
+  expect tab.is_disabled("Undo")
+  tab.click("Sleep until morning")
+  expect tab.is_disabled("Undo")
+}
+
+test "the camp is cleared only once a real field is chosen and started" {
+  tab = open_game()
+  pitch_at(tab, 13, 7)
+  tab.click("Field 1")
+  expect tab.is_visible("Starting again clears the camp that you’re pitching.")
+  for mistake in ["", "0", "10000", "two"] {
+    tab.type("Field number", mistake)
+    expect tab.is_disabled("Start")
+  }
+
+  tab.click("Cancel")
+  expect field_name(tab) == "The field, with 1 tent"
+  tab.click("Field 1")
+  tab.type("Field number", "42")
+  tab.click("Start")
+  expect tab.is_visible("Field 42") and field_name(tab) == "The field, with 0 tents"
+}
+
+test "two tabs play the same game" {
+  (first, second) = (open_game(), open_game())
+  first.click("Pitch here")
+  expect second.is_visible("Wren’s ridge tent") and second.is_disabled("Pitch here")
+  pitch_at(second, 26, 11)
+  expect field_name(first) == "The field, with 2 tents"
+}
+
+test "a damaged save starts a fresh game" {
+  tab = open_blank_tab()
+  tab.store(:local, "weekend", each("nonsense", `{"field":1,"moves":["morning"]}`))
+  tab.visit("/")
+  tab.click("Pitch here")
+  expect tab.texts(css(".turn h2")) == ["Wren’s ridge tent"]
+}
