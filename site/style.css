@@ -61,3 +61,16 @@ h2 { font-family: var(--font-heading); font-size: 1.5rem; }
 
 .tally { display: grid; grid-template-columns: 1fr auto; gap: 0.35rem 1rem; }
 .tally dd { margin: 0; font-weight: bold; text-align: end; }
+
+.overheard { margin: 0.5rem 1rem 0; }
+.aside-note { margin-inline: 1rem; }
+
+.overheard blockquote {
+  margin: 0 0 0.3rem;
+  padding: 0;
+  border: none;
+  color: inherit;
+  font: italic 1.3rem / 1.3 var(--font-heading);
+}
+
+.guest-book { display: grid; grid-column: 1 / -1; gap: 0.5rem; margin-top: 1rem; }

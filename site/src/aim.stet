@@ -20,6 +20,13 @@ live middle = @camper.map(next => tents.nearest_inside(next.shape, @cell, @turns
 live placement = Placement.over(@middle, @turns)
 pub live trial = try_out()
 
+// When there's no tent to pitch, pointing at one singles out its camper.
+pub live spotlight = if @camper is none and @has_aimed {
+  play.current.camp.site.tents.find_where(tent => tent.outline.covers(grid.middle(@cell)))
+} else {
+  none
+}
+
 fn try_out() -> Trial {
   next = @camper else return :idle
   tent = Tent(next.shape, @placement)

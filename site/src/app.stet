@@ -1,4 +1,5 @@
 import ./field_view { FieldView }
+import ./guest_book { GuestBook }
 import ./panel { Panel }
 import ./play
 import ./toolbar { Toolbar }
@@ -14,5 +15,6 @@ view Page() {
     </header>
     <div class="stage"><FieldView/></div>
     <Panel/>
+    <GuestBook/>
   </main>
 }

@@ -17,6 +17,7 @@ live shown = Scene {
   pitches: List.filled_by(outlook.guests.size, index => pitch_to_draw(index)),
   ghost: if aim.trial is :fits(_) { play.current.guests.size } else { none },
   misfit: if aim.trial is :refused(tent, _) { tent } else { none },
+  spotlight: aim.spotlight,
   is_dark: play.current.is_dark(),
 }
 

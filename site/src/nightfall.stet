@@ -1,6 +1,9 @@
 // What the panel shows once the day's tents are up.
 import icons { Icon }
+import ./aim
 import ./outlook
+import ./panel { StarRow }
+import ./words
 import ./play
 import ./rules/reviews { Sleep, total_stars }
 
@@ -37,4 +40,21 @@ pub view Night() {
       <Icon name={icons.sunrise}/>"Sleep until morning"
     </button>
   }
+}
+
+// A word from whoever the player is pointing at, or else from the least happy camper.
+pub view Overheard() {
+  fewest = outlook.verdicts.map(review => review.stars()).min()
+  index =
+    aim.spotlight else outlook.verdicts.find_where(review => review.stars() == fewest) else return
+
+  <figure class="overheard">
+    <blockquote>"“{words.remark(outlook.verdicts[index], index + play.current.day)}”"</blockquote>
+    <figcaption>
+      "{outlook.guests[index].name} "<StarRow stars={outlook.verdicts[index].stars()}/>
+    </figcaption>
+  </figure>
+  <small class="muted aside-note">
+    "Point at a tent to hear from its camper, and follow their route."
+  </small>
 }

@@ -64,3 +64,13 @@ test "a double click doesn't skip the night" {
   tab.double_click("Let night fall")
   expect tab.is_visible("Friday night")
 }
+
+test "the least happy camper speaks, until the player points at another" {
+  set_time_limit(2m)
+  tab = friday_evening()
+  tab.click("Let night fall")
+  expect tab.texts(css("figcaption")) == ["Wren ☆☆☆☆☆"]
+  helpers.aim_at(tab, 19, 4)
+  expect tab.texts(css("figure"))
+    == ["“Was it windy? I never noticed. An easy stroll to the tap.” Jun ★★★★★"]
+}

@@ -1,11 +1,11 @@
 // The panel beside the field: what to do now, who is waiting, and the weather.
 import icons { Icon }
 import ./aim
-import ./nightfall { Evening, Night }
+import ./nightfall { Evening, Night, Overheard }
 import ./outlook
 import ./play
 import ./rules/festival { Camper, arrivals_per_day }
-import ./rules/reviews { Review }
+import ./rules/reviews { Review, Stars }
 import ./rules/tents { Placement, Tent }
 import ./words
 
@@ -20,6 +20,7 @@ pub view Panel() {
       }
     </section>
     if play.current.queue().size > 1 { <Queue/> }
+    if play.current.is_dark() { <Overheard/> }
   </aside>
 }
 
@@ -72,9 +73,7 @@ view Arrival(camper: Camper) {
 view Prospect(review: Review) {
   <dl>
     <dt>"On {outlook.forecast.name}"</dt>
-    <dd class="stars" role="img" aria-label={review.stars().with_noun("star", "stars")}>
-      {words.star_row(review.stars())}
-    </dd>
+    <dd><StarRow stars={review.stars()}/></dd>
     <dt>"In the wind"</dt>
     <dd>
       <b class="sleep-{review.sleep().name}">{review.sleep().label}</b>
@@ -92,6 +91,12 @@ view Prospect(review: Review) {
       </b>
     </dd>
   </dl>
+}
+
+pub view StarRow(stars: Stars) {
+  <span class="stars" role="img" aria-label={stars.with_noun("star", "stars")}>
+    {words.star_row(stars)}
+  </span>
 }
 
 view Queue() {

@@ -5,9 +5,10 @@ import ./rules/festival { FieldNumber }
 import ./rules/game { Game, Move }
 
 data Weekend is Json { field: FieldNumber = 1, moves: List<Move> = [] }
+data Bests is Json { stars_by_field: Map<Int, Int> = Map() }
 
 live saved = storage.slot("weekend", Weekend {})
-live bests = storage.slot("bests", Map<Int, Int>())
+live bests = storage.slot("bests", Bests {})
 
 // A save whose moves aren't legal, which has been edited by hand, starts again from Friday.
 live resumed = replay(@saved.value)
@@ -19,10 +20,14 @@ pub live current = @resumed
   else replay(Weekend { field: @field_number })
   else panic("an empty field is always legal")
 
-pub live best = @bests.value.get(@field_number)
+pub live best = @bests.value.stars_by_field.get(@field_number)
 
 // What's done can be undone until night falls.
 pub live can_undo = @moves.last() is some(:pitch(_) | :turn_away)
+
+fn Bests.record(edit self, field: FieldNumber, stars: Int) {
+  @stars_by_field[field] = max(stars, @stars_by_field.get(field) else 0)
+}
 
 fn replay(weekend: Weekend) -> Game? {
   Game(weekend.field, weekend.moves) catch _ { return none }
@@ -33,9 +38,7 @@ pub fn make(move: Move) -> ignorable Bool {
   weekend = Weekend { field: @field_number, moves: @moves + [move] }
   after = replay(weekend) else return false
   @saved.set(weekend)
-  if after.phase == :over {
-    @bests.change(it => it[weekend.field] = max(after.stars(), it.get(weekend.field) else 0))
-  }
+  if after.phase == :over { @bests.change(it => it.record(weekend.field, after.stars())) }
 
   true
 }

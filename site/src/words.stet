@@ -2,7 +2,7 @@
 import ./rules/camp { Obstacle }
 import ./rules/festival { Camper }
 import ./rules/geometry { units_per_meter }
-import ./rules/reviews { Stars, most_stars }
+import ./rules/reviews { Review, Stars, most_stars }
 
 pub fn star_row(stars: Stars) -> Text { "★".repeat(stars) + "☆".repeat(most_stars - stars) }
 
@@ -29,6 +29,42 @@ pub fn refusal(obstacle: Obstacle, guests: [Camper]) -> Text {
     :walled_in(_) => "There’s no way to the tap from that door. Try rotating the tent."
   }
 }
+
+// What a camper says about their night. `voice` picks among the ways of saying it.
+pub fn remark(review: Review, voice: Size) -> Text {
+  on_sleep = match review.sleep() {
+    :snug => [
+      "Was it windy? I never noticed.",
+      "Slept like a log.",
+      "So cozy that I missed the band.",
+    ]
+    :flapping => [
+      "Like sleeping inside a drum.",
+      "The canvas slapped me all night.",
+      "I sat up holding the pole.",
+    ]
+    :flattened => [
+      "My tent is now a blanket.",
+      "A lovely view of the stars, suddenly.",
+      "I woke up wearing the tent.",
+    ]
+  }
+
+  "{on_sleep[voice % 3]} {remark_on_walk(review)}"
+}
+
+fn remark_on_walk(review: Review) -> Text {
+  match review.ropes {
+    0 if review.length > 15 * units_per_meter => "It’s a hike to the tap, but a safe one."
+    0 => "An easy stroll to the tap."
+    1 => "Stubbed my toe on the way to the tap."
+    2 | 3 => "Spilled half my water on the ropes."
+    else => "I counted {review.ropes} ropes with my shins."
+  }
+}
+
+expect remark(Review { hold: 2, pull: 9, ropes: 4, length: 0 }, 3)
+  == "My tent is now a blanket. I counted 4 ropes with my shins."
 
 expect [2, 0, -1].map(gain) == ["Gain 2 stars", "No change", "Lose 1 star"]
 expect meters(34) == "1.7 m"

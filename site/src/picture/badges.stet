@@ -7,7 +7,7 @@ pub fn draw(pen: Pen, center: Vector, text: Str, change: Int) {
   // On a small screen a label takes up more of the field, so that it can still be read.
   size = max(4.8, 9.5 * paint.width / F64(max(pen.canvas.client_width, 1)))
   (label, color) = match change {
-    0 => ("{text}", "rgb(28 30 44 / 0.78)")
+    0 => ("{text}", "#2b2c3f")
     _ if change > 0 => ("{text} +{change}", "#17803c")
     else => ("{text} −{-change}", "#c8271b")
   }

@@ -9,7 +9,7 @@ import ./ground
 import ./night
 import ./paint { Pen, at }
 import ./ropes
-import ./scene { Scene, Timing }
+import ./scene { Pitch, Scene, Timing }
 import ./scenery
 import ./trails
 
@@ -35,6 +35,7 @@ pub fn Easel.draw(self, scene: Scene, timing: Timing) {
   if timing.darkness > 0.0 { @draw_night(scene, timing) }
   scene.air.draw_streaks(@pen, timing.now, 0.7 - 0.35 * timing.darkness)
   if not scene.is_dark { draw_notes(@pen, scene, timing) }
+  if scene.spotlight is some(index) { draw_spotlight(@pen, scene.pitches[index], timing.now) }
 }
 
 // Darkens the daytime picture, and adds whatever shines.
@@ -126,6 +127,16 @@ fn draw_notes(pen: Pen, scene: Scene, timing: Timing) {
     draw_held(pen, tent, "rgb(220 40 30 / 0.45)", timing.now)
     paint.disc(pen, at(tent.doormat), 2.0, "white")
   }
+}
+
+fn draw_spotlight(pen: Pen, pitch: Pitch, seconds: F64) {
+  pitch.trail.draw_marked(pen, seconds)
+  badges.draw(
+    pen,
+    at(pitch.tent.outline.center()),
+    "{pitch.camper.name} {pitch.review.stars()}★",
+    0,
+  )
 }
 
 fn draw_held(pen: Pen, tent: Tent, tint: Str, seconds: F64) {

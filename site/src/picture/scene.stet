@@ -14,13 +14,14 @@ import ./walkers { Walker }
 pub data Pitch { tent: Tent, camper: Camper, review: Review, trail: Trail, change: Int }
 
 // `ghost` is the number of a tent that's only being tried out, and `misfit` is a tent that's being
-// held where it can't stand.
+// held where it can't stand. `spotlight` is the number of a tent whose route is picked out.
 pub data Scene {
   camp: Camp,
   air: Air,
   pitches: List<Pitch>,
   ghost: Size?,
   misfit: Tent?,
+  spotlight: Size?,
   is_dark: Bool,
 }
 

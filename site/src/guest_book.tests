@@ -1,0 +1,15 @@
+import test_tabs { css }
+import ./helpers { aim_at, open_game, pitch_at }
+
+with test_tabs
+
+test "the guest book lists the tents that are standing, and not the one being tried" {
+  tab = open_game()
+  expect tab.is_visible("Nobody has pitched a tent yet.")
+  pitch_at(tab, 19, 4)
+  aim_at(tab, 10, 15)
+  expect tab.texts(css("tbody tr")) == ["Jun’s dome Snug 8 16 0 2.5 m ★★★★★"]
+  tab.click("Sunday: gale from the south")
+  expect tab.is_visible("Guest book for Sunday night")
+  expect tab.texts(css("tbody tr")) == ["Jun’s dome Blown flat 20 16 0 2.5 m ☆☆☆☆☆"]
+}
