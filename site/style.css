@@ -62,6 +62,9 @@ h2 { font-family: var(--font-heading); font-size: 1.5rem; }
 .tally { display: grid; grid-template-columns: 1fr auto; gap: 0.35rem 1rem; }
 .tally dd { margin: 0; font-weight: bold; text-align: end; }
 
+.finale { padding-top: 0.75rem; border-top: 1px solid #3a4168; }
+.finale h2 { color: var(--gold); }
+
 .overheard { margin: 0.5rem 1rem 0; }
 .aside-note { margin-inline: 1rem; }
 

@@ -41,9 +41,10 @@ fn animate(canvas: HTMLCanvasElement) {
   var timing = Timing {}
   var last_frame = await Window.next_frame()
   loop {
-    size = pixels_wide(canvas)
+    // The backdrop is painted again only for a new size or a new field.
+    (size, number) = (pixels_wide(canvas), play.field_number)
     picture = easel.set_up(canvas, size, play.current.festival.field) else return
-    while size == pixels_wide(canvas) {
+    while size == pixels_wide(canvas) and number == play.field_number {
       picture.draw(@shown, timing)
       frame = await Window.next_frame()
       timing.advance(@shown, (frame - last_frame) / 1000.0)

@@ -1,6 +1,7 @@
 // What the panel shows once the day's tents are up.
 import icons { Icon }
 import ./aim
+import ./finale { Finale }
 import ./outlook
 import ./panel { StarRow }
 import ./words
@@ -39,6 +40,8 @@ pub view Night() {
     <button class="primary" on.click={play.make(:morning)}>
       <Icon name={icons.sunrise}/>"Sleep until morning"
     </button>
+  } else {
+    <Finale/>
   }
 }
 

@@ -14,20 +14,21 @@ aside {
   display: grid;
   grid-template-columns: auto auto;
   gap: 0.15rem 0.3rem;
-  justify-content: center;
+  place-content: start center;
   height: auto;
   padding: 0.5rem 0.25rem;
   background: none;
   box-shadow: inset 0 0 0 1px light-dark(#dbcfb2, #333a5e);
+  opacity: 1;
 }
 
 .forecast button[aria-pressed="true"] {
   background: var(--paper);
   box-shadow: inset 0 0 0 2px var(--primary);
-  opacity: 1;
 }
 
 .forecast b { grid-column: span 2; }
+.earned { color: var(--gold); }
 .vane { display: flex; }
 
 .turn {

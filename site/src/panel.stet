@@ -38,6 +38,7 @@ view Forecast() {
           <Icon name={icons.move_down}/>
         </span>
         <small>{day.wind.force.label}</small>
+        if play.current.nights.get(index) is some(stars) { <b class="earned">"★ {stars}"</b> }
       </button>
     }
   </div>

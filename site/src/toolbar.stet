@@ -8,9 +8,7 @@ import ./rules/festival { FieldNumber, field_count }
 
 var is_choosing_field = false
 
-pub fn choose_field() { @is_choosing_field = true }
-
-fn start(field: FieldNumber) {
+pub fn start(field: FieldNumber) {
   play.start(field)
   aim.reset()
   outlook.look_at(0)
@@ -25,7 +23,7 @@ pub view Toolbar() {
     <button class="ghost" disabled={not play.can_undo} on.click={play.undo()}>
       <Icon name={icons.undo_2}/>"Undo"
     </button>
-    <button class="ghost" on.click={choose_field()}>
+    <button class="ghost" on.click={@is_choosing_field = true}>
       <Icon name={icons.map}/>"Field {play.field_number}"
     </button>
   </div>
