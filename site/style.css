@@ -46,6 +46,9 @@ h2 { font-family: var(--font-heading); font-size: 1.5rem; }
   background: #5c8f4c;
 }
 
+#field.aiming { cursor: crosshair; touch-action: pinch-zoom; }
+#field:focus-visible { outline: 2px solid light-dark(#3d6b35, #4a538a); outline-offset: 0; }
+
 .buttons { display: flex; gap: 0.5rem; }
 .buttons > * { flex: 1; }
 
@@ -57,6 +60,9 @@ h2 { font-family: var(--font-heading); font-size: 1.5rem; }
 @media (width < 760px) {
   main { grid-template-columns: minmax(0, 1fr); padding-inline: 0.5rem; }
   h1 { font-size: 1.5rem; }
+
+  /* The table's cards reach a little way past its edges. */
+  .guest-book { padding-inline: 0.75rem; }
 }
 
 .tally { display: grid; grid-template-columns: 1fr auto; gap: 0.35rem 1rem; }
@@ -76,4 +82,5 @@ h2 { font-family: var(--font-heading); font-size: 1.5rem; }
   font: italic 1.3rem / 1.3 var(--font-heading);
 }
 
-.guest-book { display: grid; grid-column: 1 / -1; gap: 0.5rem; margin-top: 1rem; }
+.guest-book { grid-column: 1 / -1; min-width: 0; }
+.guest-book h2 { margin-block: 1rem 0.5rem; }

@@ -43,6 +43,8 @@ pub fn point_at(target: Cell) {
   @has_aimed = true
 }
 
+pub fn nudge(heading: Heading) { point_at(grid.neighbor(@middle, heading) else return) }
+
 pub fn turn() {
   @turns = (@turns + 1) % 4
   @has_aimed = true

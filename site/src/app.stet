@@ -1,11 +1,15 @@
 import ./field_view { FieldView }
 import ./guest_book { GuestBook }
+import ./keys
 import ./panel { Panel }
 import ./play
 import ./toolbar { Toolbar }
 
 view Page() {
-  <main class={if play.current.is_dark() { "dark" } else { "light" }}>
+  <main
+    class={if play.current.is_dark() { "dark" } else { "light" }}
+    on.keydown={keys.press(event, keys.page_commands)}
+  >
     <header>
       <hgroup>
         <h1>"The Crowded Campsite"</h1>

@@ -28,3 +28,16 @@ test "a click on the fence pitches the tent just inside it" {
   pitch_at(tab, 0, 10)
   expect field_name(tab) == "The field, with 1 tent"
 }
+
+test "on a phone, a finger aims and the button pitches" {
+  tab = open_game()
+  tab.resize(390, 800)
+  expect not tab.overflows_horizontally(css("html"))
+  (start, end) = (helpers.to_pixels(tab, 135, 75), helpers.to_pixels(tab, 195, 45))
+  tab.finger_down(css("#field"), start.0, start.1)
+  tab.finger_move(css("#field"), end.0, end.1)
+  if each(true, false) { tab.finger_up() } else { tab.cancel_touch() }
+  expect field_name(tab) == "The field, with 0 tents"
+  tab.tap("Pitch here")
+  expect tab.has_text(css("tbody"), "2.5 m")
+}

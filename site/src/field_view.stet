@@ -2,6 +2,7 @@
 import browser
 import vectors { vec2 }
 import ./aim
+import ./keys
 import ./outlook
 import ./picture/air { Air }
 import ./picture/easel
@@ -49,6 +50,9 @@ fn animate(canvas: HTMLCanvasElement) {
       frame = await Window.next_frame()
       timing.advance(@shown, (frame - last_frame) / 1000.0)
       last_frame = frame
+
+      // This stills the wind and the flapping, but people still walk to the tap.
+      if Window.matches_media("(prefers-reduced-motion: reduce)") { timing.now = 0.0 }
     }
   }
 }
@@ -70,9 +74,13 @@ pub view FieldView() {
 
   <canvas
     id="field"
-    role="img"
+    role="application"
+    tabindex="0"
+    autofocus
+    class.aiming={aim.camper is not none}
     aria-label="The field, with {@camp.site.tents.size.with_noun("tent", "tents")}"
     on.mount={await animate(element)}
+    on.keydown={keys.press(event, keys.field_commands)}
     on.pointerdown={press(event)}
     on.pointermove={aim.point_at(cell_under(event))}
     on.contextmenu={event.prevent_default()}
