@@ -13,7 +13,8 @@
 /* The field is as large as it can be without going off the bottom of the window. */
 main {
   display: grid;
-  grid-template-columns: minmax(0, max(28rem, calc((100svh - 6.5rem) * 344 / 244))) 19rem;
+  grid-template-columns: minmax(0, max(28rem, calc((100svh - 7.75rem) * 344 / 244))) 19rem;
+  grid-template-rows: auto auto 1fr;
   gap: 0.75rem 1.25rem;
   justify-content: center;
   align-content: start;
@@ -58,7 +59,7 @@ h2 { font-family: var(--font-heading); font-size: 1.5rem; }
 .sleep-flattened { color: light-dark(#c0271c, #ff8d80); }
 
 @media (width < 760px) {
-  main { grid-template-columns: minmax(0, 1fr); padding-inline: 0.5rem; }
+  main { grid-template-columns: minmax(0, 1fr); grid-template-rows: none; padding-inline: 0.5rem; }
   h1 { font-size: 1.5rem; }
 
   /* The table's cards reach a little way past its edges. */

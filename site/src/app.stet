@@ -1,5 +1,6 @@
 import ./field_view { FieldView }
 import ./guest_book { GuestBook }
+import ./help { Legend }
 import ./keys
 import ./panel { Panel }
 import ./play
@@ -17,8 +18,9 @@ view Page() {
       </hgroup>
       <Toolbar/>
     </header>
-    <div class="stage"><FieldView/></div>
+    <FieldView/>
     <Panel/>
+    <Legend/>
     <GuestBook/>
   </main>
 }

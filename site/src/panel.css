@@ -1,5 +1,6 @@
 aside {
   display: grid;
+  grid-row: span 2;
   gap: 0.75rem;
   align-content: start;
 }

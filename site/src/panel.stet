@@ -1,6 +1,7 @@
 // The panel beside the field: what to do now, who is waiting, and the weather.
 import icons { Icon }
 import ./aim
+import ./help { Controls }
 import ./nightfall { Evening, Night, Overheard }
 import ./outlook
 import ./play
@@ -66,6 +67,7 @@ view Arrival(camper: Camper) {
     </button>
     <button on.click={aim.turn()}><Icon name={icons.rotate_cw}/>"Rotate"</button>
   </div>
+  <Controls/>
   <button class="link small" on.click={play.make(:turn_away)}>
     "No room? Send {camper.name} away"
   </button>

@@ -2,6 +2,7 @@
 import icons { Icon }
 import widgets/dialog { Dialog }
 import ./aim
+import ./help { HelpButton }
 import ./outlook
 import ./play
 import ./rules/festival { FieldNumber, field_count }
@@ -26,6 +27,7 @@ pub view Toolbar() {
     <button class="ghost" on.click={@is_choosing_field = true}>
       <Icon name={icons.map}/>"Field {play.field_number}"
     </button>
+    <HelpButton/>
   </div>
   if @is_choosing_field { <FieldChooser/> }
 }

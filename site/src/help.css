@@ -1,0 +1,43 @@
+ul { margin: 0; padding: 0; }
+li { display: flex; gap: 0.4rem; align-items: center; margin: 0; }
+
+.legend {
+  display: flex;
+  flex-wrap: wrap;
+  gap: 0.2rem 0.9rem;
+  justify-content: center;
+  align-self: start;
+  color: var(--muted-foreground);
+  font-size: 0.78rem;
+}
+
+.apart { margin-inline-start: 1.25rem; }
+
+i { flex: none; width: 0.8rem; height: 0.8rem; border-radius: 3px; }
+.mark-tree { border-radius: 50%; background: #2f7040; }
+.mark-clay { background: #c3b070; }
+.mark-grass { background: #86b85f; }
+.mark-mud { background: #84704a; }
+.mark-shared { border: 1px solid #4a3d2a; border-radius: 50%; background: #ffc933; }
+.mark-shelter { width: 1.4rem; background: linear-gradient(90deg, #4c7558, #86b85f); }
+.mark-hazard { border: 2px solid white; border-radius: 50%; background: #ff4a3d; }
+
+.controls { color: var(--muted-foreground); }
+.for-touch { display: none; }
+
+@media (pointer: coarse) {
+  .for-mouse { display: none; }
+  .for-touch { display: block; }
+}
+
+.rules { width: 48rem; max-width: calc(100vw - 1.5rem); }
+h2 { outline: none; }
+
+.topics {
+  display: grid;
+  grid-template-columns: repeat(auto-fit, minmax(16rem, 1fr));
+  gap: 1rem 2rem;
+}
+
+section { display: grid; gap: 0.4rem; align-content: start; }
+section :global(dl) { gap: 0; }

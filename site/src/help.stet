@@ -1,0 +1,83 @@
+// The key under the field, and the full rules.
+import icons { Icon }
+import widgets/dialog { Dialog }
+import widgets/shortcuts
+import ./keys
+import ./rules/rigging { Anchor, sharing_bonus }
+
+pub view Legend() {
+  <ul class="legend" aria-label="Key to the field">
+    <li><b>"Strength"</b></li>
+    for anchor in Anchor.all {
+      <li><i class="mark-{anchor.name}"></i>"{anchor.label} {anchor.strength}"</li>
+    }
+    <li><i class="mark-shared"></i>"Shared peg +{sharing_bonus}"</li>
+    <li class="apart"><i class="mark-shelter"></i>"Shelter"</li>
+    <li><i class="mark-hazard"></i>"Rope to step over"</li>
+  </ul>
+}
+
+pub view Controls() {
+  <small class="controls for-mouse">
+    "Click the field to pitch. Right-click or press R to rotate."
+  </small>
+  <small class="controls for-touch">"Drag on the field to move the tent."</small>
+}
+
+pub view HelpButton() {
+  var is_open = false
+
+  <button class="ghost" on.click={@is_open = true}><Icon name={icons.book_open}/>"Rules"</button>
+  if @is_open {
+    <Dialog aria-label="How to play" class="rules" on.close={@is_open = false}>
+      <h2 tabindex="-1" autofocus>"How to play"</h2>
+      <Rules/>
+      <button class="primary" on.click={@is_open = false}>"Back to the field"</button>
+    </Dialog>
+  }
+}
+
+view Rules() {
+  <p>
+    "Six campers arrive each day, for three days. Tents stay where you pitch them, and each night the wind is stronger. Press a day in the forecast to see how the camp would stand up to it."
+  </p>
+  <div class="topics">
+    <section>
+      <h3>"Ropes"</h3>
+      <p>
+        "Each corner throws a rope outward, to the strongest free anchor within 2 m, and never through a tent. Pitch on top of a rope, and it looks for another anchor."
+      </p>
+      <ul class="anchors">
+        for anchor in Anchor.all {
+          <li>
+            <i class="mark-{anchor.name}"></i>
+            "{anchor.label}: strength {anchor.strength}, takes {Int(anchor.limit).with_noun("rope", "ropes")}"
+          </li>
+        }
+        <li><i class="mark-shared"></i>"A peg that tents share: strength +{sharing_bonus}"</li>
+      </ul>
+    </section>
+    <section>
+      <h3>"Wind"</h3>
+      <p>
+        "A tent’s hold is the strength of all its anchors. The wind pulls on the side that faces it, but there’s shelter for 5 m behind any tent or tree."
+      </p>
+      <p>
+        "A tent flaps if the pull is over half its hold, and is blown flat if it’s over all of it."
+      </p>
+    </section>
+    <section>
+      <h3>"Stars"</h3>
+      <p>
+        "Every night, each camper walks to the tap by the route with the fewest ropes, and then the shortest."
+      </p>
+      <p>
+        "They give five stars, less one for each rope and two for flapping. A tent that stands gets at least one star, and a flat one gets none."
+      </p>
+    </section>
+    <section>
+      <h3>"Keys"</h3>
+      <shortcuts.Sheet commands={keys.field_commands + keys.page_commands}/>
+    </section>
+  </div>
+}
