@@ -7,6 +7,10 @@
   --font-size: 15px;
   --radius: 10px;
   --paper: light-dark(#fffcf3, #1e2442);
+  --background: light-dark(#f5edd9, #10142a);
+  --card: var(--paper);
+  --popover: var(--paper);
+  --secondary: light-dark(#efe6d0, #333a5e);
   --gold: light-dark(#b87700, #ffd166);
 }
 
@@ -20,7 +24,7 @@ main {
   align-content: start;
   min-height: 100svh;
   padding: 0.75rem 1.25rem 2.5rem;
-  background-color: light-dark(#f5edd9, #10142a);
+  background-color: var(--background);
   outline: none;
 }
 
@@ -84,4 +88,4 @@ h2 { font-family: var(--font-heading); font-size: 1.5rem; }
 }
 
 .guest-book { grid-column: 1 / -1; min-width: 0; }
-.guest-book h2 { margin-block: 1rem 0.5rem; }
+.guest-book h2 { margin-block: 2rem 0.5rem; }

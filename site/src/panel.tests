@@ -45,3 +45,14 @@ test "the queue moves up as campers are pitched or sent away" {
   expect tab.texts(css(".queue li")) == ["Priya", "Rosa", "Sami"]
   expect field_name(tab) == "The field, with 1 tent"
 }
+
+test "a tent that would shelter a neighbor says so, and turns their badge green" {
+  // Wren's ridge tent flaps on open grass, with a pull of 8 against a hold of 8.
+  set_time_limit(2m)
+  tab = open_game()
+  helpers.send_away(tab, 1)
+  pitch_at(tab, 15, 3)
+  aim_at(tab, 18, 3)
+  expect prospect(tab).last() == "Gain 2 stars"
+  expect helpers.color_at(tab, 155, 27) == (0x17, 0x80, 0x3c)
+}

@@ -120,7 +120,7 @@ fn draw_notes(pen: Pen, scene: Scene, timing: Timing) {
   }
 
   for pitch in scene.pitches {
-    badges.draw(pen, at(pitch.tent.outline.center()), "{pitch.review.stars()}★", pitch.change)
+    badges.draw_stars(pen, at(pitch.tent.outline.center()), pitch.review.stars(), pitch.change)
   }
 
   if scene.misfit is some(tent) {
@@ -135,7 +135,6 @@ fn draw_spotlight(pen: Pen, pitch: Pitch, seconds: F64) {
     pen,
     at(pitch.tent.outline.center()),
     "{pitch.camper.name} {pitch.review.stars()}★",
-    0,
   )
 }
 
