@@ -131,11 +131,7 @@ fn draw_notes(pen: Pen, scene: Scene, timing: Timing) {
 
 fn draw_spotlight(pen: Pen, pitch: Pitch, seconds: F64) {
   pitch.trail.draw_marked(pen, seconds)
-  badges.draw(
-    pen,
-    at(pitch.tent.outline.center()),
-    "{pitch.camper.name} {pitch.review.stars()}★",
-  )
+  badges.draw(pen, at(pitch.tent.outline.center()), "{pitch.camper.name} {pitch.review.stars()}★")
 }
 
 fn draw_held(pen: Pen, tent: Tent, tint: Str, seconds: F64) {

@@ -1,11 +1,12 @@
 // A site with its ropes thrown and everyone's route to the tap worked out. The page draws and
 // scores only values of this type, so its claims are the rules that the page keeps.
 import ./field { Field }
+import ./footpaths
+import ./geometry { are_separated }
 import ./rigging { Rope }
 import ./routes { Route }
 import ./site { Site }
 import ./tents { Tent }
-import ./footpaths
 
 // Why the tents can't stand where they are.
 pub type Obstacle = fence | tree | tap | tent(Size) | walled_in(Size)
@@ -25,6 +26,16 @@ pub type Camp {
   claim rigging.none_through_tents(@site, @ropes)
   // Walkers choose the route with the fewest ropes to step over, then the shortest.
   claim all_walk_best(@site, @ropes, @routes)
+  // No tent stands on another.
+  claim none_overlap(@site.tents)
+
+spec fn none_overlap(standing: [Tent]) -> Bool {
+  every later in 0..standing.size {
+    every earlier in 0..later {
+      are_separated(standing[earlier].outline.corners, standing[later].outline.corners)
+    }
+  }
+}
 
 spec fn all_walk_best(site: Site, ropes: [Rope], chosen: [Route]) -> Bool {
   steps = footpaths.open_steps(site.solids(), ropes)
@@ -51,6 +62,10 @@ pub fn Camp.with_tent(self, tent: Tent) -> Camp {
 }
 
 fn obstacle_under(field: Field, standing: [Tent], tent: Tent) -> Obstacle? {
+  claim if result is none {
+    every other in standing { are_separated(other.outline.corners, tent.outline.corners) }
+  }
+
   if not tent.is_in_field() { return :fence }
   if not field.paving.is_clear_of(tent.outline) { return :tap }
   if not field.trees.all(tree => tree.roots.is_clear_of(tent.outline)) { return :tree }

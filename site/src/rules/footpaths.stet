@@ -1,5 +1,5 @@
 // The steps that a walker can take in a camp, and how many ropes each goes over.
-import ./geometry { Line, Outline }
+import ./geometry { Line, Outline, are_separated }
 import ./grid { Cell, Heading, footing }
 import ./rigging { Rope }
 import ./routes { Step }
@@ -9,11 +9,13 @@ const elbow_room = 2
 
 pub fn stride(from: Cell, to: Cell) -> Line { Line { from: footing(from), to: footing(to) } }
 
-pub fn is_underfoot(rope: Rope, path: Line) -> Bool {
-  rope.line() is some(line) and path.crosses(line)
-}
+fn is_underfoot(rope: Rope, path: Line) -> Bool { rope.line() is some(line) and path.crosses(line) }
 
 fn has_room(solids: [Outline], path: Line) -> Bool {
+  claim if result {
+    every solid in solids { are_separated(solid.corners, [path.from, path.to]) }
+  }
+
   track = path.outline()
   (start, finish) = (geometry.square(path.from, elbow_room), geometry.square(path.to, elbow_room))
   solids.all(
@@ -21,7 +23,16 @@ fn has_room(solids: [Outline], path: Line) -> Bool {
   )
 }
 
+// The step passes through nothing solid, and owns up to every rope that it crosses.
+spec fn is_honest(solids: [Outline], ropes: [Rope], step: Step) -> Bool {
+  path = stride(step.from, step.to)
+  step.ropes == ropes.count(rope => is_underfoot(rope, path))
+    and every solid in solids { are_separated(solid.corners, [path.from, path.to]) }
+}
+
 fn step_toward(solids: [Outline], ropes: [Rope], from: Cell, heading: Heading) -> Step? {
+  claim if result is some(step) { is_honest(solids, ropes, step) }
+
   to = try grid.neighbor(from, heading)
   path = stride(from, to)
   if not has_room(solids, path) { return none }
@@ -29,6 +40,8 @@ fn step_toward(solids: [Outline], ropes: [Rope], from: Cell, heading: Heading) -
 }
 
 pub fn open_steps(solids: [Outline], ropes: [Rope]) -> List<Step> {
+  claim every step in result { is_honest(solids, ropes, step) }
+
   var steps = List<Step>()
   for from in 0..grid.cell_count {
     for heading in Heading.all {

@@ -14,3 +14,12 @@ test "a step can be taken back" (cell: Cell, heading: Heading) {
 test "a walker stands in their own cell" (cell: Cell) { expect cell_under(footing(cell)) == cell }
 
 expect cell_under(Point(-1, 5)) is none
+
+test "no rope between two grid points runs under a walker's feet" {
+  // Every cell is alike, and a rope spans at most four of them.
+  for from in points_near(Point(100, 100), 40) {
+    for to in points_near(from, 40).filter(point => point != from) {
+      expect geometry.Line { from, to }.side(footing(10 * columns + 10)) != 0
+    }
+  }
+}
