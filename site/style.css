@@ -10,7 +10,7 @@
   --background: light-dark(#f5edd9, #10142a);
   --card: var(--paper);
   --popover: var(--paper);
-  --secondary: light-dark(#f3ecda, #333a5e);
+  --secondary: light-dark(#f3ecda, #2e3557);
   --gold: light-dark(#b87700, #ffd166);
 }
 

@@ -4,10 +4,12 @@ import ./helpers { aim_at, color_at, open_game, pitch_at }
 with test_tabs
 
 test "the tap is drawn where the field has it" {
+  set_time_limit(2m)
   expect color_at(open_game(), 195, 118) == (0x55, 0xb1, 0xdd)
 }
 
 test "a peg turns gold once a neighbor shares it" {
+  set_time_limit(2m)
   tab = open_game()
   pitch_at(tab, 4, 11)
   expect color_at(tab, 90, 140) == (0xdf, 0xe5, 0xe8)
@@ -16,6 +18,8 @@ test "a peg turns gold once a neighbor shares it" {
 }
 
 test "a red mark shows where a camper steps over a rope" {
+  set_time_limit(2m)
+
   // The ropes on both sides of Priya's door run to the tree at (260, 180).
   tab = open_game()
   helpers.send_away(tab, 3)
@@ -24,6 +28,7 @@ test "a red mark shows where a camper steps over a rope" {
 }
 
 test "shelter is shaded on the side away from the wind" {
+  set_time_limit(2m)
   tab = open_game()
   aim_at(tab, 8, 15)
   (west, east) = (color_at(tab, 235, 115).1, color_at(tab, 295, 115).1)

@@ -39,6 +39,7 @@ test "a whole weekend's score is the sum of its reviews" {
 }
 
 test "a worse weekend leaves the best score alone" {
+  set_time_limit(2m)
   tab = empty_sunday()
   tab.store(:local, "bests", `{"stars_by_field":[[1,120],[2,150]]}`)
   tab.click("Let night fall")

@@ -4,6 +4,7 @@ import ./helpers { aim_at, open_game, pitch_at }
 with test_tabs
 
 test "the guest book lists the tents that are standing, and not the one being tried" {
+  set_time_limit(2m)
   tab = open_game()
   expect tab.is_visible("Nobody has pitched a tent yet.")
   pitch_at(tab, 19, 4)

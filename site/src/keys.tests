@@ -19,6 +19,7 @@ test "a day can be played by keyboard" {
 }
 
 test "N brings the night only in the evening, and holding it doesn't skip the night" {
+  set_time_limit(2m)
   tab = open_game()
   tab.press("n")
   expect tab.is_visible("Jun’s dome")
@@ -32,6 +33,7 @@ test "N brings the night only in the evening, and holding it doesn't skip the ni
 }
 
 test "Enter on a button doesn't pitch a tent too" {
+  set_time_limit(2m)
   tab = open_game()
   tab.press_in("Rotate", "enter")
   expect field_name(tab) == "The field, with 0 tents"

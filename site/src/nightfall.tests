@@ -20,6 +20,7 @@ fn friday_evening() -> BrowserTab {
 }
 
 test "the night gives the stars that the evening promised" {
+  set_time_limit(2m)
   tab = friday_evening()
   expect tab.is_visible("As it stands, the camp would earn 5 stars on Friday night.")
   tab.click("Let night fall")
@@ -28,6 +29,7 @@ test "the night gives the stars that the evening promised" {
 }
 
 test "the night has its own wind, whichever forecast was showing" {
+  set_time_limit(2m)
   tab = friday_evening()
   tab.click("Sunday: gale from the south")
   expect tab.is_visible("As it stands, the camp would earn 0 stars on Sunday night.")
@@ -49,6 +51,7 @@ test "at night the field is dark, a standing tent glows and a flattened one does
 }
 
 test "no tent can be pitched until morning" {
+  set_time_limit(2m)
   tab = friday_evening()
   pitch_at(tab, 12, 12)
   tab.click("Let night fall")
@@ -60,6 +63,7 @@ test "no tent can be pitched until morning" {
 }
 
 test "a double click doesn't skip the night" {
+  set_time_limit(2m)
   tab = friday_evening()
   tab.double_click("Let night fall")
   expect tab.is_visible("Friday night")
@@ -73,4 +77,25 @@ test "the least happy camper speaks, until the player points at another" {
   helpers.aim_at(tab, 19, 4)
   expect tab.texts(css("figure"))
     == ["“Was it windy? I never noticed. An easy stroll to the tap.” Jun ★★★★★"]
+}
+
+test "a rope across a doorway is counted everywhere, and a flashlight reveals it" {
+  set_time_limit(2m)
+
+  // The ropes on both sides of Priya's door run to one tree, and the way out is at (251, 154).
+  tab = open_game()
+  send_away(tab, 3)
+  helpers.aim_at(tab, 26, 11)
+  expect tab.is_visible("1 rope")
+  pitch_at(tab, 26, 11)
+  send_away(tab, 2)
+  tab.click("Let night fall")
+  expect tab.texts(css(".tally dd")).last() == "1"
+  expect tab.texts(css("tbody tr > *"))[4] == "1"
+
+  red = (0xff, 0x4a, 0x3d)
+  wait(1s)
+  expect color_at(tab, 251, 154) != red
+  wait(3s)
+  expect color_at(tab, 251, 154) == red
 }

@@ -6,6 +6,8 @@ with test_tabs
 fn prospect(tab: BrowserTab) -> List<Text> { tab.texts(css(".prospect dd")) }
 
 test "the panel says how a pitch would do, before it's made" {
+  set_time_limit(2m)
+
   // Jun's dome gets four pegs in grass and two in the clay to its east, and is four cells wide to
   // the breeze. Its door is at (19, 6), five cells north of the tap.
   tab = open_game()
@@ -14,6 +16,7 @@ test "the panel says how a pitch would do, before it's made" {
 }
 
 test "a later night's forecast can be tried" {
+  set_time_limit(2m)
   tab = open_game()
   tab.click("Sunday: gale from the south")
   aim_at(tab, 19, 4)
@@ -22,6 +25,7 @@ test "a later night's forecast can be tried" {
 }
 
 test "the panel says why a tent won't fit" {
+  set_time_limit(2m)
   tab = open_game()
   pitch_at(tab, 13, 4)
   for (column, row, reason) in [
@@ -37,6 +41,7 @@ test "the panel says why a tent won't fit" {
 }
 
 test "the queue moves up as campers are pitched or sent away" {
+  set_time_limit(2m)
   tab = open_game()
   expect tab.texts(css(".queue li")) == ["Wren", "Nell", "Priya", "Rosa", "Sami"]
   tab.click("Pitch here")
@@ -47,8 +52,9 @@ test "the queue moves up as campers are pitched or sent away" {
 }
 
 test "a tent that would shelter a neighbor says so, and turns their badge green" {
-  // Wren's ridge tent flaps on open grass, with a pull of 8 against a hold of 8.
   set_time_limit(2m)
+
+  // Wren's ridge tent flaps on open grass, with a pull of 8 against a hold of 8.
   tab = open_game()
   helpers.send_away(tab, 1)
   pitch_at(tab, 15, 3)

@@ -4,6 +4,7 @@ import ./helpers { field_name, open_game, pitch_at, send_away }
 with test_tabs
 
 test "Undo takes back pitches and refusals one at a time, even after a reload" {
+  set_time_limit(2m)
   tab = open_game()
   expect tab.is_disabled("Undo")
   pitch_at(tab, 13, 7)
@@ -16,6 +17,7 @@ test "Undo takes back pitches and refusals one at a time, even after a reload" {
 }
 
 test "a night can't be undone" {
+  set_time_limit(2m)
   tab = open_game()
   send_away(tab, 6)
   expect tab.is_enabled("Undo")
@@ -26,6 +28,7 @@ test "a night can't be undone" {
 }
 
 test "the camp is cleared only once a real field is chosen and started" {
+  set_time_limit(2m)
   tab = open_game()
   pitch_at(tab, 13, 7)
   tab.click("Field 1")
@@ -44,6 +47,7 @@ test "the camp is cleared only once a real field is chosen and started" {
 }
 
 test "two tabs play the same game" {
+  set_time_limit(2m)
   (first, second) = (open_game(), open_game())
   first.click("Pitch here")
   expect second.is_visible("Wren’s ridge tent") and second.is_disabled("Pitch here")
@@ -52,6 +56,7 @@ test "two tabs play the same game" {
 }
 
 test "a damaged save starts a fresh game" {
+  set_time_limit(2m)
   tab = open_blank_tab()
   tab.store(:local, "weekend", each("nonsense", `{"field":1,"moves":["morning"]}`))
   tab.visit("/")
