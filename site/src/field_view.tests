@@ -36,3 +36,13 @@ test "shelter is shaded on the side away from the wind" {
   expect color_at(tab, 235, 115).1 < west - 15
   expect color_at(tab, 295, 115).1 == east
 }
+
+test "a rope is drawn from its corner to its peg" {
+  set_time_limit(2m)
+
+  // The dome's west corner is at (20, 110), and its east rope runs from (70, 110) into the clay.
+  tab = open_game()
+  pitch_at(tab, 4, 11)
+  is_white = [15, 75, 85, 115].map(x => color_at(tab, x, 110).2 > 200)
+  expect is_white == [true, true, true, false]
+}

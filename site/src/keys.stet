@@ -1,6 +1,7 @@
 // Playing by keyboard.
 import widgets/shortcuts { Command, Listener }
 import ./aim
+import ./nightfall
 import ./play
 import ./rules/grid { Heading }
 
@@ -30,7 +31,7 @@ pub fn press(event: KeyEvent, commands: [Command<Action>]) {
     :nudge(heading) => aim.nudge(heading)
     :rotate => aim.turn()
     :pitch => aim.pitch()
-    :pass_time => play.make(if play.current.is_dark() { :morning } else { :nightfall })
+    :pass_time => if not play.make(:nightfall) { nightfall.wake_up() }
     :undo => play.undo()
   }
 }

@@ -38,3 +38,13 @@ test "Enter on a button doesn't pitch a tent too" {
   tab.press_in("Rotate", "enter")
   expect field_name(tab) == "The field, with 0 tents"
 }
+
+test "the field has the keys again in the morning" {
+  set_time_limit(2m)
+  tab = open_game()
+  send_away(tab, 6)
+  tab.click("Let night fall")
+  tab.click("Sleep until morning")
+  tab.press("enter")
+  expect field_name(tab) == "The field, with 1 tent"
+}

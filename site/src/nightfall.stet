@@ -21,6 +21,11 @@ pub view Evening() {
   </button>
 }
 
+// The field takes the focus, so that the arrow keys move the day's first tent.
+pub fn wake_up() {
+  if play.make(:morning) { Window.focus("field") }
+}
+
 pub view Night() {
   <hgroup role="status">
     <p>"{play.current.today().name} night"</p>
@@ -37,7 +42,7 @@ pub view Night() {
     <dd>{outlook.verdicts.sum(review => Int(review.ropes))}</dd>
   </dl>
   if play.current.phase == :night {
-    <button class="primary" on.click={play.make(:morning)}>
+    <button class="primary" on.click={wake_up()}>
       <Icon name={icons.sunrise}/>"Sleep until morning"
     </button>
   } else {

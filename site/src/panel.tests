@@ -62,3 +62,14 @@ test "a tent that would shelter a neighbor says so, and turns their badge green"
   expect prospect(tab).last() == "Gain 2 stars"
   expect helpers.color_at(tab, 155, 27) == (0x17, 0x80, 0x3c)
 }
+
+test "the forecast's arrows point the way that the wind blows" {
+  set_time_limit(2m)
+
+  // An arrow that points down is turned to the west, the northwest and the north.
+  tab = open_game()
+  for day, degrees in [90, 135, 180] {
+    style = tab.attribute(css(".forecast button:nth-child({day + 1}) .vane"), "style") else ""
+    expect style.contains(" {degrees}deg")
+  }
+}
