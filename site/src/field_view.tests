@@ -43,6 +43,9 @@ test "a rope is drawn from its corner to its peg" {
   // The dome's west corner is at (20, 110), and its east rope runs from (70, 110) into the clay.
   tab = open_game()
   pitch_at(tab, 4, 11)
-  is_white = [15, 75, 85, 115].map(x => color_at(tab, x, 110).2 > 200)
+
+  // Only on a dense screen is a rope wide enough to fill a whole pixel.
+  tab.resize(1280, 800, pixel_ratio: 2.0)
+  is_white = [15, 75, 85, 115].map(x => color_at(tab, x, 110) == (0xff, 0xfa, 0xea))
   expect is_white == [true, true, true, false]
 }
