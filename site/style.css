@@ -10,7 +10,7 @@
   --background: light-dark(#f5edd9, #10142a);
   --card: var(--paper);
   --popover: var(--paper);
-  --secondary: light-dark(#f3ecda, #2e3557);
+  --secondary: light-dark(#f3ecda, #151a34);
   --gold: light-dark(#b87700, #ffd166);
 }
 
