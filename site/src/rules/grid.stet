@@ -69,10 +69,6 @@ pub fn points_near(center: Point, radius: u8) -> List<Point> {
   (top, bottom) = (max(center.y - radius, 0), min(center.y + radius, height))
   var points = List<Point>()
   for row in top / cell_size..bottom / cell_size + 1 {
-    invariant every point: Point {
-      if is_near(center, radius, point) and point.y < row * cell_size { points.has(point) }
-    }
-
     for column in left / cell_size..right / cell_size + 1 {
       invariant every point: Point {
         is_done =

@@ -59,8 +59,6 @@ pub fn best_routes(allowed: [Step], goal: Cell) -> List<Route?> {
     invariant are_real(allowed, goal, routes)
 
     for step in allowed {
-      invariant are_real(allowed, goal, routes)
-
       if is_shortcut(step, routes) { routes[step.from] = routes[step.to]?.after(step) }
     }
   }
