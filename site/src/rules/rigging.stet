@@ -177,7 +177,8 @@ pub fn rig(site: Site) -> List<Rope> {
   var ropes = List<Rope>()
   for eyelet in eyelets(site) {
     // Each throw keeps all three of the rope rules.
-    invariant all_picked_best(site, ropes) and none_overloaded(site.field, ropes)
+    invariant all_picked_best(site, ropes)
+      and none_overloaded(site.field, ropes)
       and none_through_tents(site, ropes)
 
     ropes.push(throw_rope(site, ropes, eyelet))
