@@ -36,6 +36,14 @@ test "a camper walks round ropes that can be walked round" {
   expect route.length == 7 * 14 + 9 * 10
 }
 
+test "a camper walks round a tree, whichever of the three it is" {
+  // The tree at (100, 160) covers columns 9 and 10, so the walk down column 10 swerves into 11.
+  var trees: List<Tree> = [Tree(Point(250, 50)), Tree(Point(250, 150))]
+  trees.insert(each(0..3), Tree(Point(100, 160)))
+  camp = Camp(Site { field: Field(Point(105, 195), trees: trees), tents: [pyramid(10, 6)] })
+  expect (camp.routes[0].ropes, camp.routes[0].length) == (0, 9 * 10 + 2 * 14)
+}
+
 test "ropes that share a peg across a doorway have to be stepped over" {
   // Two pyramids face each other, and share the pegs on both sides of the yard between them.
   camp = camp_of([pyramid(10, 5), pyramid(11, 13, turns: 2)])

@@ -22,3 +22,12 @@ test "two pyramids in a row share pegs, and the second is sheltered" {
   expect reviews.map(review => review.pull) == [12, 3]
   expect total_stars(reviews) == 5
 }
+
+test "a tree gives shelter, whichever of the three it is" {
+  // The tree at (70, 100) is a cell upwind of two of the pyramid's three rows.
+  var trees: List<Tree> = [Tree(Point(250, 50)), Tree(Point(250, 150))]
+  trees.insert(each(0..3), Tree(Point(70, 100)))
+  tent = Tent(:pyramid, Placement { column: 10, row: 10 })
+  camp = Camp(Site { field: Field(Point(105, 195), trees: trees), tents: [tent] })
+  expect review_all(camp, Wind { from: :west, force: :gale })[0].pull == (1 + 1 + 10) * 4 / 10
+}
