@@ -22,8 +22,9 @@ pub type Camp {
   claim rigging.all_picked_best(@site, @ropes)
   // No peg holds more ropes than its limit.
   claim rigging.none_overloaded(@site.field, @ropes)
-  // Ropes never pass through tents.
+  // Ropes never pass through tents, and keep off the paving and other trees.
   claim rigging.none_through_tents(@site, @ropes)
+  claim rigging.none_through_scenery(@site.field, @ropes)
   // Walkers choose the route with the fewest ropes to step over, then the shortest.
   claim all_walk_best(@site, @ropes, @routes)
   // No tent stands on another.

@@ -73,7 +73,16 @@ fn misses_tents(site: Site, line: Line) -> Bool {
   site.tents.all(tent => tent.outline.is_clear_of(rope) and not tent.outline.covers(line.to))
 }
 
+// The rope keeps off the tap's paving, and off every tree but the one that it's tied to.
+spec fn keeps_off_scenery(field: Field, corner: Point, end: Point) -> Bool {
+  are_separated(field.paving.corners, [corner, end]) and every tree in field.trees {
+    tree.trunk == end or are_separated(tree.roots.corners, [corner, end])
+  }
+}
+
 fn misses_scenery(field: Field, line: Line) -> Bool {
+  claim if result { keeps_off_scenery(field, line.from, line.to) }
+
   rope = line.outline()
   field.paving.is_clear_of(rope)
     and field.trees.all(tree => tree.trunk == line.to or tree.roots.is_clear_of(rope))
@@ -128,6 +137,12 @@ pub spec fn none_through_tents(site: Site, ropes: [Rope]) -> Bool {
   }
 }
 
+pub spec fn none_through_scenery(field: Field, ropes: [Rope]) -> Bool {
+  every rope in ropes {
+    if rope.end is some(end) { keeps_off_scenery(field, rope.eyelet.corner, end) }
+  }
+}
+
 // Lists every spot that's on offer, with the tidiest first.
 fn offers(site: Site, earlier: [Rope], eyelet: Eyelet) -> List<Point> {
   claim every spot: Point { result.has(spot) == is_on_offer(site, earlier, eyelet, spot) }
@@ -173,13 +188,15 @@ pub fn rig(site: Site) -> List<Rope> {
   claim all_picked_best(site, result)
   claim none_overloaded(site.field, result)
   claim none_through_tents(site, result)
+  claim none_through_scenery(site.field, result)
 
   var ropes = List<Rope>()
   for eyelet in eyelets(site) {
-    // Each throw keeps all three of the rope rules.
+    // Each throw keeps all of the rope rules.
     invariant all_picked_best(site, ropes)
       and none_overloaded(site.field, ropes)
       and none_through_tents(site, ropes)
+      and none_through_scenery(site.field, ropes)
 
     ropes.push(throw_rope(site, ropes, eyelet))
   }

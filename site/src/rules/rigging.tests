@@ -59,6 +59,27 @@ test "a rope won't go through a tent to reach a tree" {
   expect ends(Site { field: ground, tents: [pyramid(10, 10), wedge] })[1] != Point(160, 90)
 }
 
+// Whether the rope from (120, 90) gets to the only clay in the field, which is 2 m due east.
+fn reaches_clay(tap: Point) -> Bool {
+  clay = Patch { center: Point(160, 90), radius: 5, soil: :clay }
+  ground = Field(tap, patches: [clay])
+  ends(Site { field: ground, tents: [pyramid(10, 10)] })[1] == clay.center
+}
+
+test "a rope may run along the edge of the paving, but not over it" {
+  expect reaches_clay(Point(145, 105))
+  expect not reaches_clay(Point(145, 95))
+}
+
+test "a rope may graze a tree, but goes in among its roots only to be tied to it" {
+  var trees: List<Tree> = [Tree(Point(250, 50)), Tree(Point(250, 150))]
+  trees.insert(each(0..3), Tree(Point(140, 90)))
+  site = Site { field: Field(far_tap, trees: trees), tents: [pyramid(10, 10)] }
+  spots = [Point(130, 90), Point(140, 90), Point(150, 90), Point(160, 90), Point(140, 70)]
+  expect spots.map(spot => can_reach(site, eyelets(site)[1], spot))
+    == [true, true, false, false, true]
+}
+
 test "a rope with nowhere to go hangs loose" {
   site = Site { field: Field(far_tap), tents: [pyramid(1, 1)] }
   expect ends(site) == [none, none, Point(50, 50), none]
