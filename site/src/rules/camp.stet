@@ -2,7 +2,7 @@
 // scores only values of this type, so its claims are the rules that the page keeps.
 import ./field { Field }
 import ./footpaths
-import ./geometry { are_separated }
+import ./plane { are_separated }
 import ./rigging { Rope }
 import ./routes { Route }
 import ./site { Site }

@@ -1,6 +1,7 @@
 // The steps that a walker can take in a camp, and how many ropes each goes over.
-import ./geometry { Line, Outline, are_separated }
+import ./geometry { Line, Outline }
 import ./grid { Cell, Heading, footing }
+import ./plane { are_separated }
 import ./rigging { Rope }
 import ./routes { Step }
 

@@ -1,5 +1,6 @@
 // Points, lines and convex outlines. They're all in whole numbers, so no answer depends on
 // rounding.
+import ./plane { are_separated, divides, is_convex, offset }
 
 pub const units_per_meter = 20
 
@@ -19,6 +20,8 @@ pub data Line { from: Point, to: Point }
 
 // This is positive for a point to the right of the line, negative to its left, and zero on it.
 pub fn Line.side(self, point: Point) -> Int {
+  claim result == offset(self, point)
+
   (@to.x - @from.x) * (point.y - @from.y) - (@to.y - @from.y) * (point.x - @from.x)
 }
 
@@ -32,13 +35,9 @@ pub fn Line.crosses(self, other: Line) -> Bool {
 // Whether one group of points is all on the line's right, and the other all on its left. Either
 // may touch it.
 fn Line.separates(self, right: [Point], left: [Point]) -> Bool {
-  @from != @to and left.all(point => @side(point) <= 0) and right.all(point => @side(point) >= 0)
-}
+  claim result == divides(self, right, left)
 
-// A straight line can be drawn between the two groups. So the shapes that they span may touch, but
-// neither reaches inside the other.
-pub spec fn are_separated(a: [Point], b: [Point]) -> Bool {
-  any line: Line { line.separates(a, b) or line.separates(b, a) }
+  @from != @to and left.all(point => @side(point) <= 0) and right.all(point => @side(point) >= 0)
 }
 
 // A convex shape, with its corners in clockwise order. It may be just a line, with two corners.
@@ -47,11 +46,15 @@ pub type Outline {
   pub readonly low: Point,
   pub readonly high: Point,
 }
+  claim is_convex(@corners)
   claim every corner in @corners {
     @low.x <= corner.x <= @high.x and @low.y <= corner.y <= @high.y
   }
 
 pub fn Outline.new(take corners: List<Point>) -> Outline {
+  proved require is_convex(corners)
+  claim result.corners == old corners
+
   var low = Point(10_000, 10_000), high = Point(-10_000, -10_000)
   for corner in corners {
     low = Point(min(low.x, corner.x), min(low.y, corner.y))
@@ -62,6 +65,8 @@ pub fn Outline.new(take corners: List<Point>) -> Outline {
 }
 
 pub fn Line.outline(self) -> Outline {
+  require @from != @to
+
   Outline {
     corners: [@from, @to],
     low: Point(min(@from.x, @to.x), min(@from.y, @to.y)),
@@ -70,6 +75,8 @@ pub fn Line.outline(self) -> Outline {
 }
 
 pub fn square(center: Point, radius: Int) -> Outline {
+  require radius > 0
+
   (left, right) = (center.x - radius, center.x + radius)
   (top, bottom) = (center.y - radius, center.y + radius)
   Outline([Point(left, top), Point(right, top), Point(right, bottom), Point(left, bottom)])
@@ -105,19 +112,19 @@ pub fn Outline.is_clear_of(self, other: Outline) -> Bool {
 
 fn Outline.ends_before(self, other: Outline) -> Bool {
   claim if result {
-    any line: Line { line.separates(@corners, other.corners) }
+    any line: Line { divides(line, @corners, other.corners) }
   }
 
   spec right_edge = Line { from: Point(@high.x, 0), to: Point(@high.x, 1) }
   spec bottom_edge = Line { from: Point(1, @high.y), to: Point(0, @high.y) }
-  prove if @high.x <= other.low.x { right_edge.separates(@corners, other.corners) }
-  prove if @high.y <= other.low.y { bottom_edge.separates(@corners, other.corners) }
+  prove if @high.x <= other.low.x { divides(right_edge, @corners, other.corners) }
+  prove if @high.y <= other.low.y { divides(bottom_edge, @corners, other.corners) }
   @high.x <= other.low.x or @high.y <= other.low.y
 }
 
 fn Outline.walls_off(self, other: Outline) -> Bool {
   claim if result {
-    any line: Line { line.separates(@corners, other.corners) }
+    any line: Line { divides(line, @corners, other.corners) }
   }
 
   for index in 0..@corners.size {

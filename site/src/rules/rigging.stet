@@ -1,8 +1,9 @@
 // How ropes find their anchors. They're thrown one at a time, in the order that the tents were
 // pitched, and each takes the strongest anchor that's still free and within its reach.
 import ./field { Field }
-import ./geometry { Line, Point, are_separated, distance_squared }
+import ./geometry { Line, Point, distance_squared }
 import ./grid { cell_size }
+import ./plane { are_separated }
 import ./site { Site }
 
 pub const reach = 2 * geometry.units_per_meter

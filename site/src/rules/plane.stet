@@ -1,0 +1,48 @@
+// What the claims mean by convex, and by separate. None of this runs, and it calls nothing that
+// does, so a slip in geometry.stet can't change what they say.
+import ./geometry { Line, Point }
+
+spec data Arrow { x: Int, y: Int }
+
+spec fn arrow(from: Point, to: Point) -> Arrow { Arrow { x: to.x - from.x, y: to.y - from.y } }
+
+// This is positive if `b` points to the right of `a`, negative to its left, and zero if they're
+// parallel.
+spec fn turn(a: Arrow, b: Arrow) -> Int { a.x * b.y - a.y * b.x }
+
+// This is positive for a point to the right of the line, negative to its left, and zero on it.
+pub spec fn offset(line: Line, point: Point) -> Int {
+  turn(arrow(line.from, line.to), arrow(line.from, point))
+}
+
+// One group of points is all on the line's right, and the other all on its left. Either may touch
+// it.
+pub spec fn divides(line: Line, right: [Point], left: [Point]) -> Bool {
+  line.from != line.to
+    and (every point in right { offset(line, point) >= 0 })
+    and (every point in left { offset(line, point) <= 0 })
+}
+
+// A straight line can be drawn between the two groups. So the shapes that they span may touch, but
+// neither reaches inside the other.
+pub spec fn are_separated(a: [Point], b: [Point]) -> Bool {
+  any line: Line { divides(line, a, b) or divides(line, b, a) }
+}
+
+pub spec fn wall_from(corners: [Point], index: Int) -> Line {
+  require 0 <= index < corners.size
+
+  Line { from: corners[index], to: corners[if index == corners.size - 1 { 0 } else { index + 1 }] }
+}
+
+// The whole shape is on the right of each wall, and it's flat only if it has just two corners.
+pub spec fn is_convex(corners: [Point]) -> Bool {
+  corners.size >= 2
+    and every index in 0..corners.size { bounds(wall_from(corners, index), corners) }
+}
+
+spec fn bounds(wall: Line, corners: [Point]) -> Bool {
+  wall.from != wall.to
+    and (every corner in corners { offset(wall, corner) >= 0 })
+    and (corners.size == 2 or any corner in corners { offset(wall, corner) > 0 })
+}
