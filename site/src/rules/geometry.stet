@@ -104,7 +104,9 @@ pub fn Outline.covers(self, point: Point) -> Bool {
 
 // Whether neither outline reaches inside the other. They may touch.
 pub fn Outline.is_clear_of(self, other: Outline) -> Bool {
-  claim if result { are_separated(@corners, other.corners) }
+  claim result == are_separated(@corners, other.corners)
+
+  proof plane.walls_are_enough(@corners, other.corners)
 
   // Most pairs are far apart, and the first two tests settle those quickly.
   @ends_before(other) or other.ends_before(self) or @walls_off(other) or other.walls_off(self)
@@ -123,9 +125,7 @@ fn Outline.ends_before(self, other: Outline) -> Bool {
 }
 
 fn Outline.walls_off(self, other: Outline) -> Bool {
-  claim if result {
-    any line: Line { divides(line, @corners, other.corners) }
-  }
+  claim result == plane.has_dividing_wall(@corners, other.corners)
 
   for index in 0..@corners.size {
     if @wall(index).separates(@corners, other.corners) { return true }

@@ -2,6 +2,8 @@
 // does, so a slip in geometry.stet can't change what they say.
 import ./geometry { Line, Point }
 
+part proofs/walls
+
 spec data Arrow { x: Int, y: Int }
 
 spec fn arrow(from: Point, to: Point) -> Arrow { Arrow { x: to.x - from.x, y: to.y - from.y } }
@@ -45,4 +47,8 @@ spec fn bounds(wall: Line, corners: [Point]) -> Bool {
   wall.from != wall.to
     and (every corner in corners { offset(wall, corner) >= 0 })
     and (corners.size == 2 or any corner in corners { offset(wall, corner) > 0 })
+}
+
+pub spec fn has_dividing_wall(a: [Point], b: [Point]) -> Bool {
+  any index in 0..a.size { divides(wall_from(a, index), a, b) }
 }
