@@ -1,6 +1,6 @@
 // Points, lines and convex outlines. They're all in whole numbers, so no answer depends on
 // rounding.
-import ./plane { are_separated, divides, is_convex, offset }
+import ./plane { are_separated, divides, is_convex, is_outside, offset, shuts_out }
 
 pub const units_per_meter = 20
 
@@ -94,12 +94,30 @@ fn Outline.wall(self, index: Size) -> Line {
 
 // Whether the point is inside the outline or on its edge.
 pub fn Outline.covers(self, point: Point) -> Bool {
+  claim if @corners.size > 2 { result == not is_outside(point, @corners) }
+
+  proof plane.walls_shut_out(point, @corners)
+  proof box_shuts_out(self, point)
   if not (@low.x <= point.x <= @high.x and @low.y <= point.y <= @high.y) { return false }
   for index in 0..@corners.size {
     if @wall(index).side(point) < 0 { return false }
   }
 
   true
+}
+
+proof fn box_shuts_out(outline: Outline, point: Point) {
+  spec (corners, low, high) = (outline.corners, outline.low, outline.high)
+  claim (low.x <= point.x <= high.x and low.y <= point.y <= high.y) or is_outside(point, corners)
+
+  left = Line { from: Point(low.x, 1), to: Point(low.x, 0) }
+  right = Line { from: Point(high.x, 0), to: Point(high.x, 1) }
+  top = Line { from: Point(0, low.y), to: Point(1, low.y) }
+  bottom = Line { from: Point(1, high.y), to: Point(0, high.y) }
+  prove point.x >= low.x or shuts_out(left, point, corners)
+  prove point.x <= high.x or shuts_out(right, point, corners)
+  prove point.y >= low.y or shuts_out(top, point, corners)
+  prove point.y <= high.y or shuts_out(bottom, point, corners)
 }
 
 // Whether neither outline reaches inside the other. They may touch.

@@ -4,13 +4,15 @@ import ./geometry { Line, Point }
 
 part proofs/walls
 
-spec data Arrow { x: Int, y: Int }
+pub spec data Arrow { x: Int, y: Int }
 
-spec fn arrow(from: Point, to: Point) -> Arrow { Arrow { x: to.x - from.x, y: to.y - from.y } }
+pub spec fn arrow(from: Point, to: Point) -> Arrow { Arrow { x: to.x - from.x, y: to.y - from.y } }
+
+pub spec fn dot(a: Arrow, b: Arrow) -> Int { a.x * b.x + a.y * b.y }
 
 // This is positive if `b` points to the right of `a`, negative to its left, and zero if they're
 // parallel.
-spec fn turn(a: Arrow, b: Arrow) -> Int { a.x * b.y - a.y * b.x }
+pub spec fn turn(a: Arrow, b: Arrow) -> Int { a.x * b.y - a.y * b.x }
 
 // This is positive for a point to the right of the line, negative to its left, and zero on it.
 pub spec fn offset(line: Line, point: Point) -> Int {
@@ -51,4 +53,17 @@ spec fn bounds(wall: Line, corners: [Point]) -> Bool {
 
 pub spec fn has_dividing_wall(a: [Point], b: [Point]) -> Bool {
   any index in 0..a.size { divides(wall_from(a, index), a, b) }
+}
+
+// The point is neither inside the shape that the corners span, nor on its edge.
+pub spec fn is_outside(point: Point, corners: [Point]) -> Bool {
+  any line: Line { shuts_out(line, point, corners) }
+}
+
+pub spec fn shuts_out(line: Line, point: Point, corners: [Point]) -> Bool {
+  offset(line, point) < 0 and every corner in corners { offset(line, corner) >= 0 }
+}
+
+pub spec fn is_beyond_a_wall(point: Point, corners: [Point]) -> Bool {
+  any index in 0..corners.size { offset(wall_from(corners, index), point) < 0 }
 }

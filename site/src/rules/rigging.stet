@@ -3,7 +3,7 @@
 import ./field { Field }
 import ./geometry { Line, Point, distance_squared }
 import ./grid { cell_size }
-import ./plane { are_separated }
+import ./plane { are_separated, is_outside }
 import ./site { Site }
 
 pub const reach = 2 * geometry.units_per_meter
@@ -49,8 +49,18 @@ pub fn strength_at(field: Field, ropes: [Rope], tent: Size, spot: Point) -> Int 
   Int(anchor_at(field, spot).strength) + bonus
 }
 
+// The tangent of 60 degrees is the square root of three.
+spec fn is_within_swing(eyelet: Eyelet, spot: Point) -> Bool {
+  outward = plane.arrow(eyelet.center, eyelet.corner)
+  rope = plane.arrow(eyelet.corner, spot)
+  (ahead, aside) = (plane.dot(outward, rope), plane.turn(outward, rope))
+  ahead > 0 and aside * aside <= 3 * ahead * ahead
+}
+
 // A rope has to pull away from its tent, so it can swing only 60 degrees to either side.
 fn Eyelet.faces(self, spot: Point) -> Bool {
+  claim result == is_within_swing(self, spot)
+
   along =
     (@corner.x - @center.x) * (spot.x - @corner.x) + (@corner.y - @center.y) * (spot.y - @corner.y)
   along > 0
@@ -65,10 +75,16 @@ fn Eyelet.untidiness(self, spot: Point) -> Int {
   distance_squared(spot, tidy)
 }
 
-fn misses_tents(site: Site, line: Line) -> Bool {
-  claim if result {
-    every tent in site.tents { are_separated(tent.outline.corners, [line.from, line.to]) }
+// The rope may touch a tent, but its anchor may not.
+spec fn keeps_off_tents(site: Site, corner: Point, end: Point) -> Bool {
+  every tent in site.tents {
+    are_separated(tent.outline.corners, [corner, end]) and is_outside(end, tent.outline.corners)
   }
+}
+
+fn misses_tents(site: Site, line: Line) -> Bool {
+  require line.from != line.to
+  claim result == keeps_off_tents(site, line.from, line.to)
 
   rope = line.outline()
   site.tents.all(tent => tent.outline.is_clear_of(rope) and not tent.outline.covers(line.to))
@@ -82,14 +98,29 @@ spec fn keeps_off_scenery(field: Field, corner: Point, end: Point) -> Bool {
 }
 
 fn misses_scenery(field: Field, line: Line) -> Bool {
-  claim if result { keeps_off_scenery(field, line.from, line.to) }
+  require line.from != line.to
+  claim result == keeps_off_scenery(field, line.from, line.to)
 
   rope = line.outline()
   field.paving.is_clear_of(rope)
     and field.trees.all(tree => tree.trunk == line.to or tree.roots.is_clear_of(rope))
 }
 
+// README.md's rule, with its own numbers. The field is 16 m by 11 m, at 20 units to the meter.
+spec fn is_within_reach(site: Site, eyelet: Eyelet, spot: Point) -> Bool {
+  rope = plane.arrow(eyelet.corner, spot)
+  0 < spot.x < 320
+    and 0 < spot.y < 220
+    and spot.x % 10 == 0
+    and spot.y % 10 == 0
+    and plane.dot(rope, rope) <= 40 * 40
+    and is_within_swing(eyelet, spot)
+    and keeps_off_tents(site, eyelet.corner, spot)
+    and keeps_off_scenery(site.field, eyelet.corner, spot)
+}
+
 pub fn can_reach(site: Site, eyelet: Eyelet, spot: Point) -> Bool {
+  claim result == is_within_reach(site, eyelet, spot)
   claim if result { grid.is_near(eyelet.corner, reach, spot) }
 
   line = Line { from: eyelet.corner, to: spot }

@@ -15,6 +15,62 @@ test "on open grass, each rope goes straight out from its corner" {
   expect ends(site) == [Point(70, 70), Point(140, 70), Point(140, 140), Point(70, 140)]
 }
 
+// Draws the grid points round an eyelet, which is the @, with an o for each that its rope can
+// reach.
+fn reach_map(site: Site, index: Size) -> List<Text> {
+  eyelet = eyelets(site)[index]
+  List.filled_by(
+    9,
+    row => List
+      .filled_by(9, column => {
+        spot = Point(eyelet.corner.x + (column - 4) * 10, eyelet.corner.y + (row - 4) * 10)
+        if can_reach(site, eyelet, spot) { "o" } else if spot == eyelet.corner { "@" } else { "." }
+      })
+      .join(" "),
+  )
+}
+
+test "a rope reaches every grid point within 2 m and 60 degrees of straight out" {
+  expect reach_map(Site { field: Field(far_tap), tents: [pyramid(10, 10)] }, 1) == [
+    ". . . . o . . . .",
+    ". . . . o o o . .",
+    ". . . . o o o o .",
+    ". . . . o o o o .",
+    ". . . . @ o o o o",
+    ". . . . . . . . .",
+    ". . . . . . . . .",
+    ". . . . . . . . .",
+    ". . . . . . . . .",
+  ]
+
+  // The dome's corner faces due east. Two across and three down is 56 degrees, and one and two
+  // is 63.
+  dome = Tent(:dome, Placement { column: 10, row: 10 })
+  expect reach_map(Site { field: Field(far_tap), tents: [dome] }, 2) == [
+    ". . . . . . . . .",
+    ". . . . . . o . .",
+    ". . . . . . o o .",
+    ". . . . . o o o .",
+    ". . . . @ o o o o",
+    ". . . . . o o o .",
+    ". . . . . . o o .",
+    ". . . . . . o . .",
+    ". . . . . . . . .",
+  ]
+}
+
+test "a rope may graze a tent, but isn't pegged on a tent's edge or at the fence" {
+  // The neighbor's nearest corner is one across and one up, and the fence is three up.
+  expect reach_map(Site { field: Field(far_tap), tents: [pyramid(10, 4), pyramid(14, 3)] }, 1)[..5]
+    == [
+      ". . . . . . . . .",
+      ". . . . . . . . .",
+      ". . . . o o o . .",
+      ". . . . o . . . .",
+      ". . . . @ . . . .",
+    ]
+}
+
 test "a rope takes a tree that's two meters away, but no further" {
   near = Site { field: Field(far_tap, trees: [Tree(Point(160, 90))]), tents: [pyramid(10, 10)] }
   far = Site { field: Field(far_tap, trees: [Tree(Point(160, 80))]), tents: [pyramid(10, 10)] }

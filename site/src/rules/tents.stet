@@ -55,6 +55,7 @@ pub type Tent {
   pub readonly outline: Outline,
   pub readonly doormat: Point,
 }
+  claim @outline.corners.size > 2
 
 pub fn Tent.new(shape: Shape, placement: Placement) -> Tent {
   plan = shape.floor_plan()

@@ -4,7 +4,6 @@ part of plane
 
 spec fn direction(line: Line) -> Arrow { arrow(line.from, line.to) }
 spec fn reversed(a: Arrow) -> Arrow { Arrow { x: -a.x, y: -a.y } }
-spec fn dot(a: Arrow, b: Arrow) -> Int { a.x * b.x + a.y * b.y }
 
 spec fn previous(corners: [Point], index: Int) -> Int {
   if index == 0 { corners.size - 1 } else { index - 1 }
@@ -251,5 +250,61 @@ pub proof fn walls_are_enough(a: [Point], b: [Point]) {
     }
   } by {
     if divides(line, a, b) { some_wall_divides(line, a, b) } else { some_wall_divides(line, b, a) }
+  }
+}
+
+proof fn some_wall_shuts_out(line: Line, point: Point, corners: [Point]) {
+  require is_convex(corners) and corners.size > 2 and shuts_out(line, point, corners)
+  claim is_beyond_a_wall(point, corners)
+
+  way = direction(line)
+  index = leftmost(corners, way)
+  tip = corners[index]
+  (inward, outward) = (wall_from(corners, previous(corners, index)), wall_from(corners, index))
+  prove offset(line, tip) >= 0
+  prove turn(way, arrow(tip, point)) < 0
+  prove turn(way, arrow(tip, inward.from)) >= 0 and turn(way, arrow(tip, outward.to)) >= 0
+  offset_from_either_end(inward, tip, point)
+  if turn(way, direction(inward)) == 0 {
+    parallel_wall(corners, inward, tip, way)
+    parallel_sides(way, direction(inward), arrow(tip, point))
+  } else if turn(way, direction(outward)) == 0 {
+    parallel_wall(corners, outward, tip, way)
+    parallel_sides(way, direction(outward), arrow(tip, point))
+  } else {
+    tip_has_width(corners, index, way)
+    right_of_both(direction(inward), way, direction(outward), arrow(tip, point))
+  }
+}
+
+// The two walls at a tip don't double back on each other, unless the shape is flat.
+proof fn tip_has_width(corners: [Point], index: Int, way: Arrow) {
+  require is_convex(corners) and corners.size > 2 and 0 <= index < corners.size
+  require is_pointed(corners, index, way)
+
+  spec inward = direction(wall_from(corners, previous(corners, index)))
+  spec outward = wall_from(corners, index)
+  claim turn(inward, direction(outward)) > 0
+
+  rests_on_own_walls(corners, index)
+  prove bounds(outward, corners)
+  if turn(inward, direction(outward)) == 0 {
+    prove every corner in corners { offset(outward, corner) <= 0 } by {
+      prove turn(inward, arrow(corners[index], corner)) >= 0
+      turns_combine(inward, way, direction(outward), arrow(corners[index], corner))
+    }
+  }
+}
+
+pub proof fn walls_shut_out(point: Point, corners: [Point]) {
+  require is_convex(corners)
+  claim if corners.size > 2 {
+    is_outside(point, corners) == is_beyond_a_wall(point, corners)
+  }
+
+  prove every line: Line {
+    if corners.size > 2 and shuts_out(line, point, corners) { is_beyond_a_wall(point, corners) }
+  } by {
+    some_wall_shuts_out(line, point, corners)
   }
 }
