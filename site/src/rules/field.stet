@@ -8,6 +8,11 @@ pub type Soil = mud | grass | clay
 // A round patch of something other than grass.
 pub data Patch { center: Point, radius: u8, soil: Soil }
 
+spec fn Patch.holds(self, point: Point) -> Bool {
+  (across, down) = (point.x - @center.x, point.y - @center.y)
+  across * across + down * down < @radius * @radius
+}
+
 pub data Tree { trunk: Point, roots: Outline }
 
 pub fn Tree.new(trunk: Point) -> Tree { Tree { trunk, roots: geometry.square(trunk, cell_size) } }
@@ -22,6 +27,12 @@ pub fn Field.new(tap: Point, trees: List<Tree> = [], patches: List<Patch> = []) 
 
 // Where patches overlap, the later one lies on top.
 pub fn Field.soil_at(self, point: Point) -> Soil {
+  claim result == :grass or any patch in @patches { patch.holds(point) }
+  claim every index, patch in @patches {
+    is_buried = any later in index + 1..@patches.size { @patches[later].holds(point) }
+    if patch.holds(point) and not is_buried { result == patch.soil }
+  }
+
   patch = @patches.last_where(it => distance_squared(it.center, point) < Int(it.radius) * it.radius)
   patch?.soil else :grass
 }

@@ -47,9 +47,12 @@ pub type Outline {
   pub readonly high: Point,
 }
   claim is_convex(@corners)
+  // `low` and `high` span the smallest box that holds it.
   claim every corner in @corners {
     @low.x <= corner.x <= @high.x and @low.y <= corner.y <= @high.y
   }
+  claim @corners.any(corner => corner.x == @low.x) and @corners.any(corner => corner.x == @high.x)
+  claim @corners.any(corner => corner.y == @low.y) and @corners.any(corner => corner.y == @high.y)
 
 pub fn Outline.new(take corners: List<Point>) -> Outline {
   proved require is_convex(corners)
@@ -57,6 +60,11 @@ pub fn Outline.new(take corners: List<Point>) -> Outline {
 
   var low = Point(10_000, 10_000), high = Point(-10_000, -10_000)
   for corner in corners {
+    invariant low.x == 10_000 or corners.any(it => it.x == low.x)
+    invariant low.y == 10_000 or corners.any(it => it.y == low.y)
+    invariant high.x == -10_000 or corners.any(it => it.x == high.x)
+    invariant high.y == -10_000 or corners.any(it => it.y == high.y)
+
     low = Point(min(low.x, corner.x), min(low.y, corner.y))
     high = Point(max(high.x, corner.x), max(high.y, corner.y))
   }
@@ -82,7 +90,12 @@ pub fn square(center: Point, radius: Int) -> Outline {
   Outline([Point(left, top), Point(right, top), Point(right, bottom), Point(left, bottom)])
 }
 
-pub fn Outline.center(self) -> Point { Point((@low.x + @high.x) / 2, (@low.y + @high.y) / 2) }
+pub fn Outline.center(self) -> Point {
+  claim ((result.x - @low.x) - (@high.x - result.x)).abs() <= 1
+  claim ((result.y - @low.y) - (@high.y - result.y)).abs() <= 1
+
+  Point((@low.x + @high.x) / 2, (@low.y + @high.y) / 2)
+}
 
 // The wall that runs clockwise from the corner at `index`.
 fn Outline.wall(self, index: Size) -> Line {

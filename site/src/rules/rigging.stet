@@ -28,6 +28,12 @@ pub data Rope { eyelet: Eyelet, end: Point? }
 pub fn Rope.line(self) -> Line? { Line { from: @eyelet.corner, to: try @end } }
 
 pub fn anchor_at(field: Field, spot: Point) -> Anchor {
+  claim (result == :tree) == any tree in field.trees { tree.trunk == spot }
+  claim (result, field.soil_at(spot)) is (:tree, _)
+    | (:clay, :clay)
+    | (:grass, :grass)
+    | (:mud, :mud)
+
   if field.has_tree_at(spot) { return :tree }
   match field.soil_at(spot) {
     :clay => :clay
@@ -45,6 +51,10 @@ pub fn is_neighbors_peg(field: Field, ropes: [Rope], tent: Size, spot: Point) ->
 
 // How well an anchor at this spot holds the given tent.
 pub fn strength_at(field: Field, ropes: [Rope], tent: Size, spot: Point) -> Int {
+  spec anchor = anchor_at(field, spot)
+  spec is_shared = any rope in ropes { rope.end == spot and rope.eyelet.tent != tent }
+  claim result == anchor.strength + (if is_shared and anchor != :tree { 1 } else { 0 })
+
   bonus = if is_neighbors_peg(field, ropes, tent, spot) { sharing_bonus } else { 0 }
   Int(anchor_at(field, spot).strength) + bonus
 }
@@ -71,8 +81,9 @@ fn Eyelet.faces(self, spot: Point) -> Bool {
 fn Eyelet.untidiness(self, spot: Point) -> Int {
   (dx, dy) = (@corner.x - @center.x, @corner.y - @center.y)
   longer = max(max(dx.abs(), dy.abs()), 1)
-  tidy = Point(@corner.x + dx * 2 * cell_size / longer, @corner.y + dy * 2 * cell_size / longer)
-  distance_squared(spot, tidy)
+  across = spot.x - @corner.x - dx * 2 * cell_size / longer
+  down = spot.y - @corner.y - dy * 2 * cell_size / longer
+  across * across + down * down
 }
 
 // The rope may touch a tent, but its anchor may not.
@@ -108,6 +119,8 @@ fn misses_scenery(field: Field, line: Line) -> Bool {
 
 // README.md's rule, with its own numbers. The field is 16 m by 11 m, at 20 units to the meter.
 spec fn is_within_reach(site: Site, eyelet: Eyelet, spot: Point) -> Bool {
+  claim if result { grid.is_near(eyelet.corner, reach, spot) }
+
   rope = plane.arrow(eyelet.corner, spot)
   0 < spot.x < 320
     and 0 < spot.y < 220
@@ -121,7 +134,6 @@ spec fn is_within_reach(site: Site, eyelet: Eyelet, spot: Point) -> Bool {
 
 pub fn can_reach(site: Site, eyelet: Eyelet, spot: Point) -> Bool {
   claim result == is_within_reach(site, eyelet, spot)
-  claim if result { grid.is_near(eyelet.corner, reach, spot) }
 
   line = Line { from: eyelet.corner, to: spot }
   grid.is_grid_point(spot)
@@ -132,21 +144,40 @@ pub fn can_reach(site: Site, eyelet: Eyelet, spot: Point) -> Bool {
 }
 
 // Whether a rope could be tied here, once the `earlier` ropes have taken their places.
+spec fn is_free_in_reach(site: Site, earlier: [Rope], eyelet: Eyelet, spot: Point) -> Bool {
+  is_within_reach(site, eyelet, spot)
+    and earlier.count(rope => rope.end == spot) < anchor_at(site.field, spot).limit
+}
+
 fn is_on_offer(site: Site, earlier: [Rope], eyelet: Eyelet, spot: Point) -> Bool {
+  claim result == is_free_in_reach(site, earlier, eyelet, spot)
+
   can_reach(site, eyelet, spot) and load_at(earlier, spot) < anchor_at(site.field, spot).limit
 }
 
-// The rope took an anchor that was on offer, and none that was on offer anywhere was stronger. It's
-// loose only if there was none at all.
+// The rope took a free anchor within its reach, and no other was stronger, or as strong and tidier.
+// It's loose only if there was none at all.
 pub spec fn is_best_pick(site: Site, earlier: [Rope], rope: Rope) -> Bool {
   eyelet = rope.eyelet
-  end = rope.end else return every spot: Point { not is_on_offer(site, earlier, eyelet, spot) }
-  is_on_offer(site, earlier, eyelet, end) and every spot: Point {
-    if is_on_offer(site, earlier, eyelet, spot) {
-      strength_at(site.field, earlier, eyelet.tent, spot)
-        <= strength_at(site.field, earlier, eyelet.tent, end)
+  end = rope.end else return every spot: Point { not is_free_in_reach(site, earlier, eyelet, spot) }
+  is_free_in_reach(site, earlier, eyelet, end) and every spot: Point {
+    if is_free_in_reach(site, earlier, eyelet, spot) {
+      is_no_worse(site.field, earlier, eyelet, end, spot)
     }
   }
+}
+
+spec fn is_no_worse(
+  field: Field,
+  earlier: [Rope],
+  eyelet: Eyelet,
+  end: Point,
+  spot: Point,
+) -> Bool {
+  taken = strength_at(field, earlier, eyelet.tent, end)
+  passed_over = strength_at(field, earlier, eyelet.tent, spot)
+  taken > passed_over
+    or (taken == passed_over and eyelet.untidiness(end) <= eyelet.untidiness(spot))
 }
 
 pub spec fn all_picked_best(site: Site, ropes: [Rope]) -> Bool {
@@ -175,9 +206,21 @@ pub spec fn none_through_scenery(field: Field, ropes: [Rope]) -> Bool {
   }
 }
 
+spec fn is_tidiest_first(eyelet: Eyelet, spots: [Point]) -> Bool {
+  every later in 0..spots.size {
+    every earlier in 0..later {
+      eyelet.untidiness(spots[earlier]) <= eyelet.untidiness(spots[later])
+    }
+  }
+}
+
 // Lists every spot that's on offer, with the tidiest first.
 fn offers(site: Site, earlier: [Rope], eyelet: Eyelet) -> List<Point> {
-  claim every spot: Point { result.has(spot) == is_on_offer(site, earlier, eyelet, spot) }
+  claim every spot: Point {
+    result.has(spot) == is_free_in_reach(site, earlier, eyelet, spot)
+  }
+
+  claim is_tidiest_first(eyelet, result)
 
   near = grid.points_near(eyelet.corner, reach)
   var spots = near.filter(spot => is_on_offer(site, earlier, eyelet, spot))
@@ -186,24 +229,34 @@ fn offers(site: Site, earlier: [Rope], eyelet: Eyelet) -> List<Point> {
 }
 
 // Of equally strong anchors, the first wins.
-fn strongest(field: Field, earlier: [Rope], tent: Size, spots: [Point]) -> Point? {
+fn strongest(field: Field, earlier: [Rope], eyelet: Eyelet, spots: [Point]) -> Point? {
+  proved require is_tidiest_first(eyelet, spots)
   claim (result is none) == spots.is_empty()
   claim if result is some(best) {
-    spots.has(best) and every spot in spots {
-      strength_at(field, earlier, tent, spot) <= strength_at(field, earlier, tent, best)
-    }
+    spots.has(best) and every spot in spots { is_no_worse(field, earlier, eyelet, best, spot) }
   }
 
-  spots.max_by(spot => strength_at(field, earlier, tent, spot))
+  spots.max_by(spot => strength_at(field, earlier, eyelet.tent, spot))
 }
 
 fn throw_rope(site: Site, earlier: [Rope], eyelet: Eyelet) -> Rope {
   claim result.eyelet == eyelet and is_best_pick(site, earlier, result)
 
-  Rope { eyelet, end: strongest(site.field, earlier, eyelet.tent, offers(site, earlier, eyelet)) }
+  Rope { eyelet, end: strongest(site.field, earlier, eyelet, offers(site, earlier, eyelet)) }
 }
 
 pub fn eyelets(site: Site) -> List<Eyelet> {
+  // Each corner of each tent has one, and they come in the order that the tents were pitched.
+  claim every index, tent in site.tents {
+    result.filter(eyelet => eyelet.tent == index).map(eyelet => eyelet.corner)
+      == tent.outline.corners
+  }
+
+  claim every turn in 1..result.size { result[turn - 1].tent <= result[turn].tent }
+  claim every eyelet in result {
+    eyelet.tent < site.tents.size and eyelet.center == site.tents[eyelet.tent].outline.center()
+  }
+
   var found = List<Eyelet>()
   for index, tent in site.tents {
     for corner in tent.outline.corners {

@@ -101,6 +101,22 @@ test "a neighbor shares a peg, which then holds both tents better" {
   expect strength_at(site.field, ropes, 0, Point(70, 70)) == 2
 }
 
+test "of equal anchors, a rope takes the one nearest to a meter straight out" {
+  site = Site { field: Field(far_tap), tents: [Tent(:tunnel, Placement { column: 10, row: 10 })] }
+  expect ends(site)[..3] == [Point(80, 50), Point(130, 50), Point(140, 100)]
+}
+
+test "the tent that came first chooses the peg, and its neighbor comes to it" {
+  (west, east) = (pyramid(10, 10), pyramid(18, 10))
+  expect load_at(rig(Site { field: Field(far_tap), tents: [west, east] }), Point(140, 70)) == 2
+  expect load_at(rig(Site { field: Field(far_tap), tents: [east, west] }), Point(150, 70)) == 2
+}
+
+test "a rope finds another anchor when a tent is pitched on its peg" {
+  site = Site { field: Field(far_tap), tents: [pyramid(10, 10), pyramid(14, 7)] }
+  expect ends(site)[1] == Point(120, 70)
+}
+
 test "four tents round one spot fill it only to its limit" {
   spot = Point(140, 140)
   around: List<Tent> = [pyramid(10, 10), pyramid(17, 10), pyramid(10, 17), pyramid(17, 17)]
