@@ -1,9 +1,10 @@
 // The steps that a walker can take in a camp, and how many ropes each goes over.
-import ./geometry { Line, Outline }
+import ./geometry { Line, Outline, Point }
 import ./grid { Cell, Heading, footing }
 import ./plane { are_separated }
 import ./rigging { Rope }
 import ./routes { Step }
+import ./site { Site }
 
 // A walker needs this much room on each side of where they stand.
 const elbow_room = 2
@@ -12,11 +13,37 @@ pub fn stride(from: Cell, to: Cell) -> Line { Line { from: footing(from), to: fo
 
 fn is_underfoot(rope: Rope, path: Line) -> Bool { rope.line() is some(line) and path.crosses(line) }
 
-fn has_room(solids: [Outline], path: Line) -> Bool {
-  claim if result {
-    every solid in solids { are_separated(solid.corners, [path.from, path.to]) }
-  }
+// The step goes to one of the eight cells around, and is 0.5 m long, or 0.7 m on a diagonal.
+spec fn is_one_stride(step: Step) -> Bool {
+  way = plane.arrow(footing(step.from), footing(step.to))
+  (way.x.abs(), way.y.abs(), Int(step.length)) is (10, 0, 10) | (0, 10, 10) | (10, 10, 14)
+}
 
+// A walker takes up a square that's 20 cm across.
+spec fn body_in(cell: Cell) -> [Point] {
+  (x, y) = (footing(cell).x, footing(cell).y)
+  [Point(x - 2, y - 2), Point(x + 2, y - 2), Point(x + 2, y + 2), Point(x - 2, y + 2)]
+}
+
+spec fn gets_past(solid: Outline, from: Cell, to: Cell) -> Bool {
+  are_separated(solid.corners, body_in(from))
+    and are_separated(solid.corners, body_in(to))
+    and are_separated(solid.corners, [footing(from), footing(to)])
+}
+
+// A walker could take this step, and it owns up to every rope that it crosses.
+spec fn is_possible(site: Site, ropes: [Rope], step: Step) -> Bool {
+  path = Line { from: footing(step.from), to: footing(step.to) }
+  is_one_stride(step)
+    and (every tent in site.tents { gets_past(tent.outline, step.from, step.to) })
+    and (every tree in site.field.trees { gets_past(tree.roots, step.from, step.to) })
+    and step.ropes == ropes.count(rope => is_underfoot(rope, path))
+}
+
+fn has_room(solids: [Outline], from: Cell, to: Cell) -> Bool {
+  claim result == every solid in solids { gets_past(solid, from, to) }
+
+  path = stride(from, to)
   track = path.outline()
   (start, finish) = (geometry.square(path.from, elbow_room), geometry.square(path.to, elbow_room))
   solids.all(
@@ -24,31 +51,68 @@ fn has_room(solids: [Outline], path: Line) -> Bool {
   )
 }
 
-// The step passes through nothing solid, and owns up to every rope that it crosses.
-spec fn is_honest(solids: [Outline], ropes: [Rope], step: Step) -> Bool {
-  path = stride(step.from, step.to)
-  step.ropes == ropes.count(rope => is_underfoot(rope, path))
-    and every solid in solids { are_separated(solid.corners, [path.from, path.to]) }
-}
-
-fn step_toward(solids: [Outline], ropes: [Rope], from: Cell, heading: Heading) -> Step? {
-  claim if result is some(step) { is_honest(solids, ropes, step) }
+fn step_toward(
+  site: Site,
+  solids: [Outline],
+  ropes: [Rope],
+  from: Cell,
+  heading: Heading,
+) -> Step? {
+  proved require site.has_solids(solids)
+  claim every step: Step {
+    (result == step)
+      == (step.from == from and heading_of(step) == heading and is_possible(site, ropes, step))
+  } by {
+    headings_match_strides(step, heading)
+  }
 
   to = try grid.neighbor(from, heading)
+  if not has_room(solids, from, to) { return none }
   path = stride(from, to)
-  if not has_room(solids, path) { return none }
   Step { from, to, ropes: ropes.count(rope => is_underfoot(rope, path)), length: heading.stride }
 }
 
-pub fn open_steps(solids: [Outline], ropes: [Rope]) -> List<Step> {
-  claim every step in result { is_honest(solids, ropes, step) }
+pub fn open_steps(site: Site, ropes: [Rope]) -> List<Step> {
+  claim every step: Step { result.has(step) == is_possible(site, ropes, step) }
 
+  solids = site.solids()
   var steps = List<Step>()
   for from in 0..grid.cell_count {
-    for heading in Heading.all {
-      if step_toward(solids, ropes, from, heading) is some(step) { steps.push(step) }
+    invariant every step: Step {
+      steps.has(step) == (step.from < from and is_possible(site, ropes, step))
+    }
+
+    for tried, heading in Heading.all {
+      invariant every step: Step {
+        is_done = step.from < from or (step.from == from and Int(heading_of(step)) < tried)
+        steps.has(step) == (is_done and is_possible(site, ropes, step))
+      }
+
+      if step_toward(site, solids, ropes, from, heading) is some(step) { steps.push(step) }
     }
   }
 
   steps
+}
+
+spec fn heading_of(step: Step) -> Heading {
+  way = plane.arrow(footing(step.from), footing(step.to))
+  match (way.x, way.y) {
+    (0, -10) => :north
+    (10, -10) => :northeast
+    (10, 0) => :east
+    (10, 10) => :southeast
+    (0, 10) => :south
+    (-10, 10) => :southwest
+    (-10, 0) => :west
+    else => :northwest
+  }
+}
+
+// Each stride is in just one of the eight headings.
+proof fn headings_match_strides(step: Step, heading: Heading) {
+  claim (is_one_stride(step) and heading_of(step) == heading)
+      == (grid.neighbor(step.from, heading) == step.to and step.length == heading.stride) by {
+    cases heading
+  }
 }

@@ -49,7 +49,11 @@ pub fn middle(cell: Cell) -> Point {
 
 // Where a walker stands in a cell. It's just off the center, so that nobody ever stands exactly on
 // a rope or steps exactly over a peg, where it would be unclear which ropes they had crossed.
-pub fn footing(cell: Cell) -> Point { Point(middle(cell).x, middle(cell).y - 1) }
+pub fn footing(cell: Cell) -> Point {
+  claim result.x == cell % 32 * 10 + 5 and result.y == cell / 32 * 10 + 4
+
+  Point(middle(cell).x, middle(cell).y - 1)
+}
 
 // Whether four of the field's cells meet at this point.
 pub fn is_grid_point(point: Point) -> Bool {

@@ -7,11 +7,16 @@ pub data Site { field: Field, tents: List<Tent> = [] }
 
 // The things that stop both walkers and the wind.
 pub fn Site.solids(self) -> List<Outline> {
-  claim every tent in @tents { result.has(tent.outline) }
-  claim every tree in @field.trees { result.has(tree.roots) }
-  claim every solid in result {
-    @tents.any(tent => tent.outline == solid) or @field.trees.any(tree => tree.roots == solid)
-  }
+  claim @has_solids(result)
 
   @tents.map(tent => tent.outline) + @field.trees.map(tree => tree.roots)
+}
+
+// The list has every tent and every tree, and nothing else.
+pub spec fn Site.has_solids(self, solids: [Outline]) -> Bool {
+  (every tent in @tents { solids.has(tent.outline) })
+    and (every tree in @field.trees { solids.has(tree.roots) })
+    and every solid in solids {
+      @tents.any(tent => tent.outline == solid) or @field.trees.any(tree => tree.roots == solid)
+    }
 }
