@@ -39,10 +39,8 @@ spec fn none_overlap(standing: [Tent]) -> Bool {
 }
 
 spec fn all_walk_best(site: Site, ropes: [Rope], chosen: [Route]) -> Bool {
-  steps = footpaths.open_steps(site, ropes)
   chosen.size == site.tents.size and every index, tent in site.tents {
-    tent.doorstep() is some(door)
-      and routes.is_best_route(steps, door, site.field.tap, chosen[index])
+    tent.doorstep() is some(door) and footpaths.is_best_way(site, ropes, door, chosen[index])
   }
 }
 
@@ -76,7 +74,7 @@ fn obstacle_under(field: Field, standing: [Tent], tent: Tent) -> Obstacle? {
 fn routes_to_tap(site: Site, ropes: [Rope]) -> List<Route> {
   claim if succeeds { all_walk_best(site, ropes, result) }
 
-  from_cell = routes.best_routes(footpaths.open_steps(site, ropes), site.field.tap)
+  from_cell = footpaths.best_ways(site, ropes)
   var chosen = List<Route>()
   for index, tent in site.tents {
     door = tent.doorstep() else fail Obstacle.walled_in(index)

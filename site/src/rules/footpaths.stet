@@ -3,7 +3,7 @@ import ./geometry { Line, Outline, Point }
 import ./grid { Cell, Heading, footing }
 import ./plane { are_separated }
 import ./rigging { Rope }
-import ./routes { Step }
+import ./routes { Route, Step }
 import ./site { Site }
 
 // A walker needs this much room on each side of where they stand.
@@ -40,6 +40,27 @@ spec fn is_possible(site: Site, ropes: [Rope], step: Step) -> Bool {
     and step.ropes == ropes.count(rope => is_underfoot(rope, path))
 }
 
+pub spec fn is_way_to_tap(site: Site, ropes: [Rope], start: Cell, walk: [Step]) -> Bool {
+  routes.leads(start, site.field.tap, walk)
+    and every step in walk { is_possible(site, ropes, step) }
+}
+
+// The route is a way to the tap, and no other is better. It's none only if there's no way at all.
+pub spec fn is_best_way(site: Site, ropes: [Rope], start: Cell, found: Route?) -> Bool {
+  route = found else return every walk: List<Step> { not is_way_to_tap(site, ropes, start, walk) }
+  is_way_to_tap(site, ropes, start, route.steps) and every walk: List<Step> {
+    if is_way_to_tap(site, ropes, start, walk) { routes.is_no_worse(route.steps, walk) }
+  }
+}
+
+// Returns a route for each cell.
+pub fn best_ways(site: Site, ropes: [Rope]) -> List<Route?> {
+  claim result.size == grid.cell_count
+  claim every start: Cell { is_best_way(site, ropes, start, result[start]) }
+
+  routes.best_routes(open_steps(site, ropes), site.field.tap)
+}
+
 fn has_room(solids: [Outline], from: Cell, to: Cell) -> Bool {
   claim result == every solid in solids { gets_past(solid, from, to) }
 
@@ -72,7 +93,7 @@ fn step_toward(
   Step { from, to, ropes: ropes.count(rope => is_underfoot(rope, path)), length: heading.stride }
 }
 
-pub fn open_steps(site: Site, ropes: [Rope]) -> List<Step> {
+fn open_steps(site: Site, ropes: [Rope]) -> List<Step> {
   claim every step: Step { result.has(step) == is_possible(site, ropes, step) }
 
   solids = site.solids()

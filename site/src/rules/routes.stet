@@ -14,13 +14,21 @@ pub type Route {
 spec fn ropes_on(walk: [Step]) -> Int { walk.sum(step => Int(step.ropes)) }
 spec fn length_of(walk: [Step]) -> Int { walk.sum(step => Int(step.length)) }
 
-// The walk leads from `start` to `goal` without a gap, and takes only steps that are allowed.
+// The walk leads from `start` to `goal` without a gap.
+pub spec fn leads(start: Cell, goal: Cell, walk: [Step]) -> Bool {
+  first = walk.first() else return start == goal
+  first.from == start and leads(first.to, goal, walk[1..])
+}
+
+// It also takes only steps that are allowed.
 spec fn is_walk(allowed: [Step], start: Cell, goal: Cell, walk: [Step]) -> Bool {
+  claim result == (leads(start, goal, walk) and every step in walk { allowed.has(step) })
+
   first = walk.first() else return start == goal
   first.from == start and allowed.has(first) and is_walk(allowed, first.to, goal, walk[1..])
 }
 
-spec fn is_no_worse(walk: [Step], other: [Step]) -> Bool {
+pub spec fn is_no_worse(walk: [Step], other: [Step]) -> Bool {
   ropes_on(walk) < ropes_on(other)
     or (ropes_on(walk) == ropes_on(other) and length_of(walk) <= length_of(other))
 }
