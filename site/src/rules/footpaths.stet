@@ -1,17 +1,17 @@
 // The steps that a walker can take in a camp, and how many ropes each goes over.
 import ./geometry { Line, Outline, Point }
 import ./grid { Cell, Heading, footing }
-import ./plane { are_separated }
+import ./plane { Arrow, are_separated }
 import ./rigging { Rope }
 import ./routes { Route, Step }
 import ./site { Site }
+
+part proofs/steps
 
 // A walker needs this much room on each side of where they stand.
 const elbow_room = 2
 
 pub fn stride(from: Cell, to: Cell) -> Line { Line { from: footing(from), to: footing(to) } }
-
-fn is_underfoot(rope: Rope, path: Line) -> Bool { rope.line() is some(line) and path.crosses(line) }
 
 // The step goes to one of the eight cells around, and is 0.5 m long, or 0.7 m on a diagonal.
 spec fn is_one_stride(step: Step) -> Bool {
@@ -31,13 +31,20 @@ spec fn gets_past(solid: Outline, from: Cell, to: Cell) -> Bool {
     and are_separated(solid.corners, [footing(from), footing(to)])
 }
 
+spec fn goes_over(rope: Rope, from: Cell, to: Cell) -> Bool {
+  end = rope.end else return false
+  plane.cut_across(
+    Line { from: footing(from), to: footing(to) },
+    Line { from: rope.eyelet.corner, to: end },
+  )
+}
+
 // A walker could take this step, and it owns up to every rope that it crosses.
 spec fn is_possible(site: Site, ropes: [Rope], step: Step) -> Bool {
-  path = Line { from: footing(step.from), to: footing(step.to) }
   is_one_stride(step)
     and (every tent in site.tents { gets_past(tent.outline, step.from, step.to) })
     and (every tree in site.field.trees { gets_past(tree.roots, step.from, step.to) })
-    and step.ropes == ropes.count(rope => is_underfoot(rope, path))
+    and step.ropes == ropes.count(rope => goes_over(rope, step.from, step.to))
 }
 
 pub spec fn is_way_to_tap(site: Site, ropes: [Rope], start: Cell, walk: [Step]) -> Bool {
@@ -72,6 +79,20 @@ fn has_room(solids: [Outline], from: Cell, to: Cell) -> Bool {
   )
 }
 
+fn ropes_between(ropes: [Rope], from: Cell, to: Cell) -> Size {
+  proved require are_adjacent(from, to)
+  claim result == ropes.count(rope => goes_over(rope, from, to))
+
+  path = stride(from, to)
+  prove every rope in ropes {
+    if rope.line() is some(line) { plane.are_askew(path, line) }
+  } by {
+    nobody_treads_on_a_rope(rope, from, to)
+  }
+
+  ropes.count(rope => rope.line() is some(line) and path.crosses(line))
+}
+
 fn step_toward(
   site: Site,
   solids: [Outline],
@@ -89,8 +110,7 @@ fn step_toward(
 
   to = try grid.neighbor(from, heading)
   if not has_room(solids, from, to) { return none }
-  path = stride(from, to)
-  Step { from, to, ropes: ropes.count(rope => is_underfoot(rope, path)), length: heading.stride }
+  Step { from, to, ropes: ropes_between(ropes, from, to), length: heading.stride }
 }
 
 fn open_steps(site: Site, ropes: [Rope]) -> List<Step> {
@@ -114,26 +134,4 @@ fn open_steps(site: Site, ropes: [Rope]) -> List<Step> {
   }
 
   steps
-}
-
-spec fn heading_of(step: Step) -> Heading {
-  way = plane.arrow(footing(step.from), footing(step.to))
-  match (way.x, way.y) {
-    (0, -10) => :north
-    (10, -10) => :northeast
-    (10, 0) => :east
-    (10, 10) => :southeast
-    (0, 10) => :south
-    (-10, 10) => :southwest
-    (-10, 0) => :west
-    else => :northwest
-  }
-}
-
-// Each stride is in just one of the eight headings.
-proof fn headings_match_strides(step: Step, heading: Heading) {
-  claim (is_one_stride(step) and heading_of(step) == heading)
-      == (grid.neighbor(step.from, heading) == step.to and step.length == heading.stride) by {
-    cases heading
-  }
 }

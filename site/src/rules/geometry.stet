@@ -29,6 +29,8 @@ fn Line.has_between(self, a: Point, b: Point) -> Bool { (@side(a) > 0) != (@side
 
 // Whether two lines cross between their ends. Neither may have an end on the other.
 pub fn Line.crosses(self, other: Line) -> Bool {
+  claim if plane.are_askew(self, other) { result == plane.cut_across(self, other) }
+
   @has_between(other.from, other.to) and other.has_between(@from, @to)
 }
 

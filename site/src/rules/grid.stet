@@ -55,6 +55,9 @@ pub fn footing(cell: Cell) -> Point {
   Point(middle(cell).x, middle(cell).y - 1)
 }
 
+// The point is on a corner of the grid, which may be outside the field.
+pub spec fn is_aligned(point: Point) -> Bool { point.x % 10 == 0 and point.y % 10 == 0 }
+
 // Whether four of the field's cells meet at this point.
 pub fn is_grid_point(point: Point) -> Bool {
   0 < point.x < width

@@ -67,3 +67,18 @@ pub spec fn shuts_out(line: Line, point: Point, corners: [Point]) -> Bool {
 pub spec fn is_beyond_a_wall(point: Point, corners: [Point]) -> Bool {
   any index in 0..corners.size { offset(wall_from(corners, index), point) < 0 }
 }
+
+// Each line has one end on either side of the other.
+pub spec fn cut_across(a: Line, b: Line) -> Bool { straddles(a, b) and straddles(b, a) }
+
+spec fn straddles(a: Line, b: Line) -> Bool {
+  offset(b, a.from) < 0 < offset(b, a.to) or offset(b, a.to) < 0 < offset(b, a.from)
+}
+
+// Neither line has an end on the other, however far that's extended. So they can't merely touch.
+pub spec fn are_askew(a: Line, b: Line) -> Bool {
+  offset(a, b.from) != 0
+    and offset(a, b.to) != 0
+    and offset(b, a.from) != 0
+    and offset(b, a.to) != 0
+}

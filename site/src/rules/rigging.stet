@@ -20,10 +20,14 @@ pub table Anchor | label: Str     | strength: u8 | limit: u8 {
 }
 
 // Where a rope leaves its tent. `center` is the middle of that tent.
-pub data Eyelet { tent: Size, corner: Point, center: Point }
+pub type Eyelet { pub readonly tent: Size, pub readonly corner: Point, pub readonly center: Point }
+  claim grid.is_aligned(@corner)
 
 // A rope that found no anchor hangs loose, and has no `end`.
-pub data Rope { eyelet: Eyelet, end: Point? }
+pub type Rope { pub readonly eyelet: Eyelet, pub readonly end: Point? }
+  claim if @end is some(end) {
+    end != @eyelet.corner and grid.is_near(@eyelet.corner, reach, end)
+  }
 
 pub fn Rope.line(self) -> Line? { Line { from: @eyelet.corner, to: try @end } }
 

@@ -56,6 +56,7 @@ pub type Tent {
   pub readonly doormat: Point,
 }
   claim @outline.corners.size > 2
+  claim every corner in @outline.corners { grid.is_aligned(corner) }
 
 pub fn Tent.new(shape: Shape, placement: Placement) -> Tent {
   plan = shape.floor_plan()

@@ -1,0 +1,78 @@
+// Facts about the grid that the proof of `open_steps` needs.
+part of footpaths
+
+spec fn heading_of(step: Step) -> Heading {
+  way = plane.arrow(footing(step.from), footing(step.to))
+  match (way.x, way.y) {
+    (0, -10) => :north
+    (10, -10) => :northeast
+    (10, 0) => :east
+    (10, 10) => :southeast
+    (0, 10) => :south
+    (-10, 10) => :southwest
+    (-10, 0) => :west
+    else => :northwest
+  }
+}
+
+// Each stride is in just one of the eight headings.
+proof fn headings_match_strides(step: Step, heading: Heading) {
+  claim (is_one_stride(step) and heading_of(step) == heading)
+      == (grid.neighbor(step.from, heading) == step.to and step.length == heading.stride) by {
+    cases heading
+  }
+}
+
+spec fn are_adjacent(from: Cell, to: Cell) -> Bool {
+  way = plane.arrow(footing(from), footing(to))
+  (way.x.abs(), way.y.abs()) is (10, 0) | (0, 10) | (10, 10)
+}
+
+// No walker stands on a rope or steps exactly over its end, so a step either crosses a rope
+// outright or misses it.
+pub proof fn nobody_treads_on_a_rope(rope: Rope, from: Cell, to: Cell) {
+  require are_adjacent(from, to)
+  claim if rope.line() is some(line) { plane.are_askew(stride(from, to), line) }
+
+  if rope.line() is some(line) {
+    misses_footing(line, from)
+    misses_footing(line, to)
+    misses_grid_point(from, to, line.from)
+    misses_grid_point(from, to, line.to)
+  }
+}
+
+proof fn misses_footing(line: Line, cell: Cell) {
+  require grid.is_aligned(line.from)
+    and grid.is_near(line.from, 40, line.to)
+    and line.from != line.to
+  claim plane.offset(line, footing(cell)) != 0
+
+  (across, down) = ((line.to.x - line.from.x) / 10, (line.to.y - line.from.y) / 10)
+  (columns, rows) = (cell % 32 - line.from.x / 10, cell / 32 - line.from.y / 10)
+  prove plane.arrow(line.from, line.to) == Arrow { x: 10 * across, y: 10 * down }
+  prove plane.arrow(line.from, footing(cell)) == Arrow { x: 10 * columns + 5, y: 10 * rows + 4 }
+  never_parallel(across, down, columns, rows)
+}
+
+proof fn misses_grid_point(from: Cell, to: Cell, point: Point) {
+  require are_adjacent(from, to) and grid.is_aligned(point)
+  claim plane.offset(stride(from, to), point) != 0
+
+  way = plane.arrow(footing(from), footing(to))
+  prove plane.turn(way, plane.arrow(footing(from), point)) != 0 by {
+    cases way.x / 10
+    cases way.y / 10
+  }
+}
+
+// A line between grid points would have to run five cells across to pass through a footing.
+proof fn never_parallel(across: Int, down: Int, columns: Int, rows: Int) {
+  require -4 <= across <= 4 and (across != 0 or down != 0)
+  claim plane.turn(
+    Arrow { x: 10 * across, y: 10 * down },
+    Arrow { x: 10 * columns + 5, y: 10 * rows + 4 },
+  ) != 0 by {
+    cases across
+  }
+}
