@@ -2,9 +2,10 @@
 // scores only values of this type, so its claims are the rules that the page keeps.
 import ./field { Field }
 import ./footpaths
+import ./geometry { Outline }
 import ./plane { are_separated }
 import ./rigging { Rope }
-import ./routes { Route }
+import ./routes { Route, Step }
 import ./site { Site }
 import ./tents { Tent }
 
@@ -27,8 +28,44 @@ pub type Camp {
   claim rigging.none_through_scenery(@site.field, @ropes)
   // Walkers choose the route with the fewest ropes to step over, then the shortest.
   claim all_walk_best(@site, @ropes, @routes)
-  // No tent stands on another.
+  // No tent stands on another, or on anything else.
   claim none_overlap(@site.tents)
+  claim every tent in @site.tents { is_on_open_ground(@site.field, tent) }
+
+spec fn overlaps(ground: Outline, tent: Tent) -> Bool {
+  not are_separated(ground.corners, tent.outline.corners)
+}
+
+spec fn is_past_fence(tent: Tent) -> Bool {
+  any corner in tent.outline.corners { not (0 <= corner.x <= 320 and 0 <= corner.y <= 220) }
+}
+
+spec fn is_on_tree(field: Field, tent: Tent) -> Bool {
+  any tree in field.trees { overlaps(tree.roots, tent) }
+}
+
+spec fn is_on_open_ground(field: Field, tent: Tent) -> Bool {
+  not (is_past_fence(tent) or overlaps(field.paving, tent) or is_on_tree(field, tent))
+}
+
+// The camper couldn't get to the tap even if there were no ropes.
+spec fn is_walled_in(site: Site, tent: Tent) -> Bool {
+  door = tent.doorstep() else return true
+  every walk: List<Step> { not footpaths.is_way_to_tap(site, [], door, walk) }
+}
+
+spec fn is_real(site: Site, obstacle: Obstacle) -> Bool {
+  standing = site.tents
+  match obstacle {
+    :fence => any tent in standing { is_past_fence(tent) }
+    :tree => any tent in standing { is_on_tree(site.field, tent) }
+    :tap => any tent in standing { overlaps(site.field.paving, tent) }
+    :tent(index) => any later in index + 1..standing.size {
+      overlaps(standing[index].outline, standing[later])
+    }
+    :walled_in(index) => index < standing.size and is_walled_in(site, standing[index])
+  }
+}
 
 spec fn none_overlap(standing: [Tent]) -> Bool {
   every later in 0..standing.size {
@@ -44,8 +81,11 @@ spec fn all_walk_best(site: Site, ropes: [Rope], chosen: [Route]) -> Bool {
   }
 }
 
-pub fn Camp.new(take site: Site) -> Camp {
+pub fn Camp.new(take site: Site) -> Camp fails Obstacle {
   claim if succeeds { result.site == site }
+
+  // It's refused only for a reason that's true, so a fair pitch is accepted.
+  claim if fails Obstacle(obstacle) { is_real(site, obstacle) }
 
   for index, tent in site.tents {
     if obstacle_under(site.field, site.tents[..index], tent) is some(obstacle) { fail obstacle }
@@ -56,13 +96,34 @@ pub fn Camp.new(take site: Site) -> Camp {
   Camp { site, ropes, routes: chosen }
 }
 
-pub fn Camp.with_tent(self, tent: Tent) -> Camp {
+pub fn Camp.with_tent(self, tent: Tent) -> Camp fails Obstacle {
+  claim if succeeds {
+    result.site.field == @site.field and result.site.tents == @site.tents + [tent]
+  }
+
+  claim if fails Obstacle(obstacle) {
+    any tried: Site {
+      tried.field == @site.field
+        and tried.tents == @site.tents + [tent]
+        and is_real(tried, obstacle)
+    }
+  }
+
   Camp(Site { field: @site.field, tents: @site.tents + [tent] })
 }
 
 fn obstacle_under(field: Field, standing: [Tent], tent: Tent) -> Obstacle? {
   claim if result is none {
     every other in standing { are_separated(other.outline.corners, tent.outline.corners) }
+  }
+
+  claim match result {
+    none => is_on_open_ground(field, tent)
+    some(:fence) => is_past_fence(tent)
+    some(:tree) => is_on_tree(field, tent)
+    some(:tap) => overlaps(field.paving, tent)
+    some(:tent(index)) => index < standing.size and overlaps(standing[index].outline, tent)
+    some(:walled_in(_)) => false
   }
 
   if not tent.is_in_field() { return :fence }
@@ -73,11 +134,13 @@ fn obstacle_under(field: Field, standing: [Tent], tent: Tent) -> Obstacle? {
 
 fn routes_to_tap(site: Site, ropes: [Rope]) -> List<Route> {
   claim if succeeds { all_walk_best(site, ropes, result) }
+  claim if fails Obstacle(obstacle) { is_real(site, obstacle) }
 
   from_cell = footpaths.best_ways(site, ropes)
   var chosen = List<Route>()
   for index, tent in site.tents {
     door = tent.doorstep() else fail Obstacle.walled_in(index)
+    proof footpaths.ropes_never_bar_the_way(site, ropes, door)
     chosen.push(from_cell[door] else fail Obstacle.walled_in(index))
   }
 

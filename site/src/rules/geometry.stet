@@ -10,7 +10,11 @@ pub type Coordinate = Int where -10_000 <= it <= 10_000
 // As on the screen, x runs to the right and y runs down.
 pub data Point { x: Coordinate, y: Coordinate }
 
-pub fn Point.new(x: Coordinate, y: Coordinate) -> Point { Point { x, y } }
+pub fn Point.new(x: Coordinate, y: Coordinate) -> Point {
+  claim result.x == x and result.y == y
+
+  Point { x, y }
+}
 
 pub fn distance_squared(a: Point, b: Point) -> Int {
   (a.x - b.x) * (a.x - b.x) + (a.y - b.y) * (a.y - b.y)

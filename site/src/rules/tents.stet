@@ -67,7 +67,14 @@ pub fn Tent.new(shape: Shape, placement: Placement) -> Tent {
 }
 
 // This is none if the door opens onto the fence.
-pub fn Tent.doorstep(self) -> Cell? { grid.cell_under(@doormat) }
+pub fn Tent.doorstep(self) -> Cell? {
+  claim (result is none) == not (0 <= @doormat.x < 320 and 0 <= @doormat.y < 220)
+  claim if result is some(cell) {
+    cell % 32 == @doormat.x / 10 and cell / 32 == @doormat.y / 10
+  }
+
+  grid.cell_under(@doormat)
+}
 
 pub fn Tent.is_in_field(self) -> Bool {
   (low, high) = (@outline.low, @outline.high)

@@ -1,4 +1,4 @@
-// Facts about the grid that the proof of `open_steps` needs.
+// Facts about steps on the grid, which the proofs about walks need.
 part of footpaths
 
 spec fn heading_of(step: Step) -> Heading {
@@ -74,5 +74,32 @@ proof fn never_parallel(across: Int, down: Int, columns: Int, rows: Int) {
     Arrow { x: 10 * columns + 5, y: 10 * rows + 4 },
   ) != 0 by {
     cases across
+  }
+}
+
+spec fn recounted(ropes: [Rope], step: Step) -> Step {
+  Step { ..step, ropes: ropes.count(rope => goes_over(rope, step.from, step.to)) }
+}
+
+proof fn same_cells_lead(start: Cell, goal: Cell, walk: [Step], other: [Step]) {
+  require routes.leads(start, goal, walk) and other.size == walk.size
+  require every index, step in walk {
+    other[index].from == step.from and other[index].to == step.to
+  }
+
+  claim routes.leads(start, goal, other)
+
+  if walk.size > 0 { same_cells_lead(walk[0].to, goal, walk[1..], other[1..]) }
+}
+
+// Any way to the tap is still a way once the ropes are up, since they can be stepped over.
+pub proof fn ropes_never_bar_the_way(site: Site, ropes: [Rope], start: Cell) {
+  spec is_barred = every walk: List<Step> { not is_way_to_tap(site, ropes, start, walk) }
+  claim every walk: List<Step> {
+    if is_way_to_tap(site, [], start, walk) { not is_barred }
+  } by {
+    careful = walk.map(step => recounted(ropes, step))
+    same_cells_lead(start, site.field.tap, walk, careful)
+    prove is_way_to_tap(site, ropes, start, careful)
   }
 }
