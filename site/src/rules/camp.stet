@@ -86,6 +86,7 @@ pub fn Camp.new(take site: Site) -> Camp fails Obstacle {
 
   // It's refused only for a reason that's true, so a fair pitch is accepted.
   claim if fails Obstacle(obstacle) { is_real(site, obstacle) }
+  claim terminates
 
   for index, tent in site.tents {
     if obstacle_under(site.field, site.tents[..index], tent) is some(obstacle) { fail obstacle }

@@ -10,6 +10,7 @@ pub type Route {
   pub readonly length: Int = 0,
 }
   claim @ropes == ropes_on(@steps) and @length == length_of(@steps)
+  claim @ropes >= 0 and @length >= 0
 
 spec fn ropes_on(walk: [Step]) -> Int { walk.sum(step => Int(step.ropes)) }
 spec fn length_of(walk: [Step]) -> Int { walk.sum(step => Int(step.length)) }
@@ -60,15 +61,25 @@ fn is_shortcut(step: Step, routes: [Route?]) -> Bool {
 pub fn best_routes(allowed: [Step], goal: Cell) -> List<Route?> {
   claim result.size == cell_count
   claim every start: Cell { is_best_route(allowed, start, goal, result[start]) }
+  claim terminates
 
   var routes: List<Route?> = List.filled(cell_count, none)
   routes[goal] = Route {}
   while allowed.any(step => is_shortcut(step, routes)) {
     invariant are_real(allowed, goal, routes)
+    decreases (unreached(routes), all_ropes(routes), all_lengths(routes))
 
-    for step in allowed {
+    spec before = routes
+    for tried, step in allowed {
+      // A pass has either made progress, or has yet to come to a shortcut.
+      invariant is_progress(before, routes)
+        or (routes == before
+          and every passed in allowed[..tried] { not is_shortcut(passed, before) })
+
       if is_shortcut(step, routes) { routes[step.from] = routes[step.to]?.after(step) }
     }
+
+    prove is_progress(before, routes)
   }
 
   prove every start: Cell { is_best_route(allowed, start, goal, routes[start]) } by {
@@ -82,6 +93,26 @@ pub fn best_routes(allowed: [Step], goal: Cell) -> List<Route?> {
   }
 
   routes
+}
+
+// Each shortcut lowers one of these three, and leaves those above it alone.
+spec fn unreached(routes: [Route?]) -> Int { routes.count(route => route is none) }
+
+spec fn all_ropes(routes: [Route?]) -> Int {
+  claim result >= 0
+
+  routes.sum(route => route?.ropes else 0)
+}
+
+spec fn all_lengths(routes: [Route?]) -> Int {
+  claim result >= 0
+
+  routes.sum(route => route?.length else 0)
+}
+
+spec fn is_progress(before: [Route?], after: [Route?]) -> Bool {
+  (unreached(after), all_ropes(after), all_lengths(after))
+    < (unreached(before), all_ropes(before), all_lengths(before))
 }
 
 // Each route that's known leads to the goal, and the goal's own is empty.
