@@ -1,6 +1,6 @@
 // What each camper makes of a night, out of five stars.
 import ./camp { Camp }
-import ./rigging
+import ./rigging { Rope }
 import ./wind { Wind }
 
 pub const most_stars = 5
@@ -37,13 +37,38 @@ pub proof fn care_is_never_punished(worse: Review, better: Review) {
   claim better.stars() >= worse.stars()
 }
 
+// Only a tent's own ropes hold it, and a loose one doesn't.
+spec fn hold_from(camp: Camp, tent: Size, rope: Rope) -> Int {
+  end = rope.end else return 0
+  if rope.eyelet.tent == tent {
+    rigging.strength_at(camp.site.field, camp.ropes, tent, end)
+  } else {
+    0
+  }
+}
+
 fn hold(camp: Camp, tent: Size) -> Int {
-  ends = camp.ropes.filter(rope => rope.eyelet.tent == tent).filter_map(rope => rope.end)
-  ends.sum(end => rigging.strength_at(camp.site.field, camp.ropes, tent, end))
+  claim result == camp.ropes.sum(rope => hold_from(camp, tent, rope))
+
+  var total = 0
+  for rope in camp.ropes {
+    if rope.eyelet.tent == tent and rope.end is some(end) {
+      total += rigging.strength_at(camp.site.field, camp.ropes, tent, end)
+    }
+  }
+
+  total
 }
 
 // Returns a review for each tent.
 pub fn review_all(camp: Camp, wind: Wind) -> List<Review> {
+  claim result.size == camp.site.tents.size
+  claim every tent, review in result {
+    review.hold == camp.ropes.sum(rope => hold_from(camp, tent, rope))
+      and review.ropes == camp.routes[tent].ropes
+      and review.length == camp.routes[tent].length
+  }
+
   windbreaks = camp.site.solids()
   List.filled_by(camp.site.tents.size, index => Review {
     hold: hold(camp, index),
@@ -53,4 +78,8 @@ pub fn review_all(camp: Camp, wind: Wind) -> List<Review> {
   })
 }
 
-pub fn total_stars(reviews: [Review]) -> Int { reviews.sum(review => Int(review.stars())) }
+pub fn total_stars(reviews: [Review]) -> Int {
+  claim 0 <= result <= 5 * reviews.size
+
+  reviews.sum(review => Int(review.stars()))
+}
