@@ -1,5 +1,5 @@
 import random
-import ./field { Tree }
+import ./field { Patch, Tree }
 import ./geometry { Point }
 import ./grid
 import ./tents { Placement, Shape }
@@ -48,6 +48,14 @@ test "ropes that share a peg across a doorway have to be stepped over" {
   // Two pyramids face each other, and share the pegs on both sides of the yard between them.
   camp = camp_of([pyramid(10, 5), pyramid(11, 13, turns: 2)])
   expect camp.routes.map(route => route.ropes) == [1, 1]
+}
+
+test "a walk starts outside the door, so a rope along the front wall isn't counted" {
+  clay = Patch { center: Point(80, 120), radius: 5, soil: :clay }
+  ground = Field(Point(105, 195), patches: [clay])
+  camp = Camp(Site { field: ground, tents: [pyramid(10, 10), pyramid(13, 13)] })
+  expect (camp.ropes[4].eyelet.corner, camp.ropes[4].end) == (Point(120, 120), some(clay.center))
+  expect camp.routes[0].ropes == 0
 }
 
 test "a tent can't stand on anything" {

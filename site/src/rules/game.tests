@@ -24,6 +24,32 @@ test "a tent belongs to the camper who was next, even after one is turned away" 
   expect game.camp.site.tents.map(tent => tent.shape) == [game.guests[0].shape]
 }
 
+test "a tent stands where it was pitched, and faces the same way" {
+  placement = Placement { column: 16, row: 5, turns: each(0..4) }
+  expect Game(1, [:pitch(placement)]).camp.site.tents == [Tent(:dome, placement)]
+}
+
+// A day's moves, with the rest of its campers sent away.
+fn until_night(moves: [Move]) -> List<Move> { moves + empty_day[moves.size..] + [:nightfall] }
+
+fn scores(friday: [Move], sunday: [Move]) -> List<Int> {
+  Game(1, until_night(friday) + [:morning] + empty_night + until_night(sunday)).nights
+}
+
+test "each night is scored in its own wind, and only by those who stayed" {
+  // Jun's dome has a hold of 16, against pulls of 8, 12 and 20.
+  expect scores([:pitch(Placement { column: 19, row: 4 })], []) == [5, 3, 0]
+}
+
+test "a tent that was blown flat is up again for the next night" {
+  // Wren's ridge tent has a hold of 8, against pulls of 8, 12 and 12.
+  friday: List<Move> = [:turn_away, :pitch(Placement { column: 15, row: 3 })]
+  expect scores(friday, []) == [3, 0, 0]
+
+  // Behind Dev, who flaps, Wren is snug on Sunday, with one rope to step over.
+  expect scores(friday, [:pitch(Placement { column: 15, row: 8 })]) == [3, 0, 4 + 3]
+}
+
 test "two tents can't share a pitch" {
   expect Game(1, [first_pitch, first_pitch]) fails camp.Obstacle.tent(0)
 }

@@ -31,3 +31,11 @@ test "a tree gives shelter, whichever of the three it is" {
   camp = Camp(Site { field: Field(Point(105, 195), trees: trees), tents: [tent] })
   expect review_all(camp, Wind { from: :west, force: :gale })[0].pull == (1 + 1 + 10) * 4 / 10
 }
+
+test "a tent that's blown flat still shelters a neighbor and shares its pegs, even if it came later" {
+  tents = [16, 10].map(column => Tent(:pyramid, Placement { column, row: 10 }))
+  camp = Camp(Site { field: Field(Point(105, 195)), tents })
+  reviews = review_all(camp, Wind { from: :west, force: :gale })
+  expect reviews[1].sleep() == :flattened
+  expect (reviews[0].pull, reviews[0].hold) == (3, 3 + 2 + 2 + 3)
+}

@@ -31,3 +31,44 @@ test "a tent is moved inside the fence only if it isn't there" (
   expect Tent(shape, Placement.over(moved, turns)).is_in_field()
   expect (moved == cell) == Tent(shape, Placement.over(cell, turns)).is_in_field()
 }
+
+// A shape's corners, and its width, depth and area in cells.
+fn measure(shape: Shape) -> (Int, Int, Int, Int) {
+  outline = Tent(shape, Placement { column: 10, row: 10 }).outline
+  corners = outline.corners
+  var twice_area = 0
+  for index, corner in corners {
+    next = corners[(index + 1) % corners.size]
+    twice_area += corner.x * next.y - next.x * corner.y
+  }
+
+  (low, high) = (outline.low, outline.high)
+  (corners.size, (high.x - low.x) / 10, (high.y - low.y) / 10, twice_area / 200)
+}
+
+test measure {
+  :wedge   => (4, 3, 4, 8)
+  :pyramid => (4, 3, 3, 9)
+  :ridge   => (4, 3, 4, 12)
+  :dome    => (6, 5, 4, 16)
+  :tunnel  => (6, 3, 6, 18)
+  :bell    => (8, 7, 7, 41)
+}
+
+test "every tent is the same on both sides of its door, whichever way that faces" {
+  (turns, dx, dy) = each((0, 0, 1), (1, -1, 0), (2, 0, -1), (3, 1, 0))
+  for shape in Shape.all {
+    tent = Tent(shape, Placement { column: 10, row: 10, turns })
+    (center, mat) = (tent.outline.center(), tent.doormat)
+    expect ((mat.x - center.x).clamp(-1, 1), (mat.y - center.y).clamp(-1, 1)) == (dx, dy)
+    for corner in tent.outline.corners {
+      mirrored = if dx == 0 {
+        Point(2 * mat.x - corner.x, corner.y)
+      } else {
+        Point(corner.x, 2 * mat.y - corner.y)
+      }
+
+      expect tent.outline.corners.has(mirrored)
+    }
+  }
+}

@@ -24,6 +24,11 @@ test "a tunnel tent catches half as much wind end on" {
   expect westerly.pull([], tent(:tunnel, 10, 10, turns: 1)) == 3 * 4
 }
 
+test "each night's wind pulls harder" {
+  pulls = Force.all.map(force => Wind { from: :west, force }.pull([], tent(:pyramid, 10, 10)))
+  expect pulls == [3 * 2, 3 * 3, 3 * 4]
+}
+
 test "a diagonal wind meets two walls" {
   expect Wind { from: :northwest, force: :gale }.pull([], tent(:pyramid, 10, 10)) == 14
 }
