@@ -49,3 +49,17 @@ test "a rope is drawn from its corner to its peg" {
   is_white = [15, 75, 85, 115].map(x => color_at(tab, x, 110) == (0xff, 0xfa, 0xea))
   expect is_white == [true, true, true, false]
 }
+
+test "the wind is still only for someone who has asked for less motion" {
+  set_time_limit(2m)
+  is_reduced = each(false, true)
+  tab = open_game()
+  tab.set_reduced_motion(is_reduced)
+  aim_at(tab, 19, 4)
+
+  // These are on the dashes that march round the held tent, which repeat every second.
+  before = [185, 196, 207].map(x => color_at(tab, x, 20))
+  test_tabs.wait(500ms)
+  after = [185, 196, 207].map(x => color_at(tab, x, 20))
+  expect (after == before) == is_reduced
+}

@@ -8,11 +8,11 @@ fn stars_in_guest_book(tab: BrowserTab) -> Int {
 }
 
 // Opens Sunday evening of a weekend in which everyone was sent away.
-fn empty_sunday() -> BrowserTab {
+fn empty_sunday(field: Int = 1) -> BrowserTab {
   day = `"turn_away",`.repeat(5) + `"turn_away"`
   moves = [day, day, day].join(`,"nightfall","morning",`)
   tab = open_game()
-  tab.store(:local, "weekend", `{"field":1,"moves":[` + moves + "]}")
+  tab.store(:local, "weekend", `{"field":` + "{field}" + `,"moves":[` + moves + "]}")
   tab
 }
 
@@ -44,6 +44,26 @@ test "a worse weekend leaves the best score alone" {
   tab.store(:local, "bests", `{"stars_by_field":[[1,120],[2,150]]}`)
   tab.click("Let night fall")
   expect tab.is_visible("Your best on this field is 120. The next title takes 90.")
+}
+
+test "each field has its own best score, and the last field leads to the first" {
+  set_time_limit(2m)
+  tab = empty_sunday(field: 9999)
+  tab.store(:local, "bests", `{"stars_by_field":[[1,120]]}`)
+  tab.click("Let night fall")
+  tab.reload()
+  expect tab.is_visible("Your best on this field is 0. The next title takes 90.")
+  expect tab.stored(:local, "bests") == `{"stars_by_field":[[1,120],[9999,0]]}`
+  tab.click("Next field")
+  expect tab.is_visible("Field 1")
+}
+
+test "an unfinished weekend sets no best score" {
+  set_time_limit(2m)
+  tab = open_game()
+  helpers.send_away(tab, 6)
+  tab.click("Let night fall")
+  expect tab.is_visible("Friday night") and tab.stored(:local, "bests") is none
 }
 
 test "the next field has its own ground" {

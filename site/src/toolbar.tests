@@ -25,6 +25,9 @@ test "a night can't be undone" {
   expect tab.is_disabled("Undo")
   tab.click("Sleep until morning")
   expect tab.is_disabled("Undo")
+  tab.press_in(css("#field"), "ctrl+z")
+  expect tab.is_visible("Saturday, arrival 1 of 6")
+  expect tab.is_disabled("Friday: breeze from the east")
 }
 
 test "the camp is cleared only once a real field is chosen and started" {
@@ -53,6 +56,17 @@ test "two tabs play the same game" {
   expect second.is_visible("Wren’s ridge tent") and second.is_disabled("Pitch here")
   pitch_at(second, 26, 11)
   expect field_name(first) == "The field, with 2 tents"
+  first.click("Undo")
+  expect second.is_visible("Wren’s ridge tent") and field_name(second) == "The field, with 1 tent"
+}
+
+test "the game goes on when it can't be saved, and says so" {
+  set_time_limit(2m)
+  tab = open_game()
+  tab.set_storage_full(true)
+  tab.click("Pitch here")
+  expect field_name(tab) == "The field, with 1 tent"
+  expect tab.has_text(css("[role=alert]"), "couldn't be saved")
 }
 
 test "a damaged save starts a fresh game" {
