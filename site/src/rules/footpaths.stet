@@ -104,8 +104,6 @@ fn step_toward(
   claim every step: Step {
     (result == step)
       == (step.from == from and heading_of(step) == heading and is_possible(site, ropes, step))
-  } by {
-    headings_match_strides(step, heading)
   }
 
   to = try grid.neighbor(from, heading)
@@ -119,10 +117,6 @@ fn open_steps(site: Site, ropes: [Rope]) -> List<Step> {
   solids = site.solids()
   var steps = List<Step>()
   for from in 0..grid.cell_count {
-    invariant every step: Step {
-      steps.has(step) == (step.from < from and is_possible(site, ropes, step))
-    }
-
     for tried, heading in Heading.all {
       invariant every step: Step {
         is_done = step.from < from or (step.from == from and Int(heading_of(step)) < tried)

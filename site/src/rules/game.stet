@@ -70,10 +70,13 @@ pub fn Game.new(number: FieldNumber, moves: [Move]) -> Game {
   var ground = Site { field: plan.field }, guests = List<Camper>(), nights = List<Int>()
   var arrived = 0, day = 0, phase = Phase.arrivals
   for made, move in moves {
-    invariant have_own_tents(guests, ground.tents) and guests.size <= arrived
-    invariant is_on_schedule(arrived, day, nights.size, phase) and are_in_range(nights)
-    invariant guests.size == moves[..made].count(it => it is :pitch(_))
-    invariant arrived == moves[..made].count(it => it is :pitch(_) | :turn_away)
+    // The claims on a Game hold after every move.
+    invariant have_own_tents(guests, ground.tents)
+      and guests.size <= arrived
+      and is_on_schedule(arrived, day, nights.size, phase)
+      and are_in_range(nights)
+      and guests.size == moves[..made].count(it => it is :pitch(_))
+      and arrived == moves[..made].count(it => it is :pitch(_) | :turn_away)
 
     if not allows(phase, move) { fail OutOfTurn {} }
     if move is :pitch(placement) {

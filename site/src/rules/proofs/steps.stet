@@ -15,14 +15,6 @@ spec fn heading_of(step: Step) -> Heading {
   }
 }
 
-// Each stride is in just one of the eight headings.
-proof fn headings_match_strides(step: Step, heading: Heading) {
-  claim (is_one_stride(step) and heading_of(step) == heading)
-      == (grid.neighbor(step.from, heading) == step.to and step.length == heading.stride) by {
-    cases heading
-  }
-}
-
 spec fn are_adjacent(from: Cell, to: Cell) -> Bool {
   way = plane.arrow(footing(from), footing(to))
   (way.x.abs(), way.y.abs()) is (10, 0) | (0, 10) | (10, 10)
@@ -35,10 +27,11 @@ pub proof fn nobody_treads_on_a_rope(rope: Rope, from: Cell, to: Cell) {
   claim if rope.line() is some(line) { plane.are_askew(stride(from, to), line) }
 
   if rope.line() is some(line) {
+    // The rope misses where the step starts.
     misses_footing(line, from)
+
+    // It misses where the step ends too.
     misses_footing(line, to)
-    misses_grid_point(from, to, line.from)
-    misses_grid_point(from, to, line.to)
   }
 }
 
@@ -50,20 +43,7 @@ proof fn misses_footing(line: Line, cell: Cell) {
 
   (across, down) = ((line.to.x - line.from.x) / 10, (line.to.y - line.from.y) / 10)
   (columns, rows) = (cell % 32 - line.from.x / 10, cell / 32 - line.from.y / 10)
-  prove plane.arrow(line.from, line.to) == Arrow { x: 10 * across, y: 10 * down }
-  prove plane.arrow(line.from, footing(cell)) == Arrow { x: 10 * columns + 5, y: 10 * rows + 4 }
   never_parallel(across, down, columns, rows)
-}
-
-proof fn misses_grid_point(from: Cell, to: Cell, point: Point) {
-  require are_adjacent(from, to) and grid.is_aligned(point)
-  claim plane.offset(stride(from, to), point) != 0
-
-  way = plane.arrow(footing(from), footing(to))
-  prove plane.turn(way, plane.arrow(footing(from), point)) != 0 by {
-    cases way.x / 10
-    cases way.y / 10
-  }
 }
 
 // A line between grid points would have to run five cells across to pass through a footing.
@@ -72,9 +52,7 @@ proof fn never_parallel(across: Int, down: Int, columns: Int, rows: Int) {
   claim plane.turn(
     Arrow { x: 10 * across, y: 10 * down },
     Arrow { x: 10 * columns + 5, y: 10 * rows + 4 },
-  ) != 0 by {
-    cases across
-  }
+  ) != 0
 }
 
 spec fn recounted(ropes: [Rope], step: Step) -> Step {

@@ -80,7 +80,6 @@ proof fn parallel_wall(corners: [Point], wall: Line, tip: Point, way: Arrow) {
   if dot(way, direction(wall)) <= 0 {
     prove every corner in corners { offset(wall, corner) <= 0 } by {
       parallel_sides(way, direction(wall), arrow(tip, corner))
-      offset_from_either_end(wall, tip, corner)
     }
   }
 }
@@ -106,8 +105,6 @@ proof fn wall_divides(a: [Point], b: [Point], index: Int, tip: Point, far_tip: P
     offset_from_either_end(wall, tip, point)
     prove turn(reversed(direction(wall)), arrow(far_tip, point)) >= 0
   }
-
-  prove divides(wall, a, b)
 }
 
 // Both walls at this corner bend away from the line, so that the shape comes to a point on it.
@@ -134,8 +131,6 @@ proof fn flush_wall_divides(a: [Point], b: [Point], index: Int, tip: Point, way:
     offset_from_either_end(wall, tip, point)
     parallel_sides(way, direction(wall), arrow(tip, point))
   }
-
-  prove divides(wall, a, b)
 }
 
 // Where a shape rests on a line, it either comes to a point or has a wall along that line.
@@ -147,10 +142,6 @@ proof fn pointed_or_flush(a: [Point], b: [Point], index: Int, way: Arrow) {
 
   before = previous(a, index)
   (inward, outward) = (wall_from(a, before), wall_from(a, index))
-  prove turn(way, arrow(a[index], inward.from)) >= 0
-  prove turn(way, arrow(a[index], outward.to)) >= 0
-  prove inward.to == a[index]
-  prove if a.size == 2 { direction(inward) == reversed(direction(outward)) }
   if turn(way, direction(inward)) == 0 {
     parallel_wall(a, inward, a[index], way)
     if dot(way, direction(inward)) >= 0 { flush_wall_divides(a, b, before, a[index], way) }
@@ -200,10 +191,8 @@ proof fn nearer_walls(a: [Point], b: [Point], i: Int, j: Int, way: Arrow) {
   claim if turn(a_out, reversed(b_out)) >= 0 { turn(a_out, gap) < 0 or has_dividing_wall(a, b) }
 
   rests_on_own_walls(a, i)
-  rests_on_own_walls(b, j)
   if turn(reversed(b_in), a_in) >= 0 {
     rests_between(b, b[j], b_in, reversed(a_in), reversed(way))
-    prove turn(reversed(a_in), arrow(b[j], wall_from(b, j).to)) >= 0
     if turn(a_in, gap) >= 0 { wall_divides(a, b, previous(a, i), a[i], b[j]) }
   }
 
@@ -261,9 +250,7 @@ proof fn some_wall_shuts_out(line: Line, point: Point, corners: [Point]) {
   index = leftmost(corners, way)
   tip = corners[index]
   (inward, outward) = (wall_from(corners, previous(corners, index)), wall_from(corners, index))
-  prove offset(line, tip) >= 0
   prove turn(way, arrow(tip, point)) < 0
-  prove turn(way, arrow(tip, inward.from)) >= 0 and turn(way, arrow(tip, outward.to)) >= 0
   offset_from_either_end(inward, tip, point)
   if turn(way, direction(inward)) == 0 {
     parallel_wall(corners, inward, tip, way)
@@ -287,7 +274,6 @@ proof fn tip_has_width(corners: [Point], index: Int, way: Arrow) {
   claim turn(inward, direction(outward)) > 0
 
   rests_on_own_walls(corners, index)
-  prove bounds(outward, corners)
   if turn(inward, direction(outward)) == 0 {
     prove every corner in corners { offset(outward, corner) <= 0 } by {
       prove turn(inward, arrow(corners[index], corner)) >= 0
