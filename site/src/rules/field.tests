@@ -8,6 +8,12 @@ test "the soil is that of the top patch, or else grass" {
   expect soils == [:grass, :clay, :mud, :mud, :grass]
 }
 
+test "the paving is three cells across, and a tree's roots are two" {
+  field = Field(Point(105, 55), trees: [Tree(Point(200, 100))])
+  expect (field.paving.low, field.paving.high) == (Point(90, 40), Point(120, 70))
+  expect (field.trees[0].roots.low, field.trees[0].roots.high) == (Point(190, 90), Point(210, 110))
+}
+
 test "a generated field has three trees, clear of the tap and of each other" (seed: u32) {
   var rng = random.new(seed)
   field = generate(edit rng)

@@ -104,6 +104,10 @@ test "a neighbor shares a peg, which then holds both tents better" {
 test "of equal anchors, a rope takes the one nearest to a meter straight out" {
   site = Site { field: Field(far_tap), tents: [Tent(:tunnel, Placement { column: 10, row: 10 })] }
   expect ends(site)[..3] == [Point(80, 50), Point(130, 50), Point(140, 100)]
+
+  // Nearness is as the crow flies, so one cell each way beats two in a row.
+  spots = [Point(140, 100), Point(140, 110), Point(150, 110), Point(160, 100)]
+  expect spots.map(spot => eyelets(site)[2].untidiness(spot)) == [0, 100, 200, 400]
 }
 
 test "the tent that came first chooses the peg, and its neighbor comes to it" {
