@@ -50,12 +50,12 @@ test "ropes that share a peg across a doorway have to be stepped over" {
   expect camp.routes.map(route => route.ropes) == [1, 1]
 }
 
-test "a walk starts outside the door, so a rope along the front wall isn't counted" {
+test "a rope along the front wall has to be stepped over" {
   clay = Patch { center: Point(80, 120), radius: 5, soil: :clay }
   ground = Field(Point(105, 195), patches: [clay])
   camp = Camp(Site { field: ground, tents: [pyramid(10, 10), pyramid(13, 13)] })
   expect (camp.ropes[4].eyelet.corner, camp.ropes[4].end) == (Point(120, 120), some(clay.center))
-  expect camp.routes[0].ropes == 0
+  expect camp.routes[0].ropes == 1
 }
 
 test "a tent can't stand on anything" {

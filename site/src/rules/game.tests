@@ -50,6 +50,19 @@ test "a tent that was blown flat is up again for the next night" {
   expect scores(friday, [:pitch(Placement { column: 15, row: 8 })]) == [3, 0, 4 + 3]
 }
 
+test "a rope right across a door costs a star" {
+  // The wedge's door is in its west wall, and one of its ropes runs along that wall to a tree.
+  game = Game(44, [
+    :pitch(Placement { column: 27, row: 13, turns: 2 }),
+    :pitch(Placement { column: 19, row: 7, turns: 3 }),
+    :pitch(Placement { column: 30, row: 9, turns: 1 }),
+  ])
+
+  review = reviews.review_all(game.camp, game.today().wind)[2]
+  expect review.sleep() == :flapping
+  expect (review.ropes, review.stars()) == (1, 2)
+}
+
 test "two tents can't share a pitch" {
   expect Game(1, [first_pitch, first_pitch]) fails camp.Obstacle.tent(0)
 }
