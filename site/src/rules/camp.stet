@@ -3,6 +3,7 @@
 import ./field { Field }
 import ./footpaths
 import ./geometry { Outline }
+import ./grid
 import ./plane { are_separated }
 import ./rigging { Rope }
 import ./routes { Route, Step }
@@ -28,6 +29,8 @@ pub type Camp {
   claim rigging.none_through_scenery(@site.field, @ropes)
   // Walkers choose the route with the fewest ropes to step over, then the shortest.
   claim all_walk_best(@site, @ropes, @routes)
+  // A walk starts indoors, so no rope can lie between a tent and the first step that's counted.
+  claim every index, tent in @site.tents { starts_indoors(tent, @routes[index]) }
   // No tent stands on another, or on anything else.
   claim none_overlap(@site.tents)
   claim every tent in @site.tents { is_on_open_ground(@site.field, tent) }
@@ -79,6 +82,11 @@ spec fn all_walk_best(site: Site, ropes: [Rope], chosen: [Route]) -> Bool {
   chosen.size == site.tents.size and every index, tent in site.tents {
     tent.doorstep() is some(door) and footpaths.is_best_way(site, ropes, door, chosen[index])
   }
+}
+
+spec fn starts_indoors(tent: Tent, route: Route) -> Bool {
+  first = route.steps.first() else return false
+  not plane.is_outside(grid.footing(first.from), tent.outline.corners)
 }
 
 pub fn Camp.new(take site: Site) -> Camp fails Obstacle {

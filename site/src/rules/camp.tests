@@ -86,7 +86,13 @@ fn meets(a: Point, b: Point, c: Point, d: Point) -> Bool {
 test "in a crowded camp, walkers keep out of tents and count every rope that they meet" {
   set_time_limit(2m)
   camp = crowded_camp(each(1, 2, 3))
-  for route in camp.routes {
+  for index, route in camp.routes {
+    // There's no rope between the middle of the tent and the start of the walk.
+    (bed, start) = (camp.site.tents[index].outline.center(), grid.footing(route.steps[0].from))
+    expect not camp.ropes.any(
+      rope => rope.end is some(end) and meets(bed, start, rope.eyelet.corner, end)
+    )
+
     for step in route.steps {
       (from, to) = (grid.footing(step.from), grid.footing(step.to))
       expect camp.site.solids().all(solid => not solid.covers(to))
