@@ -46,7 +46,7 @@ test "on a phone, a finger aims and the button pitches" {
   if each(true, false) { tab.finger_up() } else { tab.cancel_touch() }
   expect field_name(tab) == "The field, with 0 tents"
   tab.tap("Pitch here")
-  expect tab.has_text(css("tbody"), "2.5 m")
+  expect tab.has_text(css("tbody"), "3.0 m")
 }
 
 test "the page stands up to random use" {

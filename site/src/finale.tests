@@ -32,8 +32,8 @@ test "a whole weekend's score is the sum of its reviews" {
   }
 
   expect field_name(tab) == "The field, with 18 tents"
-  expect tab.texts(css(".finale")) == ["131 of 180 stars in all A well-pegged weekend"]
-  expect tab.is_visible("Your best on this field is 131. The next title takes 140.")
+  expect tab.texts(css(".finale")) == ["129 of 180 stars in all A well-pegged weekend"]
+  expect tab.is_visible("Your best on this field is 129. The next title takes 140.")
   tab.click("Try again")
   expect tab.is_visible("Jun’s dome") and tab.texts(css("output")) == ["★ 0"]
 }

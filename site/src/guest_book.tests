@@ -9,8 +9,8 @@ test "the guest book lists the tents that are standing, and not the one being tr
   expect tab.is_visible("Nobody has pitched a tent yet.")
   pitch_at(tab, 19, 4)
   aim_at(tab, 10, 15)
-  expect tab.texts(css("tbody tr")) == ["Jun’s dome Snug 8 16 0 2.5 m ★★★★★"]
+  expect tab.texts(css("tbody tr")) == ["Jun’s dome Snug 8 16 0 3.0 m ★★★★★"]
   tab.click("Sunday: gale from the south")
   expect tab.is_visible("Guest book for Sunday night")
-  expect tab.texts(css("tbody tr")) == ["Jun’s dome Blown flat 20 16 0 2.5 m ☆☆☆☆☆"]
+  expect tab.texts(css("tbody tr")) == ["Jun’s dome Blown flat 20 16 0 3.0 m ☆☆☆☆☆"]
 }

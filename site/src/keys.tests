@@ -9,7 +9,7 @@ test "a day can be played by keyboard" {
   for _ in 0..6 { tab.press("right") }
   for _ in 0..3 { tab.press("up") }
   tab.press("enter")
-  expect tab.texts(css("tbody tr")) == ["Jun’s dome Snug 8 16 0 2.5 m ★★★★★"]
+  expect tab.texts(css("tbody tr")) == ["Jun’s dome Snug 8 16 0 3.0 m ★★★★★"]
 
   // Side on, the dome is five cells wide to the wind.
   tab.press("ctrl+z")

@@ -9,10 +9,10 @@ test "the panel says how a pitch would do, before it's made" {
   set_time_limit(2m)
 
   // Jun's dome gets four pegs in grass and two in the clay to its east, and is four cells wide to
-  // the breeze. Its door is at (19, 6), five cells north of the tap.
+  // the breeze. Just inside its door is (19, 5), six cells north of the tap.
   tab = open_game()
   aim_at(tab, 19, 4)
-  expect prospect(tab) == ["★★★★★", "Snug pull 8, hold 16", "No ropes 2.5 m", "No change"]
+  expect prospect(tab) == ["★★★★★", "Snug pull 8, hold 16", "No ropes 3.0 m", "No change"]
 }
 
 test "a later night's forecast can be tried" {

@@ -15,7 +15,7 @@ fn three_pyramids() -> Camp {
   Camp(Site { field: Field(Point(105, 195)), tents: placements.map(it => Tent(:pyramid, it)) })
 }
 
-const doorsteps = [Point(255, 124), Point(105, 74), Point(105, 104)]
+const entrances = [Point(255, 114), Point(105, 64), Point(105, 114)]
 
 test "each camper sets out from their own door" {
   camp = three_pyramids()
@@ -32,12 +32,12 @@ test "each camper sets out from their own door" {
 
   tent = each(0..3)
   walker = scene.walker(tent, Timing { night: 2.01 + 0.55 * F64(tent) })
-  expect walker is some(it) and (it.spot - at(doorsteps[tent])).length() < 1.0
+  expect walker is some(it) and (it.spot - at(entrances[tent])).length() < 1.0
 }
 
 test "each trail runs from its own door to the tap, and marks each rope on the way" {
   (tent, ropes) = each((0, 0), (1, 1), (2, 1))
   trail = Trail(three_pyramids(), tent)
-  expect trail.points.first() == at(doorsteps[tent]) and trail.points.last() == at(Point(105, 194))
+  expect trail.points.first() == at(entrances[tent]) and trail.points.last() == at(Point(105, 194))
   expect trail.hazards.size == ropes
 }

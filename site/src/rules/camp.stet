@@ -80,7 +80,7 @@ spec fn none_overlap(standing: [Tent]) -> Bool {
 
 spec fn all_walk_best(site: Site, ropes: [Rope], chosen: [Route]) -> Bool {
   chosen.size == site.tents.size and every index, tent in site.tents {
-    tent.doorstep() is some(door) and footpaths.is_best_way(site, ropes, door, chosen[index])
+    footpaths.is_best_from_tent(site, ropes, tent, chosen[index])
   }
 }
 
@@ -102,6 +102,10 @@ pub fn Camp.new(take site: Site) -> Camp fails Obstacle {
 
   ropes = rigging.rig(site)
   chosen = routes_to_tap(site, ropes)
+  prove every index, tent in site.tents { starts_indoors(tent, chosen[index]) } by {
+    footpaths.sets_out_indoors(site, ropes, tent, chosen[index])
+  }
+
   Camp { site, ropes, routes: chosen }
 }
 
@@ -150,7 +154,8 @@ fn routes_to_tap(site: Site, ropes: [Rope]) -> List<Route> {
   for index, tent in site.tents {
     door = tent.doorstep() else fail Obstacle.walled_in(index)
     proof footpaths.ropes_never_bar_the_way(site, ropes, door)
-    chosen.push(from_cell[door] else fail Obstacle.walled_in(index))
+    onward = from_cell[door] else fail Obstacle.walled_in(index)
+    chosen.push(footpaths.from_tent(site, ropes, tent, door, onward))
   }
 
   chosen

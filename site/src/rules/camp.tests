@@ -26,14 +26,14 @@ fn crowded_camp(seed: Int) -> Camp {
 
 test "a camper whose door faces the tap walks straight to it" {
   route = camp_of([pyramid(10, 10)]).routes[0]
-  expect (route.ropes, route.length) == (0, 70)
+  expect (route.ropes, route.length) == (0, 80)
 }
 
 test "a camper walks round ropes that can be walked round" {
-  // From (10, 8), it's out past the peg at (7, 7), down to the one at (7, 14), and on to (10, 19).
+  // From (10, 9), it's out past the peg at (7, 7), down to the one at (7, 14), and on to (10, 19).
   route = camp_of([pyramid(11, 11, turns: 2)]).routes[0]
   expect route.ropes == 0
-  expect route.length == 7 * 14 + 9 * 10
+  expect route.length == 7 * 14 + 10 * 10
 }
 
 test "a camper walks round a tree, whichever of the three it is" {
@@ -41,7 +41,7 @@ test "a camper walks round a tree, whichever of the three it is" {
   var trees: List<Tree> = [Tree(Point(250, 50)), Tree(Point(250, 150))]
   trees.insert(each(0..3), Tree(Point(100, 160)))
   camp = Camp(Site { field: Field(Point(105, 195), trees: trees), tents: [pyramid(10, 6)] })
-  expect (camp.routes[0].ropes, camp.routes[0].length) == (0, 9 * 10 + 2 * 14)
+  expect (camp.routes[0].ropes, camp.routes[0].length) == (0, 10 * 10 + 2 * 14)
 }
 
 test "ropes that share a peg across a doorway have to be stepped over" {

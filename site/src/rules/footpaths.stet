@@ -5,6 +5,7 @@ import ./plane { Arrow, are_separated }
 import ./rigging { Rope }
 import ./routes { Route, Step }
 import ./site { Site }
+import ./tents { Tent }
 
 part proofs/steps
 
@@ -58,6 +59,53 @@ pub spec fn is_best_way(site: Site, ropes: [Rope], start: Cell, found: Route?) -
   is_way_to_tap(site, ropes, start, route.steps) and every walk: List<Step> {
     if is_way_to_tap(site, ropes, start, walk) { routes.is_no_worse(route.steps, walk) }
   }
+}
+
+// The step goes from just inside the tent's door to just outside it, and owns up to its ropes too.
+spec fn is_step_out(tent: Tent, ropes: [Rope], step: Step) -> Bool {
+  grid.middle(step.from) == tent.entrance
+    and grid.middle(step.to) == tent.doormat
+    and is_one_stride(step)
+    and step.ropes == ropes.count(rope => goes_over(rope, step.from, step.to))
+}
+
+spec fn is_way_from_tent(site: Site, ropes: [Rope], tent: Tent, walk: [Step]) -> Bool {
+  first = walk.first() else return false
+  is_step_out(tent, ropes, first) and is_way_to_tap(site, ropes, first.to, walk[1..])
+}
+
+// The route leads from inside the tent to the tap, and no other is better.
+pub spec fn is_best_from_tent(site: Site, ropes: [Rope], tent: Tent, route: Route) -> Bool {
+  is_way_from_tent(site, ropes, tent, route.steps) and every walk: List<Step> {
+    if is_way_from_tent(site, ropes, tent, walk) { routes.is_no_worse(route.steps, walk) }
+  }
+}
+
+pub fn from_tent(site: Site, ropes: [Rope], tent: Tent, door: Cell, onward: Route) -> Route {
+  proved require tent.doorstep() == door and is_best_way(site, ropes, door, onward)
+  claim is_best_from_tent(site, ropes, tent, result)
+
+  first = step_out(tent, ropes, door)
+  route = onward.after(first)
+  prove route.steps[0] == first and route.steps[1..] == onward.steps
+  prove every walk: List<Step> {
+    if is_way_from_tent(site, ropes, tent, walk) { routes.is_no_worse(route.steps, walk) }
+  } by {
+    if is_way_from_tent(site, ropes, tent, walk) {
+      prove walk[0] == first
+      prove routes.is_no_worse(onward.steps, walk[1..])
+    }
+  }
+
+  route
+}
+
+fn step_out(tent: Tent, ropes: [Rope], door: Cell) -> Step {
+  proved require tent.doorstep() == door
+  claim every step: Step { is_step_out(tent, ropes, step) == (step == result) }
+
+  from = grid.cell_under(tent.entrance) else panic("the tent has to be inside the fence")
+  Step { from, to: door, ropes: ropes_between(ropes, from, door), length: grid.cell_size }
 }
 
 // Returns a route for each cell.

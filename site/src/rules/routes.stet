@@ -42,7 +42,7 @@ pub spec fn is_best_route(allowed: [Step], start: Cell, goal: Cell, found: Route
   }
 }
 
-fn Route.after(self, first: Step) -> Route {
+pub fn Route.after(self, first: Step) -> Route {
   var steps: List<Step> = [first]
   steps.extend(@steps)
   Route { steps, ropes: first.ropes + @ropes, length: first.length + @length }

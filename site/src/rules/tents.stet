@@ -2,6 +2,7 @@
 import json { Json }
 import ./geometry { Outline, Point }
 import ./grid { Cell, cell_size }
+import ./plane
 
 pub table Shape | label: Str {
   wedge         | "wedge"
@@ -49,21 +50,48 @@ fn Placement.locate(self, x: Int, y: Int) -> Point {
   Point(@column * cell_size + right, @row * cell_size + down)
 }
 
-// `doormat` is the middle of the cell just outside the door.
+// `entrance` is the middle of the cell just inside the door, and `doormat` of the one just outside.
 pub type Tent {
   pub readonly shape: Shape,
   pub readonly outline: Outline,
+  pub readonly entrance: Point,
   pub readonly doormat: Point,
 }
   claim @outline.corners.size > 2
   claim every corner in @outline.corners { grid.is_aligned(corner) }
+  claim @entrance.x.floor_mod(10) == 5 and @entrance.y.floor_mod(10) == 5
+  claim ((@doormat.x - @entrance.x).abs(), (@doormat.y - @entrance.y).abs()) is (10, 0) | (0, 10)
+  claim is_well_inside(@entrance, @outline.corners)
+
+// There's at least 5 cm of floor to the north and the south of the point.
+pub spec fn is_well_inside(point: Point, corners: [Point]) -> Bool {
+  every index in 0..corners.size {
+    wall = plane.wall_from(corners, index)
+    plane.offset(wall, point) >= (wall.to.x - wall.from.x).abs()
+  }
+}
 
 pub fn Tent.new(shape: Shape, placement: Placement) -> Tent {
   plan = shape.floor_plan()
   corners = plan.map(((x, y)) => placement.locate(x * cell_size, y * cell_size))
   front = plan.map(corner => corner.1).max() else panic("every shape has corners")
+  entrance = placement.locate(cell_size / 2, front * cell_size - cell_size / 2)
   doormat = placement.locate(cell_size / 2, front * cell_size + cell_size / 2)
-  Tent { shape, outline: Outline(corners), doormat }
+  prove plane.is_convex(corners) by {
+    cases shape
+    cases placement.turns
+  }
+
+  prove every index in 0..corners.size {
+    wall = plane.wall_from(corners, index)
+    plane.offset(wall, entrance) >= (wall.to.x - wall.from.x).abs()
+  } by {
+    cases shape
+    cases placement.turns
+    cases index
+  }
+
+  Tent { shape, outline: Outline(corners), entrance, doormat }
 }
 
 // This is none if the door opens onto the fence.

@@ -81,3 +81,14 @@ pub proof fn ropes_never_bar_the_way(site: Site, ropes: [Rope], start: Cell) {
     prove is_way_to_tap(site, ropes, start, careful)
   }
 }
+
+pub proof fn sets_out_indoors(site: Site, ropes: [Rope], tent: Tent, route: Route) {
+  require is_best_from_tent(site, ropes, tent, route)
+  claim route.steps.size > 0
+    and not plane.is_outside(footing(route.steps[0].from), tent.outline.corners)
+
+  start = footing(route.steps[0].from)
+  prove start.x == tent.entrance.x and start.y == tent.entrance.y - 1
+  prove not plane.is_beyond_a_wall(start, tent.outline.corners)
+  plane.walls_shut_out(start, tent.outline.corners)
+}
