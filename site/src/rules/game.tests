@@ -63,6 +63,17 @@ test "a rope right across a door costs a star" {
   expect (review.ropes, review.stars()) == (1, 2)
 }
 
+test "a camper goes round a peg, even if the way round is to its south" {
+  // The only clear way from the third tent is between its peg at (10, 130) and the bell tent.
+  game = Game(115, [
+    :pitch(Placement { column: 3, row: 16 }),
+    :pitch(Placement { column: 26, row: 14, turns: 1 }),
+    :pitch(Placement { column: 2, row: 10 }),
+  ])
+
+  expect game.camp.routes[2].ropes == 0
+}
+
 test "two tents can't share a pitch" {
   expect Game(1, [first_pitch, first_pitch]) fails camp.Obstacle.tent(0)
 }
