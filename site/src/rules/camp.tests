@@ -102,3 +102,42 @@ test "in a crowded camp, walkers keep out of tents and count every rope that the
     }
   }
 }
+
+type Mirror = left_for_right | top_for_bottom
+
+fn Mirror.point(self, point: Point) -> Point {
+  match self {
+    :left_for_right => Point(grid.width - point.x, point.y)
+    :top_for_bottom => Point(point.x, grid.height - point.y)
+  }
+}
+
+// A tent is the same on both sides of its door, so its mirror image is another placement of it.
+fn Mirror.tent(self, tent: Tent) -> Tent {
+  for cell in 0..grid.cell_count {
+    for turns in 0..4 {
+      image = Tent(tent.shape, Placement.over(cell, turns))
+      if (image.entrance, image.doormat) == (@point(tent.entrance), @point(tent.doormat)) {
+        return image
+      }
+    }
+  }
+
+  panic("every tent has a mirror image")
+}
+
+test "in a camp's mirror image, everyone crosses as many ropes and walks as far" (seed: Int) {
+  set_time_limit(2m)
+  camp = crowded_camp(seed)
+  for mirror in Mirror.all {
+    trees = camp.site.field.trees.map(tree => Tree(mirror.point(tree.trunk)))
+    image = Site {
+      field: Field(mirror.point(grid.middle(camp.site.field.tap)), trees: trees),
+      tents: camp.site.tents.map(tent => mirror.tent(tent)),
+    }
+
+    ropes = camp.ropes.map(rope => rigging.moved(rope, point => mirror.point(point)))
+    expect routes_to_tap(image, ropes).map(route => (route.ropes, route.length))
+      == camp.routes.map(route => (route.ropes, route.length))
+  }
+}

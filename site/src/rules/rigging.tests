@@ -10,6 +10,12 @@ fn pyramid(column: tents.Column, row: tents.Row) -> Tent {
 
 fn ends(site: Site) -> List<Point?> { rig(site).map(rope => rope.end) }
 
+// For other modules' tests, which can't build a Rope.
+pub fn moved(rope: Rope, move: fn(Point) -> Point) -> Rope {
+  (eyelet, end) = (rope.eyelet, rope.end.map(it => move(it)))
+  Rope { eyelet: Eyelet { ..eyelet, corner: move(eyelet.corner), center: move(eyelet.center) }, end }
+}
+
 test "on open grass, each rope goes straight out from its corner" {
   site = Site { field: Field(far_tap), tents: [pyramid(10, 10)] }
   expect ends(site) == [Point(70, 70), Point(140, 70), Point(140, 140), Point(70, 140)]
