@@ -24,7 +24,7 @@ test "a red mark shows where a camper steps over a rope" {
   tab = open_game()
   helpers.send_away(tab, 3)
   aim_at(tab, 26, 11)
-  expect color_at(tab, 251, 154) == (0xff, 0x4a, 0x3d)
+  expect color_at(tab, 252, 156) == (0xff, 0x4a, 0x3d)
 }
 
 test "shelter is shaded on the side away from the wind" {

@@ -82,7 +82,7 @@ test "the least happy camper speaks, until the player points at another" {
 test "a rope across a doorway is counted everywhere, and a flashlight reveals it" {
   set_time_limit(2m)
 
-  // The ropes on both sides of Priya's door run to one tree, and the way out is at (251, 154).
+  // The ropes on both sides of Priya's door run to one tree, and the way out is at (252, 156).
   tab = open_game()
   send_away(tab, 3)
   helpers.aim_at(tab, 26, 11)
@@ -95,7 +95,7 @@ test "a rope across a doorway is counted everywhere, and a flashlight reveals it
 
   red = (0xff, 0x4a, 0x3d)
   wait(1s)
-  expect color_at(tab, 251, 154) != red
+  expect color_at(tab, 252, 156) != red
   wait(3s)
-  expect color_at(tab, 251, 154) == red
+  expect color_at(tab, 252, 156) == red
 }

@@ -15,7 +15,8 @@ fn three_pyramids() -> Camp {
   Camp(Site { field: Field(Point(105, 195)), tents: placements.map(it => Tent(:pyramid, it)) })
 }
 
-const entrances = [Point(255, 114), Point(105, 64), Point(105, 114)]
+const entrances = [Point(255, 114), Point(105, 66), Point(105, 114)]
+const finishes = [Point(105, 194), Point(105, 196), Point(105, 196)]
 
 test "each camper sets out from their own door" {
   camp = three_pyramids()
@@ -38,6 +39,6 @@ test "each camper sets out from their own door" {
 test "each trail runs from its own door to the tap, and marks each rope on the way" {
   (tent, ropes) = each((0, 0), (1, 1), (2, 1))
   trail = Trail(three_pyramids(), tent)
-  expect trail.points.first() == at(entrances[tent]) and trail.points.last() == at(Point(105, 194))
+  expect trail.points.first() == at(entrances[tent]) and trail.points.last() == at(finishes[tent])
   expect trail.hazards.size == ropes
 }

@@ -21,8 +21,8 @@ pub fn Trail.new(camp: Camp, tent: Size) -> Trail {
     }
   }
 
-  cells = steps.map(step => step.from) + [camp.site.field.tap]
-  Trail { points: cells.map(cell => at(grid.footing(cell))), hazards }
+  stances = [steps[0].from] + steps.map(step => step.to)
+  Trail { points: stances.map(stance => at(grid.footing(stance))), hazards }
 }
 
 fn meeting(path: Line, rope: Line) -> Vector {

@@ -1,8 +1,8 @@
 // Three steps east from (5, 4) to (35, 4), with a rope across the second. That takes 2.15 seconds.
 const walk = [
-  Step { from: 0, to: 1, ropes: 0, length: 10 },
-  Step { from: 1, to: 2, ropes: 1, length: 10 },
-  Step { from: 2, to: 3, ropes: 0, length: 10 },
+  Step { from: 0, to: 2, ropes: 0, length: 10 },
+  Step { from: 2, to: 4, ropes: 1, length: 10 },
+  Step { from: 4, to: 6, ropes: 0, length: 10 },
 ]
 
 fn x_at(seconds: F64) -> F64? {

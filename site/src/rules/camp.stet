@@ -6,7 +6,7 @@ import ./geometry { Outline }
 import ./grid
 import ./plane { are_separated }
 import ./rigging { Rope }
-import ./routes { Route, Step }
+import ./routes { Route }
 import ./site { Site }
 import ./tents { Tent }
 
@@ -51,12 +51,6 @@ spec fn is_on_open_ground(field: Field, tent: Tent) -> Bool {
   not (is_past_fence(tent) or overlaps(field.paving, tent) or is_on_tree(field, tent))
 }
 
-// The camper couldn't get to the tap even if there were no ropes.
-spec fn is_walled_in(site: Site, tent: Tent) -> Bool {
-  door = tent.doorstep() else return true
-  every walk: List<Step> { not footpaths.is_way_to_tap(site, [], door, walk) }
-}
-
 spec fn is_real(site: Site, obstacle: Obstacle) -> Bool {
   standing = site.tents
   match obstacle {
@@ -66,7 +60,7 @@ spec fn is_real(site: Site, obstacle: Obstacle) -> Bool {
     :tent(index) => any later in index + 1..standing.size {
       overlaps(standing[index].outline, standing[later])
     }
-    :walled_in(index) => index < standing.size and is_walled_in(site, standing[index])
+    :walled_in(index) => index < standing.size and footpaths.is_walled_in(site, standing[index])
   }
 }
 
@@ -149,13 +143,10 @@ fn routes_to_tap(site: Site, ropes: [Rope]) -> List<Route> {
   claim if succeeds { all_walk_best(site, ropes, result) }
   claim if fails Obstacle(obstacle) { is_real(site, obstacle) }
 
-  from_cell = footpaths.best_ways(site, ropes)
+  ways = footpaths.best_ways(site, ropes)
   var chosen = List<Route>()
   for index, tent in site.tents {
-    door = tent.doorstep() else fail Obstacle.walled_in(index)
-    proof footpaths.ropes_never_bar_the_way(site, ropes, door)
-    onward = from_cell[door] else fail Obstacle.walled_in(index)
-    chosen.push(footpaths.from_tent(site, ropes, tent, door, onward))
+    chosen.push(footpaths.from_tent(site, ropes, ways, tent) else fail Obstacle.walled_in(index))
   }
 
   chosen

@@ -1,6 +1,6 @@
 // The steps that a walker can take in a camp, and how many ropes each goes over.
 import ./geometry { Line, Outline, Point }
-import ./grid { Cell, Heading, footing }
+import ./grid { Heading, Stance, footing }
 import ./plane { Arrow, are_separated }
 import ./rigging { Rope }
 import ./routes { Route, Step }
@@ -12,27 +12,31 @@ part proofs/steps
 // A walker needs this much room on each side of where they stand.
 const elbow_room = 2
 
-pub fn stride(from: Cell, to: Cell) -> Line { Line { from: footing(from), to: footing(to) } }
+pub fn stride(from: Stance, to: Stance) -> Line { Line { from: footing(from), to: footing(to) } }
 
-// The step goes to one of the eight cells around, and is 0.5 m long, or 0.7 m on a diagonal.
+// The step goes to one of the eight cells around, and is 0.5 m long, or 0.7 m on a diagonal. Or
+// it's a shuffle of 10 cm, across the middle of a cell.
 spec fn is_one_stride(step: Step) -> Bool {
   way = plane.arrow(footing(step.from), footing(step.to))
-  (way.x.abs(), way.y.abs(), Int(step.length)) is (10, 0, 10) | (0, 10, 10) | (10, 10, 14)
+  (way.x.abs(), way.y.abs(), Int(step.length)) is (10, 0, 10)
+    | (0, 10, 10)
+    | (10, 10, 14)
+    | (0, 2, 2)
 }
 
 // A walker takes up a square that's 20 cm across.
-spec fn body_in(cell: Cell) -> [Point] {
-  (x, y) = (footing(cell).x, footing(cell).y)
+spec fn body_in(stance: Stance) -> [Point] {
+  (x, y) = (footing(stance).x, footing(stance).y)
   [Point(x - 2, y - 2), Point(x + 2, y - 2), Point(x + 2, y + 2), Point(x - 2, y + 2)]
 }
 
-spec fn gets_past(solid: Outline, from: Cell, to: Cell) -> Bool {
+spec fn gets_past(solid: Outline, from: Stance, to: Stance) -> Bool {
   are_separated(solid.corners, body_in(from))
     and are_separated(solid.corners, body_in(to))
     and are_separated(solid.corners, [footing(from), footing(to)])
 }
 
-spec fn goes_over(rope: Rope, from: Cell, to: Cell) -> Bool {
+spec fn goes_over(rope: Rope, from: Stance, to: Stance) -> Bool {
   end = rope.end else return false
   plane.cut_across(
     Line { from: footing(from), to: footing(to) },
@@ -48,13 +52,13 @@ spec fn is_possible(site: Site, ropes: [Rope], step: Step) -> Bool {
     and step.ropes == ropes.count(rope => goes_over(rope, step.from, step.to))
 }
 
-pub spec fn is_way_to_tap(site: Site, ropes: [Rope], start: Cell, walk: [Step]) -> Bool {
+pub spec fn is_way_to_tap(site: Site, ropes: [Rope], start: Stance, walk: [Step]) -> Bool {
   routes.leads(start, site.field.tap, walk)
     and every step in walk { is_possible(site, ropes, step) }
 }
 
 // The route is a way to the tap, and no other is better. It's none only if there's no way at all.
-pub spec fn is_best_way(site: Site, ropes: [Rope], start: Cell, found: Route?) -> Bool {
+pub spec fn is_best_way(site: Site, ropes: [Rope], start: Stance, found: Route?) -> Bool {
   route = found else return every walk: List<Step> { not is_way_to_tap(site, ropes, start, walk) }
   is_way_to_tap(site, ropes, start, route.steps) and every walk: List<Step> {
     if is_way_to_tap(site, ropes, start, walk) { routes.is_no_worse(route.steps, walk) }
@@ -63,8 +67,8 @@ pub spec fn is_best_way(site: Site, ropes: [Rope], start: Cell, found: Route?) -
 
 // The step goes from just inside the tent's door to just outside it, and owns up to its ropes too.
 spec fn is_step_out(tent: Tent, ropes: [Rope], step: Step) -> Bool {
-  grid.middle(step.from) == tent.entrance
-    and grid.middle(step.to) == tent.doormat
+  grid.middle(grid.cell_of(step.from)) == tent.entrance
+    and grid.middle(grid.cell_of(step.to)) == tent.doormat
     and is_one_stride(step)
     and step.ropes == ropes.count(rope => goes_over(rope, step.from, step.to))
 }
@@ -81,17 +85,65 @@ pub spec fn is_best_from_tent(site: Site, ropes: [Rope], tent: Tent, route: Rout
   }
 }
 
-pub fn from_tent(site: Site, ropes: [Rope], tent: Tent, door: Cell, onward: Route) -> Route {
-  proved require tent.doorstep() == door and is_best_way(site, ropes, door, onward)
-  claim is_best_from_tent(site, ropes, tent, result)
+// The camper couldn't get from their doorstep to the tap even if there were no ropes.
+pub spec fn is_walled_in(site: Site, tent: Tent) -> Bool {
+  every start: Stance {
+    if tent.doorstep() == grid.cell_of(start) {
+      every walk: List<Step> { not is_way_to_tap(site, [], start, walk) }
+    }
+  }
+}
 
-  first = step_out(tent, ropes, door)
+// Returns a route for each stance.
+pub fn best_ways(site: Site, ropes: [Rope]) -> List<Route?> {
+  claim are_best_ways(site, ropes, result)
+
+  routes.best_routes(open_steps(site, ropes), site.field.tap)
+}
+
+spec fn are_best_ways(site: Site, ropes: [Rope], ways: [Route?]) -> Bool {
+  ways.size == grid.stance_count
+    and every start: Stance { is_best_way(site, ropes, start, ways[start]) }
+}
+
+pub fn from_tent(site: Site, ropes: [Rope], ways: [Route?], tent: Tent) -> Route? {
+  proved require are_best_ways(site, ropes, ways)
+  claim match result {
+    some(route) => is_best_from_tent(site, ropes, tent, route)
+    none => is_walled_in(site, tent)
+  }
+
+  door = try tent.doorstep()
+  (north, south) = (grid.stance_in(door, :north), grid.stance_in(door, :south))
+  proof ropes_never_bar_the_way(site, ropes, north)
+  proof ropes_never_bar_the_way(site, ropes, south)
+  routes.better(
+    by_way_of(site, ropes, ways, tent, north),
+    by_way_of(site, ropes, ways, tent, south),
+  )
+}
+
+// The best route from inside the tent whose first step lands on `outside`.
+fn by_way_of(site: Site, ropes: [Rope], ways: [Route?], tent: Tent, outside: Stance) -> Route? {
+  proved require are_best_ways(site, ropes, ways) and tent.doorstep() == grid.cell_of(outside)
+  claim (result is none) == (ways[outside] is none)
+  claim if result is some(route) { is_way_from_tent(site, ropes, tent, route.steps) }
+  claim every walk: List<Step> {
+    if is_way_from_tent(site, ropes, tent, walk) and walk[0].to == outside {
+      result is some(route) and routes.is_no_worse(route.steps, walk)
+    }
+  }
+
+  onward = try ways[outside]
+  first = step_out(tent, ropes, outside)
   route = onward.after(first)
   prove route.steps[0] == first and route.steps[1..] == onward.steps
   prove every walk: List<Step> {
-    if is_way_from_tent(site, ropes, tent, walk) { routes.is_no_worse(route.steps, walk) }
+    if is_way_from_tent(site, ropes, tent, walk) and walk[0].to == outside {
+      routes.is_no_worse(route.steps, walk)
+    }
   } by {
-    if is_way_from_tent(site, ropes, tent, walk) {
+    if is_way_from_tent(site, ropes, tent, walk) and walk[0].to == outside {
       prove walk[0] == first
       prove routes.is_no_worse(onward.steps, walk[1..])
     }
@@ -100,23 +152,18 @@ pub fn from_tent(site: Site, ropes: [Rope], tent: Tent, door: Cell, onward: Rout
   route
 }
 
-fn step_out(tent: Tent, ropes: [Rope], door: Cell) -> Step {
-  proved require tent.doorstep() == door
-  claim every step: Step { is_step_out(tent, ropes, step) == (step == result) }
+fn step_out(tent: Tent, ropes: [Rope], to: Stance) -> Step {
+  proved require tent.doorstep() == grid.cell_of(to)
+  claim every step: Step {
+    (is_step_out(tent, ropes, step) and step.to == to) == (step == result)
+  }
 
-  from = grid.cell_under(tent.entrance) else panic("the tent has to be inside the fence")
-  Step { from, to: door, ropes: ropes_between(ropes, from, door), length: grid.cell_size }
+  indoors = grid.cell_under(tent.entrance) else panic("the tent has to be inside the fence")
+  from = grid.stance_in(indoors, grid.side_of(to))
+  Step { from, to, ropes: ropes_between(ropes, from, to), length: grid.cell_size }
 }
 
-// Returns a route for each cell.
-pub fn best_ways(site: Site, ropes: [Rope]) -> List<Route?> {
-  claim result.size == grid.cell_count
-  claim every start: Cell { is_best_way(site, ropes, start, result[start]) }
-
-  routes.best_routes(open_steps(site, ropes), site.field.tap)
-}
-
-fn has_room(solids: [Outline], from: Cell, to: Cell) -> Bool {
+fn has_room(solids: [Outline], from: Stance, to: Stance) -> Bool {
   claim result == every solid in solids { gets_past(solid, from, to) }
 
   path = stride(from, to)
@@ -127,7 +174,7 @@ fn has_room(solids: [Outline], from: Cell, to: Cell) -> Bool {
   )
 }
 
-fn ropes_between(ropes: [Rope], from: Cell, to: Cell) -> Size {
+fn ropes_between(ropes: [Rope], from: Stance, to: Stance) -> Size {
   proved require are_adjacent(from, to)
   claim result == ropes.count(rope => goes_over(rope, from, to))
 
@@ -141,12 +188,13 @@ fn ropes_between(ropes: [Rope], from: Cell, to: Cell) -> Size {
   ropes.count(rope => rope.line() is some(line) and path.crosses(line))
 }
 
+// With no heading, it's a shuffle.
 fn step_toward(
   site: Site,
   solids: [Outline],
   ropes: [Rope],
-  from: Cell,
-  heading: Heading,
+  from: Stance,
+  heading: Heading?,
 ) -> Step? {
   proved require site.has_solids(solids)
   claim every step: Step {
@@ -154,9 +202,14 @@ fn step_toward(
       == (step.from == from and heading_of(step) == heading and is_possible(site, ropes, step))
   }
 
-  to = try grid.neighbor(from, heading)
+  (cell, side) = (grid.cell_of(from), grid.side_of(from))
+  (to, length) = match heading {
+    some(way) => (grid.stance_in(try grid.neighbor(cell, way), side), u8(way.stride))
+    none => (grid.stance_in(cell, if side == :north { :south } else { :north }), u8(2))
+  }
+
   if not has_room(solids, from, to) { return none }
-  Step { from, to, ropes: ropes_between(ropes, from, to), length: heading.stride }
+  Step { from, to, ropes: ropes_between(ropes, from, to), length }
 }
 
 fn open_steps(site: Site, ropes: [Rope]) -> List<Step> {
@@ -164,13 +217,14 @@ fn open_steps(site: Site, ropes: [Rope]) -> List<Step> {
 
   solids = site.solids()
   var steps = List<Step>()
-  for from in 0..grid.cell_count {
-    for tried, heading in Heading.all {
+  for from in 0..grid.stance_count {
+    for tried in 0..=Heading.all.size {
       invariant every step: Step {
-        is_done = step.from < from or (step.from == from and Int(heading_of(step)) < tried)
+        is_done = step.from < from or (step.from == from and rank(heading_of(step)) < tried)
         steps.has(step) == (is_done and is_possible(site, ropes, step))
       }
 
+      heading = Heading.all.get(tried)
       if step_toward(site, solids, ropes, from, heading) is some(step) { steps.push(step) }
     }
   }

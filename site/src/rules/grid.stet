@@ -47,12 +47,28 @@ pub fn middle(cell: Cell) -> Point {
   Point(cell % columns * cell_size + 5, cell / columns * cell_size + 5)
 }
 
-// Where a walker stands in a cell. It's just off the center, so that nobody ever stands exactly on
-// a rope or steps exactly over a peg, where it would be unclear which ropes they had crossed.
-pub fn footing(cell: Cell) -> Point {
-  claim result.x == cell % 32 * 10 + 5 and result.y == cell / 32 * 10 + 4
+// A walker stands just north or just south of a cell's middle, so that nobody ever stands exactly
+// on a rope or steps exactly over a peg, where it would be unclear which ropes they had crossed.
+// With both to choose from, they can pass a peg or a corner on either side.
+pub type Side = north | south
 
-  Point(middle(cell).x, middle(cell).y - 1)
+// Stances are numbered cell by cell, with the northern one first.
+pub const stance_count = 2 * cell_count
+pub type Stance = Int where 0 <= it < stance_count
+
+pub fn stance_in(cell: Cell, side: Side) -> Stance { 2 * cell + Int(side) }
+pub fn cell_of(stance: Stance) -> Cell { stance / 2 }
+
+pub fn side_of(stance: Stance) -> Side {
+  if stance % 2 == 0 { :north } else { :south }
+}
+
+pub fn footing(stance: Stance) -> Point {
+  spec cell = stance / 2
+  claim result.x == cell % 32 * 10 + 5 and result.y == cell / 32 * 10 + 4 + stance % 2 * 2
+
+  center = middle(cell_of(stance))
+  Point(center.x, if side_of(stance) == :north { center.y - 1 } else { center.y + 1 })
 }
 
 // The point is on a corner of the grid, which may be outside the field.

@@ -11,7 +11,9 @@ test "a step can be taken back" (cell: Cell, heading: Heading) {
   expect neighbor(next, heading.turned(4)) == cell
 }
 
-test "a walker stands in their own cell" (cell: Cell) { expect cell_under(footing(cell)) == cell }
+test "a walker stands in their own cell" (cell: Cell, side: Side) {
+  expect cell_under(footing(stance_in(cell, side))) == cell
+}
 
 expect cell_under(Point(-1, 5)) is none
 
@@ -19,7 +21,9 @@ test "no rope between two grid points runs under a walker's feet" {
   // Every cell is alike, and a rope spans at most four of them.
   for from in points_near(Point(100, 100), 40) {
     for to in points_near(from, 40).filter(point => point != from) {
-      expect geometry.Line { from, to }.side(footing(10 * columns + 10)) != 0
+      for side in Side.all {
+        expect geometry.Line { from, to }.side(footing(stance_in(10 * columns + 10, side))) != 0
+      }
     }
   }
 }

@@ -13,7 +13,10 @@ fn ends(site: Site) -> List<Point?> { rig(site).map(rope => rope.end) }
 // For other modules' tests, which can't build a Rope.
 pub fn moved(rope: Rope, move: fn(Point) -> Point) -> Rope {
   (eyelet, end) = (rope.eyelet, rope.end.map(it => move(it)))
-  Rope { eyelet: Eyelet { ..eyelet, corner: move(eyelet.corner), center: move(eyelet.center) }, end }
+  Rope {
+    eyelet: Eyelet { ..eyelet, corner: move(eyelet.corner), center: move(eyelet.center) },
+    end,
+  }
 }
 
 test "on open grass, each rope goes straight out from its corner" {

@@ -1,8 +1,8 @@
-// The most careful way from each cell to a goal: the fewest ropes first, and then the shortest.
-import ./grid { Cell, Stride, cell_count }
+// The most careful way from each stance to a goal: the fewest ropes first, and then the shortest.
+import ./grid { Cell, Stance, stance_count }
 
-// One stride between neighboring cells, and the number of ropes that it goes over.
-pub data Step { from: Cell, to: Cell, ropes: Size, length: Stride }
+// One step from a stance to another nearby, and the number of ropes that it goes over.
+pub data Step { from: Stance, to: Stance, ropes: Size, length: u8 }
 
 pub type Route {
   pub readonly steps: List<Step> = [],
@@ -16,16 +16,16 @@ spec fn ropes_on(walk: [Step]) -> Int { walk.sum(step => Int(step.ropes)) }
 spec fn length_of(walk: [Step]) -> Int { walk.sum(step => Int(step.length)) }
 
 // The walk leads from `start` to `goal` without a gap.
-pub spec fn leads(start: Cell, goal: Cell, walk: [Step]) -> Bool {
-  first = walk.first() else return start == goal
+pub spec fn leads(start: Stance, goal: Cell, walk: [Step]) -> Bool {
+  first = walk.first() else return grid.cell_of(start) == goal
   first.from == start and leads(first.to, goal, walk[1..])
 }
 
 // It also takes only steps that are allowed.
-spec fn is_walk(allowed: [Step], start: Cell, goal: Cell, walk: [Step]) -> Bool {
+spec fn is_walk(allowed: [Step], start: Stance, goal: Cell, walk: [Step]) -> Bool {
   claim result == (leads(start, goal, walk) and every step in walk { allowed.has(step) })
 
-  first = walk.first() else return start == goal
+  first = walk.first() else return grid.cell_of(start) == goal
   first.from == start and allowed.has(first) and is_walk(allowed, first.to, goal, walk[1..])
 }
 
@@ -35,7 +35,7 @@ pub spec fn is_no_worse(walk: [Step], other: [Step]) -> Bool {
 }
 
 // The route gets there, and no walk that gets there is better. It's none only if no walk does.
-pub spec fn is_best_route(allowed: [Step], start: Cell, goal: Cell, found: Route?) -> Bool {
+pub spec fn is_best_route(allowed: [Step], start: Stance, goal: Cell, found: Route?) -> Bool {
   route = found else return every walk: List<Step> { not is_walk(allowed, start, goal, walk) }
   is_walk(allowed, start, goal, route.steps) and every walk: List<Step> {
     if is_walk(allowed, start, goal, walk) { is_no_worse(route.steps, walk) }
@@ -48,23 +48,30 @@ pub fn Route.after(self, first: Step) -> Route {
   Route { steps, ropes: first.ropes + @ropes, length: first.length + @length }
 }
 
-// Whether taking this step beats the best route that's known from its cell.
+pub fn better(first: Route?, second: Route?) -> Route? {
+  a = first else return second
+  b = second else return first
+  if (b.ropes, b.length) < (a.ropes, a.length) { second } else { first }
+}
+
+// Whether taking this step beats the best route that's known from where it starts.
 fn is_shortcut(step: Step, routes: [Route?]) -> Bool {
-  require routes.size == cell_count
+  require routes.size == stance_count
 
   onward = routes[step.to] else return false
   known = routes[step.from] else return true
   (step.ropes + onward.ropes, step.length + onward.length) < (known.ropes, known.length)
 }
 
-// Returns a route for each cell. It takes shortcuts until none is left (Bellman-Ford).
+// Returns a route for each stance. It takes shortcuts until none is left (Bellman-Ford).
 pub fn best_routes(allowed: [Step], goal: Cell) -> List<Route?> {
-  claim result.size == cell_count
-  claim every start: Cell { is_best_route(allowed, start, goal, result[start]) }
+  claim result.size == stance_count
+  claim every start: Stance { is_best_route(allowed, start, goal, result[start]) }
   claim terminates
 
-  var routes: List<Route?> = List.filled(cell_count, none)
-  routes[goal] = Route {}
+  var routes: List<Route?> = List.filled(stance_count, none)
+  routes[grid.stance_in(goal, :north)] = Route {}
+  routes[grid.stance_in(goal, :south)] = Route {}
   while allowed.any(step => is_shortcut(step, routes)) {
     invariant are_real(allowed, goal, routes)
     decreases (unreached(routes), all_ropes(routes), all_lengths(routes))
@@ -82,7 +89,7 @@ pub fn best_routes(allowed: [Step], goal: Cell) -> List<Route?> {
     prove is_progress(before, routes)
   }
 
-  prove every start: Cell { is_best_route(allowed, start, goal, routes[start]) } by {
+  prove every start: Stance { is_best_route(allowed, start, goal, routes[start]) } by {
     prove every walk: List<Step> {
       if is_walk(allowed, start, goal, walk) {
         routes[start] is some(route) and is_no_worse(route.steps, walk)
@@ -115,19 +122,21 @@ spec fn is_progress(before: [Route?], after: [Route?]) -> Bool {
     < (unreached(before), all_ropes(before), all_lengths(before))
 }
 
-// Each route that's known leads to the goal, and the goal's own is empty.
+// Each route that's known leads to the goal, and the goal's own are empty.
 spec fn are_real(allowed: [Step], goal: Cell, routes: [Route?]) -> Bool {
-  routes.size == cell_count
-    and (routes[goal] is some(home) and home.steps.is_empty())
-    and every cell: Cell {
-      if routes[cell] is some(route) { is_walk(allowed, cell, goal, route.steps) }
+  routes.size == stance_count
+    and (every side: grid.Side {
+      routes[grid.stance_in(goal, side)] is some(home) and home.steps.is_empty()
+    })
+    and every start: Stance {
+      if routes[start] is some(route) { is_walk(allowed, start, goal, route.steps) }
     }
 }
 
 // Once no single step is a shortcut, no longer walk is one either.
 proof fn no_walk_is_better(
   allowed: [Step],
-  start: Cell,
+  start: Stance,
   goal: Cell,
   routes: [Route?],
   walk: [Step],

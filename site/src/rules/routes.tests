@@ -1,5 +1,5 @@
-fn step(from: Cell, to: Cell, ropes: Size = 0, length: Stride = 10) -> Step {
-  Step { from, to, ropes, length }
+fn step(from: Cell, to: Cell, ropes: Size = 0, length: u8 = 10) -> Step {
+  Step { from: grid.stance_in(from, :north), to: grid.stance_in(to, :north), ropes, length }
 }
 
 test "a long way round beats one rope" {
@@ -18,5 +18,5 @@ test "with as many ropes either way, the shorter way wins" {
 test "there's no route from a cell that's cut off" {
   routes = best_routes([step(0, 1), step(1, 0)], 9)
   expect routes[0] is none
-  expect routes[9] == Route {}
+  expect routes[grid.stance_in(9, each(grid.Side.all))] == Route {}
 }
