@@ -98,7 +98,9 @@ pub spec fn is_walled_in(site: Site, tent: Tent) -> Bool {
 pub fn best_ways(site: Site, ropes: [Rope]) -> List<Route?> {
   claim are_best_ways(site, ropes, result)
 
-  routes.best_routes(open_steps(site, ropes), site.field.tap)
+  // The search settles in far fewer passes if it sweeps up the field as well as down.
+  steps = open_steps(site, ropes)
+  routes.best_routes(steps + steps.reversed(), site.field.tap)
 }
 
 spec fn are_best_ways(site: Site, ropes: [Rope], ways: [Route?]) -> Bool {
@@ -166,6 +168,7 @@ fn step_out(tent: Tent, ropes: [Rope], to: Stance) -> Step {
 fn has_room(solids: [Outline], from: Stance, to: Stance) -> Bool {
   claim result == every solid in solids { gets_past(solid, from, to) }
 
+  if solids.is_empty() { return true }
   path = stride(from, to)
   track = path.outline()
   (start, finish) = (geometry.square(path.from, elbow_room), geometry.square(path.to, elbow_room))
@@ -196,7 +199,7 @@ fn step_toward(
   from: Stance,
   heading: Heading?,
 ) -> Step? {
-  proved require site.has_solids(solids)
+  proved require are_all_that_matter(site, solids, from)
   claim every step: Step {
     (result == step)
       == (step.from == from and heading_of(step) == heading and is_possible(site, ropes, step))
@@ -212,12 +215,28 @@ fn step_toward(
   Step { from, to, ropes: ropes_between(ropes, from, to), length }
 }
 
+// Whether someone who takes one step from this spot could reach into the box between `a` and `b`.
+fn is_near(spot: Point, a: Point, b: Point) -> Bool {
+  range = grid.cell_size + elbow_room
+  min(a.x, b.x) - range < spot.x < max(a.x, b.x) + range
+    and min(a.y, b.y) - range < spot.y < max(a.y, b.y) + range
+}
+
+fn is_rope_near(spot: Point, rope: Rope) -> Bool {
+  rope.end is some(end) and is_near(spot, rope.eyelet.corner, end)
+}
+
 fn open_steps(site: Site, ropes: [Rope]) -> List<Step> {
   claim every step: Step { result.has(step) == is_possible(site, ropes, step) }
 
   solids = site.solids()
   var steps = List<Step>()
   for from in 0..grid.stance_count {
+    // This runs whenever the held tent moves, and few solids or ropes are near enough to matter.
+    spot = footing(from)
+    near_solids = solids.filter(solid => is_near(spot, solid.low, solid.high))
+    near_ropes = ropes.filter(rope => is_rope_near(spot, rope))
+    proof far_solids_are_missed(site, solids, from)
     for tried in 0..=Heading.all.size {
       invariant every step: Step {
         is_done = step.from < from or (step.from == from and rank(heading_of(step)) < tried)
@@ -225,7 +244,17 @@ fn open_steps(site: Site, ropes: [Rope]) -> List<Step> {
       }
 
       heading = Heading.all.get(tried)
-      if step_toward(site, solids, ropes, from, heading) is some(step) { steps.push(step) }
+      prove every step: Step {
+        if step.from == from {
+          is_possible(site, near_ropes, step) == is_possible(site, ropes, step)
+        }
+      } by {
+        if step.from == from and is_one_stride(step) { far_ropes_are_missed(ropes, from, step.to) }
+      }
+
+      if step_toward(site, near_solids, near_ropes, from, heading) is some(step) {
+        steps.push(step)
+      }
     }
   }
 

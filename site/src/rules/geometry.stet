@@ -139,6 +139,27 @@ proof fn box_shuts_out(outline: Outline, point: Point) {
   prove point.y <= high.y or shuts_out(bottom, point, corners)
 }
 
+// Points that are all beyond one side of the outline's box are separate from it.
+pub proof fn box_separates(outline: Outline, points: [Point]) {
+  spec (corners, low, high) = (outline.corners, outline.low, outline.high)
+
+  require (every point in points { point.x <= low.x })
+    or (every point in points { point.x >= high.x })
+    or (every point in points { point.y <= low.y })
+    or every point in points { point.y >= high.y }
+
+  claim are_separated(corners, points)
+
+  left = Line { from: Point(low.x, 1), to: Point(low.x, 0) }
+  right = Line { from: Point(high.x, 0), to: Point(high.x, 1) }
+  top = Line { from: Point(0, low.y), to: Point(1, low.y) }
+  bottom = Line { from: Point(1, high.y), to: Point(0, high.y) }
+  prove if points.all(point => point.x <= low.x) { divides(left, corners, points) }
+  prove if points.all(point => point.x >= high.x) { divides(right, corners, points) }
+  prove if points.all(point => point.y <= low.y) { divides(top, corners, points) }
+  prove if points.all(point => point.y >= high.y) { divides(bottom, corners, points) }
+}
+
 // Whether neither outline reaches inside the other. They may touch.
 pub fn Outline.is_clear_of(self, other: Outline) -> Bool {
   claim result == are_separated(@corners, other.corners)

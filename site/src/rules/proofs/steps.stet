@@ -100,3 +100,97 @@ pub proof fn sets_out_indoors(site: Site, ropes: [Rope], tent: Tent, route: Rout
   prove not plane.is_beyond_a_wall(start, tent.outline.corners)
   plane.walls_shut_out(start, tent.outline.corners)
 }
+
+spec fn clears_site(site: Site, from: Stance, to: Stance) -> Bool {
+  (every tent in site.tents { gets_past(tent.outline, from, to) })
+    and every tree in site.field.trees { gets_past(tree.roots, from, to) }
+}
+
+// A step from here that gets past these solids gets past all of the site's.
+spec fn are_all_that_matter(site: Site, solids: [Outline], from: Stance) -> Bool {
+  every to: Stance {
+    if are_adjacent(from, to) {
+      clears_site(site, from, to) == every solid in solids { gets_past(solid, from, to) }
+    }
+  }
+}
+
+proof fn far_solids_are_missed(site: Site, solids: [Outline], from: Stance) {
+  require site.has_solids(solids)
+  claim are_all_that_matter(
+    site,
+    solids.filter(solid => is_near(footing(from), solid.low, solid.high)),
+    from,
+  )
+
+  prove every to: Stance {
+    every solid in solids {
+      if are_adjacent(from, to) and not is_near(footing(from), solid.low, solid.high) {
+        gets_past(solid, from, to)
+      }
+    }
+  } by {
+    if are_adjacent(from, to) and not is_near(footing(from), solid.low, solid.high) {
+      far_solid_is_missed(solid, from, to)
+    }
+  }
+}
+
+proof fn far_solid_is_missed(solid: Outline, from: Stance, to: Stance) {
+  require are_adjacent(from, to) and not is_near(footing(from), solid.low, solid.high)
+  claim gets_past(solid, from, to)
+
+  geometry.box_separates(solid, body_in(from))
+  geometry.box_separates(solid, body_in(to))
+  geometry.box_separates(solid, [footing(from), footing(to)])
+}
+
+proof fn far_ropes_are_missed(ropes: [Rope], from: Stance, to: Stance) {
+  require are_adjacent(from, to)
+
+  spec near = ropes.filter(rope => is_rope_near(footing(from), rope))
+  claim near.count(rope => goes_over(rope, from, to))
+    == ropes.count(rope => goes_over(rope, from, to))
+
+  prove every rope in ropes {
+    if goes_over(rope, from, to) { is_rope_near(footing(from), rope) }
+  } by {
+    if rope.line() is some(line) { crossing_lines_overlap(stride(from, to), line) }
+  }
+}
+
+// Where two lines cross is between the ends of both.
+proof fn crossing_lines_overlap(a: Line, b: Line) {
+  claim if plane.cut_across(a, b) {
+    spans_overlap(a.from.x, a.to.x, b.from.x, b.to.x)
+      and spans_overlap(a.from.y, a.to.y, b.from.y, b.to.y)
+  }
+
+  if plane.cut_across(a, b) {
+    (p, q) = (plane.offset(b, a.from), plane.offset(b, a.to))
+    (r, s) = (plane.offset(a, b.from), plane.offset(a, b.to))
+    prove p - q == s - r
+    prove p * a.to.x - q * a.from.x == s * b.from.x - r * b.to.x
+    prove p * a.to.y - q * a.from.y == s * b.from.y - r * b.to.y
+    if p > 0 {
+      equal_blends_overlap(-q, p, s, -r, a.from.x, a.to.x, b.from.x, b.to.x)
+      equal_blends_overlap(-q, p, s, -r, a.from.y, a.to.y, b.from.y, b.to.y)
+    } else {
+      equal_blends_overlap(q, -p, -s, r, a.from.x, a.to.x, b.from.x, b.to.x)
+      equal_blends_overlap(q, -p, -s, r, a.from.y, a.to.y, b.from.y, b.to.y)
+    }
+  }
+}
+
+spec fn spans_overlap(a: Int, b: Int, c: Int, d: Int) -> Bool {
+  min(a, b) <= max(c, d) and min(c, d) <= max(a, b)
+}
+
+proof fn equal_blends_overlap(p: Int, q: Int, r: Int, s: Int, a: Int, b: Int, c: Int, d: Int) {
+  require p > 0 and q > 0 and r > 0 and s > 0 and p + q == r + s
+  require p * a + q * b == r * c + s * d
+  claim spans_overlap(a, b, c, d)
+
+  prove (p + q) * min(a, b) <= p * a + q * b <= (p + q) * max(a, b)
+  prove (r + s) * min(c, d) <= r * c + s * d <= (r + s) * max(c, d)
+}
