@@ -99,3 +99,13 @@ test "a rope across a doorway is counted everywhere, and a flashlight reveals it
   wait(3s)
   expect color_at(tab, 252, 156) == red
 }
+
+test "an arrow key picks out a camper at night" {
+  set_time_limit(2m)
+  tab = friday_evening()
+  tab.click("Let night fall")
+  expect tab.texts(css("figcaption")) == ["Wren ☆☆☆☆☆"]
+  helpers.aim_at(tab, 10, 15)
+  tab.press_in(css("#field"), "right")
+  expect tab.texts(css("figcaption")) == ["Jun ★★★★★"]
+}
