@@ -43,7 +43,20 @@ pub fn point_at(target: Cell) {
   @has_aimed = true
 }
 
-pub fn nudge(heading: Heading) { point_at(grid.neighbor(@middle, heading) else return) }
+// With no tent in hand there's nothing to show where the aim is, so it goes from tent to tent.
+pub fn nudge(heading: Heading) {
+  if @camper is none { return visit_next_tent(heading.dx + heading.dy) }
+  point_at(grid.neighbor(@middle, heading) else return)
+}
+
+// `stride` is 1 for the tent that was pitched next, and -1 for the one before.
+fn visit_next_tent(stride: Int) {
+  standing = play.current.camp.site.tents
+  if standing.is_empty() { return }
+  index = @spotlight.map(it => (it + stride).floor_mod(standing.size)) else 0
+  @cell = grid.cell_under(standing[index].outline.center()) else panic("tents are in the field")
+  @has_aimed = true
+}
 
 pub fn turn() {
   @turns = (@turns + 1) % 4

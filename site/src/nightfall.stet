@@ -63,6 +63,6 @@ pub view Overheard() {
     </figcaption>
   </figure>
   <small class="muted aside-note">
-    "Point at a tent to hear from its camper, and follow their route."
+    "Point at a tent, or press an arrow key on the field, to hear from a camper and follow their route."
   </small>
 }
