@@ -1,8 +1,8 @@
 import test_tabs { css }
 import ./helpers { open_game, send_away }
-import ./rules/festival { Festival }
 import ./rules/geometry { Point }
-import ./rules/grid
+import ./rules/grid { Heading }
+import ./rules/wind { Wind }
 
 with test_tabs
 
@@ -24,13 +24,26 @@ test "the rules list each anchor, and the game's keys wait while they're open" {
   expect tab.is_visible("Friday evening")
 }
 
-test "the rules say how far Saturday's shelter reaches" {
-  set_time_limit(2m)
+// How far it is from a windbreak to the furthest cell that it shelters, to the nearest meter.
+fn meters_of_shelter(from: Heading) -> Text {
+  center = Point(155, 115)
+  var furthest = 0
+  for cell in 0..grid.cell_count {
+    exposure = Wind { from, force: :gale }.exposure([geometry.square(center, 4)], cell)
+    if exposure < wind.full_exposure {
+      furthest = max(furthest, geometry.distance_squared(center, grid.middle(cell)))
+    }
+  }
 
-  // The wind is from the southeast, and a spot ten cells up and ten across is 7 m away.
-  windbreak = geometry.square(Point(155, 115), 5)
-  expect Festival(1).days[1].wind.exposure([windbreak], grid.columns + 5) < 10
+  (F64(furthest).sqrt() / 20.0).to_fixed(0)
+}
+
+test "the rules say how far shelter reaches, wherever the wind is from" {
+  set_time_limit(2m)
   tab = open_game()
   tab.click("Rules")
-  expect tab.has_text(css(".rules"), " 7 m")
+  for from in Heading.all {
+    words = if from.dx == 0 or from.dy == 0 { "behind any tent or tree" } else { "on a diagonal" }
+    expect tab.has_text(css(".rules"), " {meters_of_shelter(from)} m {words}")
+  }
 }
