@@ -1,5 +1,5 @@
-// The wind stops dead behind a tent or a tree, and picks up again over the next five meters. It
-// blows straight through the fence.
+// The wind stops dead behind a tent or a tree, and picks up again over the next ten cells. That's
+// 5 m, or 7 m on a diagonal. It blows straight through the fence.
 import ./geometry { Outline }
 import ./grid { Cell, Heading }
 
