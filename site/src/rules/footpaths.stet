@@ -139,14 +139,12 @@ fn by_way_of(site: Site, ropes: [Rope], ways: [Route?], tent: Tent, outside: Sta
   onward = try ways[outside]
   first = step_out(tent, ropes, outside)
   route = onward.after(first)
-  prove route.steps[0] == first and route.steps[1..] == onward.steps
   prove every walk: List<Step> {
     if is_way_from_tent(site, ropes, tent, walk) and walk[0].to == outside {
       routes.is_no_worse(route.steps, walk)
     }
   } by {
     if is_way_from_tent(site, ropes, tent, walk) and walk[0].to == outside {
-      prove walk[0] == first
       prove routes.is_no_worse(onward.steps, walk[1..])
     }
   }

@@ -97,7 +97,6 @@ pub proof fn sets_out_indoors(site: Site, ropes: [Rope], tent: Tent, route: Rout
 
   start = footing(route.steps[0].from)
   prove start.x == tent.entrance.x and (start.y - tent.entrance.y).abs() == 1
-  prove not plane.is_beyond_a_wall(start, tent.outline.corners)
   plane.walls_shut_out(start, tent.outline.corners)
 }
 
@@ -140,6 +139,7 @@ proof fn far_solid_is_missed(solid: Outline, from: Stance, to: Stance) {
   require are_adjacent(from, to) and not is_near(footing(from), solid.low, solid.high)
   claim gets_past(solid, from, to)
 
+  // Both ends of the step are beyond the same side of the solid's box, and so is the line between.
   geometry.box_separates(solid, body_in(from))
   geometry.box_separates(solid, body_in(to))
   geometry.box_separates(solid, [footing(from), footing(to)])
@@ -169,6 +169,8 @@ proof fn crossing_lines_overlap(a: Line, b: Line) {
   if plane.cut_across(a, b) {
     (p, q) = (plane.offset(b, a.from), plane.offset(b, a.to))
     (r, s) = (plane.offset(a, b.from), plane.offset(a, b.to))
+
+    // The crossing is a blend of the ends of `a`, and also of the ends of `b`.
     prove p - q == s - r
     prove p * a.to.x - q * a.from.x == s * b.from.x - r * b.to.x
     prove p * a.to.y - q * a.from.y == s * b.from.y - r * b.to.y
@@ -190,7 +192,4 @@ proof fn equal_blends_overlap(p: Int, q: Int, r: Int, s: Int, a: Int, b: Int, c:
   require p > 0 and q > 0 and r > 0 and s > 0 and p + q == r + s
   require p * a + q * b == r * c + s * d
   claim spans_overlap(a, b, c, d)
-
-  prove (p + q) * min(a, b) <= p * a + q * b <= (p + q) * max(a, b)
-  prove (r + s) * min(c, d) <= r * c + s * d <= (r + s) * max(c, d)
 }
