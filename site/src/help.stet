@@ -60,7 +60,7 @@ view Rules() {
     <section>
       <h3>"Wind"</h3>
       <p>
-        "A tent’s hold is the strength of all its anchors. The wind pulls on the side that faces it, but there’s shelter for 5 m behind any tent or tree, or 7 m on a diagonal."
+        "Each rope adds its anchor’s strength to its tent’s hold. The wind pulls on the side that faces it, but there’s shelter for 5 m behind any tent or tree, or 7 m on a diagonal."
       </p>
       <p>
         "A tent flaps if the pull is over half its hold, and is blown flat if it’s over all of it."
