@@ -24,6 +24,7 @@ pub fn refusal(obstacle: Obstacle, guests: [Camper]) -> Text {
     :tree => "A tree is in the way."
     :tap => "The tap has to be kept clear."
     :tent(index) => "{guests[index].name}’s tent is in the way."
+    :gear(kind) => "A {kind.label} is in the way."
     :walled_in(index) if index < guests.size =>
       "That would cut {guests[index].name} off from the tap."
     :walled_in(_) => "There’s no way to the tap from that door. Try rotating the tent."

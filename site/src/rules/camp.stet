@@ -2,6 +2,7 @@
 // scores only values of this type, so its claims are the rules that the page keeps.
 import ./field { Field }
 import ./footpaths
+import ./gear { Kind, Piece }
 import ./geometry { Outline }
 import ./grid
 import ./plane { are_separated }
@@ -10,8 +11,8 @@ import ./routes { Route }
 import ./site { Site }
 import ./tents { Tent }
 
-// Why the tents can't stand where they are.
-pub type Obstacle = fence | tree | tap | tent(Size) | walled_in(Size)
+// Why the tents or the gear can't be where they are.
+pub type Obstacle = fence | tree | tap | tent(Size) | gear(Kind) | walled_in(Size)
 
 // `routes` has one route for each tent.
 pub type Camp {
@@ -33,35 +34,63 @@ pub type Camp {
   claim every index, tent in @site.tents { starts_indoors(tent, @routes[index]) }
   // No tent stands on another, or on anything else.
   claim none_overlap(@site.tents)
-  claim every tent in @site.tents { is_on_open_ground(@site.field, tent) }
+  claim every tent in @site.tents { is_on_open_ground(@site.field, tent.outline) }
+  // Nor does any piece of gear.
+  claim every index, piece in @site.gear {
+    has_room(@site.field, @site.tents, @site.gear[..index], piece.outline)
+  }
 
-spec fn overlaps(ground: Outline, tent: Tent) -> Bool {
-  not are_separated(ground.corners, tent.outline.corners)
+spec fn overlaps(ground: Outline, plot: Outline) -> Bool {
+  not are_separated(ground.corners, plot.corners)
 }
 
-spec fn is_past_fence(tent: Tent) -> Bool {
-  any corner in tent.outline.corners { not (0 <= corner.x <= 320 and 0 <= corner.y <= 220) }
+spec fn is_past_fence(plot: Outline) -> Bool {
+  any corner in plot.corners { not (0 <= corner.x <= 320 and 0 <= corner.y <= 220) }
 }
 
-spec fn is_on_tree(field: Field, tent: Tent) -> Bool {
-  any tree in field.trees { overlaps(tree.roots, tent) }
+spec fn is_on_tree(field: Field, plot: Outline) -> Bool {
+  any tree in field.trees { overlaps(tree.roots, plot) }
 }
 
-spec fn is_on_open_ground(field: Field, tent: Tent) -> Bool {
-  not (is_past_fence(tent) or overlaps(field.paving, tent) or is_on_tree(field, tent))
+spec fn is_on_open_ground(field: Field, plot: Outline) -> Bool {
+  not (is_past_fence(plot) or overlaps(field.paving, plot) or is_on_tree(field, plot))
+}
+
+spec fn has_room(field: Field, standing: [Tent], placed: [Piece], plot: Outline) -> Bool {
+  is_on_open_ground(field, plot)
+    and (every tent in standing { not overlaps(tent.outline, plot) })
+    and every piece in placed { not overlaps(piece.outline, plot) }
+}
+
+spec fn is_under(
+  field: Field,
+  standing: [Tent],
+  placed: [Piece],
+  plot: Outline,
+  obstacle: Obstacle,
+) -> Bool {
+  match obstacle {
+    :fence => is_past_fence(plot)
+    :tree => is_on_tree(field, plot)
+    :tap => overlaps(field.paving, plot)
+    :tent(index) => index < standing.size and overlaps(standing[index].outline, plot)
+    :gear(kind) => any piece in placed { piece.kind == kind and overlaps(piece.outline, plot) }
+    :walled_in(_) => false
+  }
 }
 
 spec fn is_real(site: Site, obstacle: Obstacle) -> Bool {
-  standing = site.tents
-  match obstacle {
-    :fence => any tent in standing { is_past_fence(tent) }
-    :tree => any tent in standing { is_on_tree(site.field, tent) }
-    :tap => any tent in standing { overlaps(site.field.paving, tent) }
-    :tent(index) => any later in index + 1..standing.size {
-      overlaps(standing[index].outline, standing[later])
-    }
-    :walled_in(index) => index < standing.size and footpaths.is_walled_in(site, standing[index])
+  (field, standing, placed) = (site.field, site.tents, site.gear)
+  if obstacle is :walled_in(index) {
+    return index < standing.size and footpaths.is_walled_in(site, standing[index])
   }
+
+  (any index, tent in standing {
+    is_under(field, standing[..index], placed, tent.outline, obstacle)
+  })
+    or any index, piece in placed {
+      is_under(field, standing, placed[..index], piece.outline, obstacle)
+    }
 }
 
 spec fn none_overlap(standing: [Tent]) -> Bool {
@@ -91,7 +120,11 @@ pub fn Camp.new(take site: Site) -> Camp fails Obstacle {
   claim terminates
 
   for index, tent in site.tents {
-    if obstacle_under(site.field, site.tents[..index], tent) is some(obstacle) { fail obstacle }
+    check_room(site.field, site.tents[..index], site.gear, tent.outline)
+  }
+
+  for index, piece in site.gear {
+    check_room(site.field, site.tents, site.gear[..index], piece.outline)
   }
 
   ropes = rigging.rig(site)
@@ -104,39 +137,47 @@ pub fn Camp.new(take site: Site) -> Camp fails Obstacle {
 }
 
 pub fn Camp.with_tent(self, tent: Tent) -> Camp fails Obstacle {
-  claim if succeeds {
-    result.site.field == @site.field and result.site.tents == @site.tents + [tent]
-  }
-
+  claim if succeeds { result.site.adds_to(@site, [tent], []) }
   claim if fails Obstacle(obstacle) {
     any tried: Site {
-      tried.field == @site.field
-        and tried.tents == @site.tents + [tent]
-        and is_real(tried, obstacle)
+      tried.adds_to(@site, [tent], []) and is_real(tried, obstacle)
     }
   }
 
-  Camp(Site { field: @site.field, tents: @site.tents + [tent] })
+  Camp(Site { ..@site, tents: @site.tents + [tent] })
 }
 
-fn obstacle_under(field: Field, standing: [Tent], tent: Tent) -> Obstacle? {
-  claim if result is none {
-    every other in standing { are_separated(other.outline.corners, tent.outline.corners) }
+pub fn Camp.with_piece(self, piece: Piece) -> Camp fails Obstacle {
+  claim if succeeds { result.site.adds_to(@site, [], [piece]) }
+  claim if fails Obstacle(obstacle) {
+    if obstacle is :walled_in(_) {
+      any tried: Site {
+        tried.adds_to(@site, [], [piece]) and is_real(tried, obstacle)
+      }
+    } else {
+      is_under(@site.field, @site.tents, @site.gear, piece.outline, obstacle)
+    }
   }
 
-  claim match result {
-    none => is_on_open_ground(field, tent)
-    some(:fence) => is_past_fence(tent)
-    some(:tree) => is_on_tree(field, tent)
-    some(:tap) => overlaps(field.paving, tent)
-    some(:tent(index)) => index < standing.size and overlaps(standing[index].outline, tent)
-    some(:walled_in(_)) => false
+  // A site doesn't say which came first, so Camp.new would blame this piece for a tent in its way.
+  check_room(@site.field, @site.tents, @site.gear, piece.outline)
+  Camp(Site { ..@site, gear: @site.gear + [piece] })
+}
+
+fn check_room(field: Field, standing: [Tent], placed: [Piece], plot: Outline) fails Obstacle {
+  claim succeeds == has_room(field, standing, placed, plot)
+  claim if fails Obstacle(obstacle) { is_under(field, standing, placed, plot, obstacle) }
+
+  if not grid.is_in_field(plot) { fail Obstacle.fence }
+  if not field.paving.is_clear_of(plot) { fail Obstacle.tap }
+  if not field.trees.all(tree => tree.roots.is_clear_of(plot)) { fail Obstacle.tree }
+  if standing.find_where(tent => not tent.outline.is_clear_of(plot)) is some(index) {
+    fail Obstacle.tent(index)
   }
 
-  if not tent.is_in_field() { return :fence }
-  if not field.paving.is_clear_of(tent.outline) { return :tap }
-  if not field.trees.all(tree => tree.roots.is_clear_of(tent.outline)) { return :tree }
-  :tent(try standing.find_where(other => not other.outline.is_clear_of(tent.outline)))
+  if placed.first_where(piece => not piece.outline.is_clear_of(plot)) is some(piece) {
+    fail Obstacle.gear(piece.kind)
+  }
 }
 
 fn routes_to_tap(site: Site, ropes: [Rope]) -> List<Route> {

@@ -96,6 +96,12 @@ pub fn square(center: Point, radius: Int) -> Outline {
   Outline([Point(left, top), Point(right, top), Point(right, bottom), Point(left, bottom)])
 }
 
+pub fn rectangle(low: Point, high: Point) -> Outline {
+  require low.x < high.x and low.y < high.y
+
+  Outline { corners: [low, Point(high.x, low.y), high, Point(low.x, high.y)], low, high }
+}
+
 pub fn Outline.center(self) -> Point {
   claim ((result.x - @low.x) - (@high.x - result.x)).abs() <= 1
   claim ((result.y - @low.y) - (@high.y - result.y)).abs() <= 1

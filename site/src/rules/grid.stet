@@ -1,6 +1,6 @@
 // The field is a grid of half-meter cells. Tents and pegs go on the corners of the cells, while
 // walkers and the wind move from one cell to the next.
-import ./geometry { Point }
+import ./geometry { Outline, Point }
 
 pub const columns = 32
 pub const rows = 22
@@ -80,6 +80,11 @@ pub fn is_grid_point(point: Point) -> Bool {
     and 0 < point.y < height
     and point.x % cell_size == 0
     and point.y % cell_size == 0
+}
+
+pub fn is_in_field(outline: Outline) -> Bool {
+  (low, high) = (outline.low, outline.high)
+  low.x >= 0 and low.y >= 0 and high.x <= width and high.y <= height
 }
 
 // Lists a square of points that includes every grid point within `radius` of the center.

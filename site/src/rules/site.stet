@@ -1,9 +1,10 @@
-// A field with tents standing in it. The ropes, the walks and the wind all follow from this.
+// A field with tents and gear in it. The ropes, the walks and the wind all follow from this.
 import ./field { Field }
+import ./gear { Piece }
 import ./geometry { Outline }
 import ./tents { Tent }
 
-pub data Site { field: Field, tents: List<Tent> = [] }
+pub data Site { field: Field, tents: List<Tent> = [], gear: List<Piece> = [] }
 
 // The things that stop both walkers and the wind.
 pub fn Site.solids(self) -> List<Outline> {
@@ -19,4 +20,9 @@ pub spec fn Site.has_solids(self, solids: [Outline]) -> Bool {
     and every solid in solids {
       @tents.any(tent => tent.outline == solid) or @field.trees.any(tree => tree.roots == solid)
     }
+}
+
+// This is the earlier site, with just these tents and pieces added.
+pub spec fn Site.adds_to(self, earlier: Site, pitched: [Tent], placed: [Piece]) -> Bool {
+  @field == earlier.field and @tents == earlier.tents + pitched and @gear == earlier.gear + placed
 }

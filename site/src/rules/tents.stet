@@ -104,11 +104,6 @@ pub fn Tent.doorstep(self) -> Cell? {
   grid.cell_under(@doormat)
 }
 
-pub fn Tent.is_in_field(self) -> Bool {
-  (low, high) = (@outline.low, @outline.high)
-  low.x >= 0 and low.y >= 0 and high.x <= grid.width and high.y <= grid.height
-}
-
 // The cell nearest to this one over which the tent is all inside the fence.
 pub fn nearest_inside(shape: Shape, cell: Cell, turns: QuarterTurns) -> Cell {
   outline = Tent(shape, Placement.over(cell, turns)).outline

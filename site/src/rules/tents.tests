@@ -12,10 +12,10 @@ test "every tent is convex, and has its doorstep outside" (shape: Shape, turns: 
 }
 
 test "a tent may touch the fence, but not go into it" {
-  expect Tent(:ridge, Placement { column: 1, row: 2 }).is_in_field()
-  expect Tent(:ridge, Placement { column: 30, row: 20 }).is_in_field()
+  expect grid.is_in_field(Tent(:ridge, Placement { column: 1, row: 2 }).outline)
+  expect grid.is_in_field(Tent(:ridge, Placement { column: 30, row: 20 }).outline)
   (column, row) = each((0, 2), (1, 1), (31, 20), (30, 21))
-  expect not Tent(:ridge, Placement { column, row }).is_in_field()
+  expect not grid.is_in_field(Tent(:ridge, Placement { column, row }).outline)
 }
 
 test "a tent turns on the spot" (cell: Cell, turns: QuarterTurns) {
@@ -28,8 +28,8 @@ test "a tent is moved inside the fence only if it isn't there" (
   turns: QuarterTurns,
 ) {
   moved = nearest_inside(shape, cell, turns)
-  expect Tent(shape, Placement.over(moved, turns)).is_in_field()
-  expect (moved == cell) == Tent(shape, Placement.over(cell, turns)).is_in_field()
+  expect grid.is_in_field(Tent(shape, Placement.over(moved, turns)).outline)
+  expect (moved == cell) == grid.is_in_field(Tent(shape, Placement.over(cell, turns)).outline)
 }
 
 // A shape's corners, and its width, depth and area in cells.
