@@ -15,6 +15,7 @@ li { display: flex; gap: 0.4rem; align-items: center; margin: 0; }
 
 i { flex: none; width: 0.8rem; height: 0.8rem; border-radius: 3px; }
 .mark-tree { border-radius: 50%; background: #2f7040; }
+.mark-stake { margin-inline: 0.1rem; border: 2px solid #14213d; background: #35d0ff; rotate: 45deg; }
 .mark-clay { background: #c3b070; }
 .mark-grass { background: #86b85f; }
 .mark-mud { background: #84704a; }

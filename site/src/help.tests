@@ -13,6 +13,7 @@ test "the rules list each anchor, and the game's keys wait while they're open" {
   tab.click("Rules")
   expect tab.texts(css(".anchors li")) == [
     "Tree: strength 6, takes 4 ropes",
+    "Storm stake: strength 5, takes 3 ropes",
     "Peg in clay: strength 4, takes 3 ropes",
     "Peg in grass: strength 2, takes 2 ropes",
     "Peg in mud: strength 1, takes 1 rope",

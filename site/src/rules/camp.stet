@@ -24,7 +24,7 @@ pub type Camp {
   claim @ropes.map(rope => rope.eyelet) == rigging.eyelets(@site)
   claim rigging.all_picked_best(@site, @ropes)
   // No peg holds more ropes than its limit.
-  claim rigging.none_overloaded(@site.field, @ropes)
+  claim rigging.none_overloaded(@site, @ropes)
   // Ropes never pass through tents, and keep off the paving and other trees.
   claim rigging.none_through_tents(@site, @ropes)
   claim rigging.none_through_scenery(@site.field, @ropes)

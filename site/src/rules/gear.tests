@@ -1,5 +1,7 @@
 import ./camp { Camp, Obstacle }
 import ./festival { Festival }
+import ./reviews { Review }
+import ./rigging
 import ./site { Site }
 import ./tents { Placement, Shape, Tent }
 
@@ -75,4 +77,46 @@ test "a later tent may touch a board or a windbreak, but not a stake" {
   expect camp.with_piece(piece(kind, 26, 9)).with_tent(pyramid) fails Obstacle.gear(kind)
   expect camp.with_piece(piece(:stake, 28, 9)).with_tent(pyramid).site.tents.size == 2
   expect camp.with_piece(piece(:stake, 27, 9)).with_tent(pyramid) fails Obstacle.gear(:stake)
+}
+
+// One camper's reviews of the three nights.
+fn weekend_of(camp: Camp, camper: Size) -> List<Review> {
+  Festival(1).days.map(day => reviews.review_all(camp, day.wind)[camper])
+}
+
+fn holds(camp: Camp) -> List<Int> {
+  List.filled_by(camp.site.tents.size, camper => Int(weekend_of(camp, camper)[0].hold))
+}
+
+fn stars(camp: Camp, camper: Size) -> List<Int> {
+  weekend_of(camp, camper).map(review => Int(review.stars()))
+}
+
+test "with no gear, Jun is snug, then flaps, and then is blown flat" {
+  expect weekend_of(juns_camp(), 0)
+    == [8, 12, 20].map(pull => Review { hold: 16, pull, ropes: 0, length: 92 })
+  expect stars(juns_camp(), 0) == [5, 3, 0]
+}
+
+test "a stake takes three ropes, and is stronger by one when tents share it" {
+  camp =
+    juns_camp().with_tent(tent(:ridge, 20, 4, turns: 3)).with_tent(tent(:pyramid, 14, 13, turns: 3))
+  expect holds(camp) == [18, 14, 14]
+  (staked, spot) = (camp.with_piece(piece(:stake, 18, 9)), Point(180, 90))
+  within_reach = staked.ropes.filter(rope => rigging.can_reach(staked.site, rope.eyelet, spot))
+  expect within_reach.map(rope => (Int(rope.eyelet.tent), rope.end == spot))
+    == [(0, true), (0, true), (1, true), (2, false)]
+  expect rigging.strength_at(staked.site, staked.ropes, each(0, 1), spot) == 6
+  expect holds(staked) == [24, 17, 13]
+}
+
+test "a stake is as strong in any soil, and can go where a peg is" {
+  // Jun has pegs in grass and in clay at the first two, and the last is in the mud by the tap.
+  (column, row, soil) =
+    each((9, 7, rigging.Anchor.grass), (15, 12, rigging.Anchor.clay), (17, 11, rigging.Anchor.mud))
+  spot = Point(column * cell_size, row * cell_size)
+  expect rigging.anchor_at(juns_camp().site, spot) == soil
+  camp = juns_camp().with_piece(piece(:stake, column, row))
+  expect rigging.load_at(camp.ropes, spot) > 0
+  expect rigging.strength_at(camp.site, camp.ropes, 0, spot) == 5
 }

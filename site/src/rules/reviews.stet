@@ -40,11 +40,7 @@ pub proof fn care_is_never_punished(worse: Review, better: Review) {
 // Only a tent's own ropes hold it, and a loose one doesn't.
 spec fn hold_from(camp: Camp, tent: Size, rope: Rope) -> Int {
   end = rope.end else return 0
-  if rope.eyelet.tent == tent {
-    rigging.strength_at(camp.site.field, camp.ropes, tent, end)
-  } else {
-    0
-  }
+  if rope.eyelet.tent == tent { rigging.strength_at(camp.site, camp.ropes, tent, end) } else { 0 }
 }
 
 fn hold(camp: Camp, tent: Size) -> Int {
@@ -53,7 +49,7 @@ fn hold(camp: Camp, tent: Size) -> Int {
   var total = 0
   for rope in camp.ropes {
     if rope.eyelet.tent == tent and rope.end is some(end) {
-      total += rigging.strength_at(camp.site.field, camp.ropes, tent, end)
+      total += rigging.strength_at(camp.site, camp.ropes, tent, end)
     }
   }
 

@@ -11,9 +11,11 @@ pub const reach = 2 * geometry.units_per_meter
 // A peg is this much stronger when two tents share it, since each has hammered it home.
 pub const sharing_bonus = 1
 
-// An anchor is a tree, or a peg in some kind of soil. `limit` is the most ropes that it holds.
+// An anchor is a tree, a stake, or a peg in some kind of soil. `limit` is the most ropes that it
+// holds.
 pub table Anchor | label: Str     | strength: u8 | limit: u8 {
   tree           | "Tree"         | 6            | 4
+  stake          | "Storm stake"  | 5            | 3
   clay           | "Peg in clay"  | 4            | 3
   grass          | "Peg in grass" | 2            | 2
   mud            | "Peg in mud"   | 1            | 1
@@ -31,15 +33,21 @@ pub type Rope { pub readonly eyelet: Eyelet, pub readonly end: Point? }
 
 pub fn Rope.line(self) -> Line? { Line { from: @eyelet.corner, to: try @end } }
 
-pub fn anchor_at(field: Field, spot: Point) -> Anchor {
-  claim (result == :tree) == any tree in field.trees { tree.trunk == spot }
-  claim (result, field.soil_at(spot)) is (:tree, _)
+pub fn anchor_at(site: Site, spot: Point) -> Anchor {
+  spec is_staked = any piece in site.gear {
+    piece.kind == :stake and piece.outline.center() == spot
+  }
+
+  claim (result == :tree) == any tree in site.field.trees { tree.trunk == spot }
+  claim (result == :stake) == (is_staked and result != :tree)
+  claim (result, site.field.soil_at(spot)) is (:tree | :stake, _)
     | (:clay, :clay)
     | (:grass, :grass)
     | (:mud, :mud)
 
-  if field.has_tree_at(spot) { return :tree }
-  match field.soil_at(spot) {
+  if site.field.has_tree_at(spot) { return :tree }
+  if site.has_stake_at(spot) { return :stake }
+  match site.field.soil_at(spot) {
     :clay => :clay
     :grass => :grass
     :mud => :mud
@@ -48,19 +56,19 @@ pub fn anchor_at(field: Field, spot: Point) -> Anchor {
 
 pub fn load_at(ropes: [Rope], spot: Point) -> Size { ropes.count(rope => rope.end == spot) }
 
-// Whether there's a peg here that some other tent uses.
+// Whether there's a peg or a stake here that some other tent uses.
 pub fn is_neighbors_peg(field: Field, ropes: [Rope], tent: Size, spot: Point) -> Bool {
   not field.has_tree_at(spot) and ropes.any(rope => rope.end == spot and rope.eyelet.tent != tent)
 }
 
 // How well an anchor at this spot holds the given tent.
-pub fn strength_at(field: Field, ropes: [Rope], tent: Size, spot: Point) -> Int {
-  spec anchor = anchor_at(field, spot)
+pub fn strength_at(site: Site, ropes: [Rope], tent: Size, spot: Point) -> Int {
+  spec anchor = anchor_at(site, spot)
   spec is_shared = any rope in ropes { rope.end == spot and rope.eyelet.tent != tent }
   claim result == anchor.strength + (if is_shared and anchor != :tree { 1 } else { 0 })
 
-  bonus = if is_neighbors_peg(field, ropes, tent, spot) { sharing_bonus } else { 0 }
-  Int(anchor_at(field, spot).strength) + bonus
+  bonus = if is_neighbors_peg(site.field, ropes, tent, spot) { sharing_bonus } else { 0 }
+  Int(anchor_at(site, spot).strength) + bonus
 }
 
 // The tangent of 60 degrees is the square root of three.
@@ -150,13 +158,13 @@ pub fn can_reach(site: Site, eyelet: Eyelet, spot: Point) -> Bool {
 // Whether a rope could be tied here, once the `earlier` ropes have taken their places.
 spec fn is_free_in_reach(site: Site, earlier: [Rope], eyelet: Eyelet, spot: Point) -> Bool {
   is_within_reach(site, eyelet, spot)
-    and earlier.count(rope => rope.end == spot) < anchor_at(site.field, spot).limit
+    and earlier.count(rope => rope.end == spot) < anchor_at(site, spot).limit
 }
 
 fn is_on_offer(site: Site, earlier: [Rope], eyelet: Eyelet, spot: Point) -> Bool {
   claim result == is_free_in_reach(site, earlier, eyelet, spot)
 
-  can_reach(site, eyelet, spot) and load_at(earlier, spot) < anchor_at(site.field, spot).limit
+  can_reach(site, eyelet, spot) and load_at(earlier, spot) < anchor_at(site, spot).limit
 }
 
 // The rope took a free anchor within its reach, and no other was stronger, or as strong and tidier.
@@ -166,20 +174,14 @@ pub spec fn is_best_pick(site: Site, earlier: [Rope], rope: Rope) -> Bool {
   end = rope.end else return every spot: Point { not is_free_in_reach(site, earlier, eyelet, spot) }
   is_free_in_reach(site, earlier, eyelet, end) and every spot: Point {
     if is_free_in_reach(site, earlier, eyelet, spot) {
-      is_no_worse(site.field, earlier, eyelet, end, spot)
+      is_no_worse(site, earlier, eyelet, end, spot)
     }
   }
 }
 
-spec fn is_no_worse(
-  field: Field,
-  earlier: [Rope],
-  eyelet: Eyelet,
-  end: Point,
-  spot: Point,
-) -> Bool {
-  taken = strength_at(field, earlier, eyelet.tent, end)
-  passed_over = strength_at(field, earlier, eyelet.tent, spot)
+spec fn is_no_worse(site: Site, earlier: [Rope], eyelet: Eyelet, end: Point, spot: Point) -> Bool {
+  taken = strength_at(site, earlier, eyelet.tent, end)
+  passed_over = strength_at(site, earlier, eyelet.tent, spot)
   taken > passed_over
     or (taken == passed_over and eyelet.untidiness(end) <= eyelet.untidiness(spot))
 }
@@ -188,9 +190,9 @@ pub spec fn all_picked_best(site: Site, ropes: [Rope]) -> Bool {
   every turn in 0..ropes.size { is_best_pick(site, ropes[..turn], ropes[turn]) }
 }
 
-pub spec fn none_overloaded(field: Field, ropes: [Rope]) -> Bool {
+pub spec fn none_overloaded(site: Site, ropes: [Rope]) -> Bool {
   every spot: Point {
-    ropes.count(rope => rope.end == spot) <= anchor_at(field, spot).limit
+    ropes.count(rope => rope.end == spot) <= anchor_at(site, spot).limit
   }
 }
 
@@ -233,20 +235,20 @@ fn offers(site: Site, earlier: [Rope], eyelet: Eyelet) -> List<Point> {
 }
 
 // Of equally strong anchors, the first wins.
-fn strongest(field: Field, earlier: [Rope], eyelet: Eyelet, spots: [Point]) -> Point? {
+fn strongest(site: Site, earlier: [Rope], eyelet: Eyelet, spots: [Point]) -> Point? {
   proved require is_tidiest_first(eyelet, spots)
   claim (result is none) == spots.is_empty()
   claim if result is some(best) {
-    spots.has(best) and every spot in spots { is_no_worse(field, earlier, eyelet, best, spot) }
+    spots.has(best) and every spot in spots { is_no_worse(site, earlier, eyelet, best, spot) }
   }
 
-  spots.max_by(spot => strength_at(field, earlier, eyelet.tent, spot))
+  spots.max_by(spot => strength_at(site, earlier, eyelet.tent, spot))
 }
 
 fn throw_rope(site: Site, earlier: [Rope], eyelet: Eyelet) -> Rope {
   claim result.eyelet == eyelet and is_best_pick(site, earlier, result)
 
-  Rope { eyelet, end: strongest(site.field, earlier, eyelet, offers(site, earlier, eyelet)) }
+  Rope { eyelet, end: strongest(site, earlier, eyelet, offers(site, earlier, eyelet)) }
 }
 
 pub fn eyelets(site: Site) -> List<Eyelet> {
@@ -275,7 +277,7 @@ pub fn eyelets(site: Site) -> List<Eyelet> {
 pub fn rig(site: Site) -> List<Rope> {
   claim result.map(rope => rope.eyelet) == eyelets(site)
   claim all_picked_best(site, result)
-  claim none_overloaded(site.field, result)
+  claim none_overloaded(site, result)
   claim none_through_tents(site, result)
   claim none_through_scenery(site.field, result)
 
@@ -283,7 +285,7 @@ pub fn rig(site: Site) -> List<Rope> {
   for eyelet in eyelets(site) {
     // Each throw keeps all of the rope rules.
     invariant all_picked_best(site, ropes)
-      and none_overloaded(site.field, ropes)
+      and none_overloaded(site, ropes)
       and none_through_tents(site, ropes)
       and none_through_scenery(site.field, ropes)
 

@@ -106,8 +106,8 @@ test "a neighbor shares a peg, which then holds both tents better" {
   site = Site { field: Field(far_tap), tents: [pyramid(10, 10), pyramid(16, 10)] }
   ropes = rig(site)
   expect ropes[1].end == Point(140, 70) and ropes[4].end == Point(140, 70)
-  expect strength_at(site.field, ropes, each(0, 1), Point(140, 70)) == 3
-  expect strength_at(site.field, ropes, 0, Point(70, 70)) == 2
+  expect strength_at(site, ropes, each(0, 1), Point(140, 70)) == 3
+  expect strength_at(site, ropes, 0, Point(70, 70)) == 2
 }
 
 test "of equal anchors, a rope takes the one nearest to a meter straight out" {

@@ -1,10 +1,14 @@
 // A field with tents and gear in it. The ropes, the walks and the wind all follow from this.
 import ./field { Field }
 import ./gear { Piece }
-import ./geometry { Outline }
+import ./geometry { Outline, Point }
 import ./tents { Tent }
 
 pub data Site { field: Field, tents: List<Tent> = [], gear: List<Piece> = [] }
+
+pub fn Site.has_stake_at(self, spot: Point) -> Bool {
+  @gear.any(piece => piece.kind == :stake and piece.outline.center() == spot)
+}
 
 // The things that stop both walkers and the wind.
 pub fn Site.solids(self) -> List<Outline> {
