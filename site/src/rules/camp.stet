@@ -1,9 +1,9 @@
 // A site with its ropes thrown and everyone's route to the tap worked out. The page draws and
 // scores only values of this type, so its claims are the rules that the page keeps.
-import ./field { Field }
+import ./field { Field, Tree }
 import ./footpaths
 import ./gear { Kind, Piece }
-import ./geometry { Outline }
+import ./geometry { Outline, distance_squared }
 import ./grid
 import ./plane { are_separated }
 import ./rigging { Rope }
@@ -34,29 +34,41 @@ pub type Camp {
   claim every index, tent in @site.tents { starts_indoors(tent, @routes[index]) }
   // No tent stands on another, or on anything else.
   claim none_overlap(@site.tents)
-  claim every tent in @site.tents { is_on_open_ground(@site.field, tent.outline) }
+  claim every tent in @site.tents { is_on_open_ground(@site.field, plot_for_tent(tent)) }
   // Nor does any piece of gear.
   claim every index, piece in @site.gear {
-    has_room(@site.field, @site.tents, @site.gear[..index], piece.outline)
+    has_room(@site.field, @site.tents, @site.gear[..index], plot_for_piece(piece))
   }
 
-spec fn overlaps(ground: Outline, plot: Outline) -> Bool {
-  not are_separated(ground.corners, plot.corners)
+// The ground that a tent or a piece needs.
+data Plot { outline: Outline, is_stake: Bool }
+
+fn plot_for_tent(tent: Tent) -> Plot { Plot { outline: tent.outline, is_stake: false } }
+
+fn plot_for_piece(piece: Piece) -> Plot {
+  Plot { outline: piece.outline, is_stake: piece.kind == :stake }
 }
 
-spec fn is_past_fence(plot: Outline) -> Bool {
-  any corner in plot.corners { not (0 <= corner.x <= 320 and 0 <= corner.y <= 220) }
+spec fn overlaps(ground: Outline, plot: Plot) -> Bool {
+  not are_separated(ground.corners, plot.outline.corners)
 }
 
-spec fn is_on_tree(field: Field, plot: Outline) -> Bool {
-  any tree in field.trees { overlaps(tree.roots, plot) }
+spec fn is_past_fence(plot: Plot) -> Bool {
+  any corner in plot.outline.corners { not (0 <= corner.x <= 320 and 0 <= corner.y <= 220) }
 }
 
-spec fn is_on_open_ground(field: Field, plot: Outline) -> Bool {
+spec fn is_on_tree(field: Field, plot: Plot) -> Bool {
+  any tree in field.trees {
+    way = plane.arrow(tree.trunk, plot.outline.center())
+    if plot.is_stake { plane.dot(way, way) <= 10 * 10 } else { overlaps(tree.roots, plot) }
+  }
+}
+
+spec fn is_on_open_ground(field: Field, plot: Plot) -> Bool {
   not (is_past_fence(plot) or overlaps(field.paving, plot) or is_on_tree(field, plot))
 }
 
-spec fn has_room(field: Field, standing: [Tent], placed: [Piece], plot: Outline) -> Bool {
+spec fn has_room(field: Field, standing: [Tent], placed: [Piece], plot: Plot) -> Bool {
   is_on_open_ground(field, plot)
     and (every tent in standing { not overlaps(tent.outline, plot) })
     and every piece in placed { not overlaps(piece.outline, plot) }
@@ -66,7 +78,7 @@ spec fn is_under(
   field: Field,
   standing: [Tent],
   placed: [Piece],
-  plot: Outline,
+  plot: Plot,
   obstacle: Obstacle,
 ) -> Bool {
   match obstacle {
@@ -86,10 +98,10 @@ spec fn is_real(site: Site, obstacle: Obstacle) -> Bool {
   }
 
   (any index, tent in standing {
-    is_under(field, standing[..index], placed, tent.outline, obstacle)
+    is_under(field, standing[..index], placed, plot_for_tent(tent), obstacle)
   })
     or any index, piece in placed {
-      is_under(field, standing, placed[..index], piece.outline, obstacle)
+      is_under(field, standing, placed[..index], plot_for_piece(piece), obstacle)
     }
 }
 
@@ -120,11 +132,11 @@ pub fn Camp.new(take site: Site) -> Camp fails Obstacle {
   claim terminates
 
   for index, tent in site.tents {
-    check_room(site.field, site.tents[..index], site.gear, tent.outline)
+    check_room(site.field, site.tents[..index], site.gear, plot_for_tent(tent))
   }
 
   for index, piece in site.gear {
-    check_room(site.field, site.tents, site.gear[..index], piece.outline)
+    check_room(site.field, site.tents, site.gear[..index], plot_for_piece(piece))
   }
 
   ropes = rigging.rig(site)
@@ -155,29 +167,35 @@ pub fn Camp.with_piece(self, piece: Piece) -> Camp fails Obstacle {
         tried.adds_to(@site, [], [piece]) and is_real(tried, obstacle)
       }
     } else {
-      is_under(@site.field, @site.tents, @site.gear, piece.outline, obstacle)
+      is_under(@site.field, @site.tents, @site.gear, plot_for_piece(piece), obstacle)
     }
   }
 
   // A site doesn't say which came first, so Camp.new would blame this piece for a tent in its way.
-  check_room(@site.field, @site.tents, @site.gear, piece.outline)
+  check_room(@site.field, @site.tents, @site.gear, plot_for_piece(piece))
   Camp(Site { ..@site, gear: @site.gear + [piece] })
 }
 
-fn check_room(field: Field, standing: [Tent], placed: [Piece], plot: Outline) fails Obstacle {
+fn check_room(field: Field, standing: [Tent], placed: [Piece], plot: Plot) fails Obstacle {
   claim succeeds == has_room(field, standing, placed, plot)
   claim if fails Obstacle(obstacle) { is_under(field, standing, placed, plot, obstacle) }
 
-  if not grid.is_in_field(plot) { fail Obstacle.fence }
-  if not field.paving.is_clear_of(plot) { fail Obstacle.tap }
-  if not field.trees.all(tree => tree.roots.is_clear_of(plot)) { fail Obstacle.tree }
-  if standing.find_where(tent => not tent.outline.is_clear_of(plot)) is some(index) {
+  if not grid.is_in_field(plot.outline) { fail Obstacle.fence }
+  if not field.paving.is_clear_of(plot.outline) { fail Obstacle.tap }
+  if field.trees.any(tree => is_in_the_way(tree, plot)) { fail Obstacle.tree }
+  if standing.find_where(tent => not tent.outline.is_clear_of(plot.outline)) is some(index) {
     fail Obstacle.tent(index)
   }
 
-  if placed.first_where(piece => not piece.outline.is_clear_of(plot)) is some(piece) {
+  if placed.first_where(piece => not piece.outline.is_clear_of(plot.outline)) is some(piece) {
     fail Obstacle.gear(piece.kind)
   }
+}
+
+// To a stake a tree is round, as it's drawn, which leaves the four corners of its roots free.
+fn is_in_the_way(tree: Tree, plot: Plot) -> Bool {
+  if not plot.is_stake { return not tree.roots.is_clear_of(plot.outline) }
+  distance_squared(tree.trunk, plot.outline.center()) <= grid.cell_size * grid.cell_size
 }
 
 fn routes_to_tap(site: Site, ropes: [Rope]) -> List<Route> {

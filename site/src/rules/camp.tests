@@ -1,5 +1,5 @@
 import random
-import ./field { Patch, Tree }
+import ./field { Patch }
 import ./geometry { Point }
 import ./grid
 import ./tents { Placement, Shape }

@@ -38,6 +38,22 @@ test "a stake may not touch the fence, a tent, the paving or a tree" {
     == [:fence, :fence, :fence, :fence, :tent(0), :tap, :tree, :tree, none, none]
 }
 
+test "a stake keeps over half a meter from a trunk, so it can go at a corner of the roots" {
+  camp = juns_camp()
+  around = [2, 3, 4, 5, 6].map(
+    row => [6, 7, 8, 9, 10]
+      .map(column => if refusal(camp, piece(:stake, column, row)) == :tree { "x" } else { "." })
+      .join(" ")
+  )
+  expect around == [
+    ". . . . .",
+    ". . x . .",
+    ". x x x .",
+    ". . x . .",
+    ". . . . .",
+  ]
+}
+
 test "a stake's head overlaps a tent just when its point is in the tent or on its edge" {
   outline = tent(each(Shape.all), 15, 10, turns: each(0..4)).outline
   for spot in grid.points_near(outline.center(), 60) {
@@ -63,11 +79,11 @@ test "boards and windbreaks may touch each other, but not cross" {
 }
 
 test "a stake and another piece may not touch, whichever came first" {
-  (stake, other) = (piece(:stake, 9, 10), each(piece(:board, 5, 10), piece(:windbreak, 7, 9)))
+  (stake, other) = (piece(:stake, 9, 5), each(piece(:board, 5, 5), piece(:windbreak, 7, 5)))
   expect refusal(juns_camp().with_piece(stake), other) == :gear(:stake)
   expect refusal(juns_camp().with_piece(other), stake) == :gear(other.kind)
   expect refusal(juns_camp().with_piece(stake), stake) == :gear(:stake)
-  expect refusal(juns_camp().with_piece(stake), piece(:stake, 10, 10)) is none
+  expect refusal(juns_camp().with_piece(stake), piece(:stake, 10, 5)) is none
 }
 
 test "a later tent may touch a board or a windbreak, but not a stake" {
@@ -96,6 +112,13 @@ test "with no gear, Jun is snug, then flaps, and then is blown flat" {
   expect weekend_of(juns_camp(), 0)
     == [8, 12, 20].map(pull => Review { hold: 16, pull, ropes: 0, length: 92 })
   expect stars(juns_camp(), 0) == [5, 3, 0]
+}
+
+test "a stake draws the ropes that can reach it, and keeps Jun up on Sunday" {
+  camp = juns_camp().with_piece(piece(:stake, 9, 5))
+  expect camp.ropes.filter(rope => rope.end == Point(90, 50)).map(rope => rope.eyelet.corner)
+    == [Point(120, 50), Point(110, 70)]
+  expect holds(camp) == [22] and stars(camp, 0) == [5, 3, 3]
 }
 
 test "a stake takes three ropes, and is stronger by one when tents share it" {
