@@ -28,6 +28,8 @@ pub type Camp {
   // Ropes never pass through tents, and keep off the paving and other trees.
   claim rigging.none_through_tents(@site, @ropes)
   claim rigging.none_through_scenery(@site.field, @ropes)
+  // No rope touches a board or a windbreak, except at the corner that it starts from.
+  claim rigging.none_touch_gear(@site, @ropes)
   // Walkers choose the route with the fewest ropes to step over, then the shortest.
   claim all_walk_best(@site, @ropes, @routes)
   // A walk starts indoors, so no rope can lie between a tent and the first step that's counted.

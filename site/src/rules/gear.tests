@@ -143,3 +143,45 @@ test "a stake is as strong in any soil, and can go where a peg is" {
   expect rigging.load_at(camp.ropes, spot) > 0
   expect rigging.strength_at(camp.site, camp.ropes, 0, spot) == 5
 }
+
+fn end_of_rope(camp: Camp, corner: Point) -> Point? {
+  rope = camp.ropes.first_where(it => it.eyelet.corner == corner) else panic("no such corner")
+  rope.end
+}
+
+test "a board moves a rope out of the way, even one that starts from its corner" {
+  camp = juns_camp().with_tent(tent(:ridge, 11, 11, turns: 3))
+  expect weekend_of(camp, 0)[0].ropes == 1 and stars(camp, 0)[0] == 4
+  expect holds(camp)[1] == 13 and stars(camp, 1)[0] == 5
+  boarded = camp.with_piece(piece(:board, 15, 9, is_turned: true))
+  expect end_of_rope(boarded, Point(150, 90)) == Point(140, 120)
+  expect weekend_of(boarded, 0)[0] == Review { hold: 17, pull: 8, ropes: 0, length: 108 }
+  expect holds(boarded)[1] == 13 and (stars(boarded, 0)[0], stars(boarded, 1)[0]) == (5, 5)
+}
+
+test "a board at the door leaves a rope loose, is walked over, and gives no shelter" {
+  camp = juns_camp().with_piece(piece(:board, 12, 9))
+  expect end_of_rope(camp, Point(150, 90)) is none
+  expect weekend_of(camp, 0)
+    == [8, 12, 20].map(pull => Review { hold: 12, pull, ropes: 0, length: 78 })
+  expect stars(camp, 0)[0] == 3
+}
+
+test "a rope may not graze a board or a windbreak, run along one or be pegged on one" {
+  // Jun's rope from (16, 7) faces east, and can reach all of these spots on an empty field.
+  (column, row, is_turned, barred, free) = each(
+    (16, 2, true, Point(180, 50), Point(180, 60)),
+    (16, 7, false, Point(180, 70), Point(180, 60)),
+    (18, 6, false, Point(180, 70), Point(170, 70)),
+  )
+  (open, eyelet) = (juns_camp(), juns_camp().ropes[2].eyelet)
+  kind = each(Kind.board, Kind.windbreak)
+  camp = open.with_piece(piece(kind, column, row, is_turned: is_turned))
+  expect [barred, free].map(spot => rigging.can_reach(open.site, eyelet, spot)) == [true, true]
+  expect [barred, free].map(spot => rigging.can_reach(camp.site, eyelet, spot)) == [false, true]
+}
+
+test "a rope can pass over a stake" {
+  camp = juns_camp().with_piece(piece(:stake, 17, 7))
+  expect rigging.can_reach(camp.site, camp.ropes[2].eyelet, Point(180, 70))
+}

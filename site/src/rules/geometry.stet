@@ -46,6 +46,17 @@ fn Line.separates(self, right: [Point], left: [Point]) -> Bool {
   @from != @to and left.all(point => @side(point) <= 0) and right.all(point => @side(point) >= 0)
 }
 
+// Whether the line keeps out of the box and off its edge, though it may start on that edge.
+pub fn Line.misses_box(self, low: Point, high: Point) -> Bool {
+  require low.x <= high.x and low.y <= high.y
+  claim result == not plane.meets_box(self, low, high)
+
+  if (@from.x <= low.x and @to.x < low.x) or (@from.x >= high.x and @to.x > high.x) { return true }
+  if (@from.y <= low.y and @to.y < low.y) or (@from.y >= high.y and @to.y > high.y) { return true }
+  sides = [@side(low), @side(Point(high.x, low.y)), @side(high), @side(Point(low.x, high.y))]
+  sides.all(side => side > 0) or sides.all(side => side < 0)
+}
+
 // A convex shape, with its corners in clockwise order. It may be just a line, with two corners.
 pub type Outline {
   pub readonly corners: List<Point>,

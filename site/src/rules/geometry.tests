@@ -43,3 +43,21 @@ test "a line is clear just when no point along it is inside" (
 
   expect diamond().is_clear_of(line(x1, y1, x2, y2).outline()) == not goes_inside
 }
+
+test "a line misses a box just when no point after its start is in it or on its edge" {
+  // No line is over six long each way, so wherever one leaves the box is a whole number of parts.
+  parts = 60
+  spots = List.filled_by(7 * 6, index => Point(index % 7 - 1, index / 7 - 2))
+  high = each(Point(4, 1), Point(1, 2))
+  for from in spots {
+    for to in spots.filter(spot => spot != from) {
+      var touches = false
+      for part in 1..=parts {
+        (x, y) = (from.x * parts + (to.x - from.x) * part, from.y * parts + (to.y - from.y) * part)
+        if 0 <= x <= high.x * parts and 0 <= y <= high.y * parts { touches = true }
+      }
+
+      expect Line { from, to }.misses_box(Point(0, 0), high) == not touches
+    }
+  }
+}

@@ -82,3 +82,18 @@ pub spec fn are_askew(a: Line, b: Line) -> Bool {
     and offset(b, a.from) != 0
     and offset(b, a.to) != 0
 }
+
+// Some point of the line, other than its start, is in the box from `low` to `high` or on its edge.
+pub spec fn meets_box(line: Line, low: Point, high: Point) -> Bool {
+  any whole: Int {
+    any part: Int { is_in_box_at(line, part, whole, low, high) }
+  }
+}
+
+// This is about the point that's `part / whole` of the way along the line.
+pub spec fn is_in_box_at(line: Line, part: Int, whole: Int, low: Point, high: Point) -> Bool {
+  way = arrow(line.from, line.to)
+  0 < part <= whole
+    and (low.x - line.from.x) * whole <= way.x * part <= (high.x - line.from.x) * whole
+    and (low.y - line.from.y) * whole <= way.y * part <= (high.y - line.from.y) * whole
+}

@@ -129,6 +129,23 @@ fn misses_scenery(field: Field, line: Line) -> Bool {
     and field.trees.all(tree => tree.trunk == line.to or tree.roots.is_clear_of(rope))
 }
 
+// No point of the rope but the corner that it starts from touches a board or a windbreak.
+spec fn keeps_off_gear(site: Site, corner: Point, end: Point) -> Bool {
+  every piece in site.gear {
+    if piece.kind is :board | :windbreak {
+      not plane.meets_box(Line { from: corner, to: end }, piece.outline.low, piece.outline.high)
+    }
+  }
+}
+
+pub fn misses_gear(site: Site, line: Line) -> Bool {
+  claim result == keeps_off_gear(site, line.from, line.to)
+
+  site.gear.all(
+    piece => piece.kind == :stake or line.misses_box(piece.outline.low, piece.outline.high)
+  )
+}
+
 // README.md's rule, with its own numbers. The field is 16 m by 11 m, at 20 units to the meter.
 spec fn is_within_reach(site: Site, eyelet: Eyelet, spot: Point) -> Bool {
   claim if result { grid.is_near(eyelet.corner, reach, spot) }
@@ -142,6 +159,7 @@ spec fn is_within_reach(site: Site, eyelet: Eyelet, spot: Point) -> Bool {
     and is_within_swing(eyelet, spot)
     and keeps_off_tents(site, eyelet.corner, spot)
     and keeps_off_scenery(site.field, eyelet.corner, spot)
+    and keeps_off_gear(site, eyelet.corner, spot)
 }
 
 pub fn can_reach(site: Site, eyelet: Eyelet, spot: Point) -> Bool {
@@ -153,6 +171,7 @@ pub fn can_reach(site: Site, eyelet: Eyelet, spot: Point) -> Bool {
     and eyelet.faces(spot)
     and misses_tents(site, line)
     and misses_scenery(site.field, line)
+    and misses_gear(site, line)
 }
 
 // Whether a rope could be tied here, once the `earlier` ropes have taken their places.
@@ -209,6 +228,12 @@ pub spec fn none_through_tents(site: Site, ropes: [Rope]) -> Bool {
 pub spec fn none_through_scenery(field: Field, ropes: [Rope]) -> Bool {
   every rope in ropes {
     if rope.end is some(end) { keeps_off_scenery(field, rope.eyelet.corner, end) }
+  }
+}
+
+pub spec fn none_touch_gear(site: Site, ropes: [Rope]) -> Bool {
+  every rope in ropes {
+    if rope.end is some(end) { keeps_off_gear(site, rope.eyelet.corner, end) }
   }
 }
 
@@ -280,6 +305,7 @@ pub fn rig(site: Site) -> List<Rope> {
   claim none_overloaded(site, result)
   claim none_through_tents(site, result)
   claim none_through_scenery(site.field, result)
+  claim none_touch_gear(site, result)
 
   var ropes = List<Rope>()
   for eyelet in eyelets(site) {
@@ -288,6 +314,7 @@ pub fn rig(site: Site) -> List<Rope> {
       and none_overloaded(site, ropes)
       and none_through_tents(site, ropes)
       and none_through_scenery(site.field, ropes)
+      and none_touch_gear(site, ropes)
 
     ropes.push(throw_rope(site, ropes, eyelet))
   }
