@@ -11,13 +11,13 @@ import ./paint { Pen, Vector, at, scatter }
 pub data Air { downwind: Vector, force: F64, speeds: List<F64> }
 
 pub fn Air.new(blowing: Wind, ground: Site) -> Air {
-  windbreaks = ground.solids()
+  solids = ground.solids()
   Air {
     downwind: -vec2(F64(blowing.from.dx), F64(blowing.from.dy)).normalize_or_zero(),
     force: F64(blowing.force.pull_per_cell) / 3.0,
     speeds: List.filled_by(
       grid.cell_count,
-      cell => F64(blowing.exposure(windbreaks, cell)) / F64(full_exposure),
+      cell => F64(blowing.exposure(solids, cell)) / F64(full_exposure),
     ),
   }
 }

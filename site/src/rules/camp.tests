@@ -1,5 +1,6 @@
 import random
 import ./field { Patch }
+import ./gear { Placing }
 import ./geometry { Point }
 import ./grid
 import ./tents { Placement, Shape }
@@ -12,13 +13,25 @@ fn camp_of(standing: List<Tent>) -> Camp {
   Camp(Site { field: Field(Point(105, 195), trees: [Tree(Point(250, 50))]), tents: standing })
 }
 
-// Pitches tents at random until ten are standing.
-fn crowded_camp(seed: Int) -> Camp {
+// Pitches tents at random until ten are standing, and then places any gear at random too.
+fn crowded_camp(seed: Int, pieces: Int) -> Camp {
   var rng = random.new(seed)
   var camp = Camp(Site { field: field.generate(edit rng) })
   while camp.site.tents.size < 10 {
     placement = Placement { column: rng.below(32), row: rng.below(22), turns: rng.below(4) }
     camp = camp.with_tent(Tent(Shape.all[rng.below(6)], placement)) catch _ { continue }
+  }
+
+  while camp.site.gear.size < pieces {
+    kind = Kind.all[camp.site.gear.size % 3]
+    placing = Placing {
+      kind,
+      column: rng.below(33),
+      row: rng.below(23),
+      is_turned: rng.chance(0.5),
+    }
+
+    camp = camp.with_piece(Piece(placing)) catch _ { continue }
   }
 
   camp
@@ -85,7 +98,7 @@ fn meets(a: Point, b: Point, c: Point, d: Point) -> Bool {
 
 test "in a crowded camp, walkers keep out of tents and count every rope that they meet" {
   set_time_limit(2m)
-  camp = crowded_camp(each(1, 2, 3))
+  camp = crowded_camp(each(1, 2, 3), each(0, 9))
   for index, route in camp.routes {
     // There's no rope between the middle of the tent and the start of the walk.
     (bed, start) = (camp.site.tents[index].outline.center(), grid.footing(route.steps[0].from))
@@ -99,6 +112,22 @@ test "in a crowded camp, walkers keep out of tents and count every rope that the
       expect step.ropes == camp.ropes.count(
         rope => rope.end is some(end) and meets(from, to, rope.eyelet.corner, end)
       )
+    }
+  }
+}
+
+test "in a crowded camp, no rope touches a board or a windbreak after its corner" {
+  set_time_limit(2m)
+  camp = crowded_camp(each(0..30), 9)
+  for piece in camp.site.gear.filter(it => it.kind != :stake) {
+    (low, high) = (piece.outline.low, piece.outline.high)
+    for line in camp.ropes.filter_map(rope => rope.line()) {
+      // A rope spans at most four cells, so it meets each grid line at a twelfth of its length.
+      for part in 1..=12 {
+        x = line.from.x * (12 - part) + line.to.x * part
+        y = line.from.y * (12 - part) + line.to.y * part
+        expect not (12 * low.x <= x <= 12 * high.x and 12 * low.y <= y <= 12 * high.y)
+      }
     }
   }
 }
@@ -126,14 +155,26 @@ fn Mirror.tent(self, tent: Tent) -> Tent {
   panic("every tent has a mirror image")
 }
 
-test "in a camp's mirror image, everyone crosses as many ropes and walks as far" (seed: Int) {
+fn Mirror.piece(self, piece: Piece) -> Piece {
+  (a, b) = (@point(piece.outline.low), @point(piece.outline.high))
+
+  // A stake's head reaches one unit past its grid point.
+  (column, row) = ((min(a.x, b.x) + 1) / 10, (min(a.y, b.y) + 1) / 10)
+  Piece(Placing { kind: piece.kind, column, row, is_turned: (a.y - b.y).abs() == 40 })
+}
+
+test "in a camp's mirror image, everyone crosses as many ropes and walks as far" (
+  seed: Int,
+  has_gear: Bool,
+) {
   set_time_limit(2m)
-  camp = crowded_camp(seed)
+  camp = crowded_camp(seed, if has_gear { 9 } else { 0 })
   for mirror in Mirror.all {
     trees = camp.site.field.trees.map(tree => Tree(mirror.point(tree.trunk)))
     image = Site {
       field: Field(mirror.point(grid.middle(camp.site.field.tap)), trees: trees),
       tents: camp.site.tents.map(tent => mirror.tent(tent)),
+      gear: camp.site.gear.map(piece => mirror.piece(piece)),
     }
 
     ropes = camp.ropes.map(rope => rigging.moved(rope, point => mirror.point(point)))

@@ -36,6 +36,12 @@ spec fn gets_past(solid: Outline, from: Stance, to: Stance) -> Bool {
     and are_separated(solid.corners, [footing(from), footing(to)])
 }
 
+spec fn gets_past_windbreaks(site: Site, from: Stance, to: Stance) -> Bool {
+  every piece in site.gear {
+    if piece.kind == :windbreak { gets_past(piece.outline, from, to) }
+  }
+}
+
 spec fn goes_over(rope: Rope, from: Stance, to: Stance) -> Bool {
   end = rope.end else return false
   plane.cut_across(
@@ -49,6 +55,7 @@ spec fn is_possible(site: Site, ropes: [Rope], step: Step) -> Bool {
   is_one_stride(step)
     and (every tent in site.tents { gets_past(tent.outline, step.from, step.to) })
     and (every tree in site.field.trees { gets_past(tree.roots, step.from, step.to) })
+    and gets_past_windbreaks(site, step.from, step.to)
     and step.ropes == ropes.count(rope => goes_over(rope, step.from, step.to))
 }
 

@@ -185,3 +185,39 @@ test "a rope can pass over a stake" {
   camp = juns_camp().with_piece(piece(:stake, 17, 7))
   expect rigging.can_reach(camp.site, camp.ropes[2].eyelet, Point(180, 70))
 }
+
+test "a windbreak shelters a tent, and can cost it a peg" {
+  camp = juns_camp().with_piece(piece(:windbreak, 12, 11))
+  expect end_of_rope(juns_camp(), Point(150, 90)) == Point(150, 120)
+  expect end_of_rope(camp, Point(150, 90)) != Point(150, 120)
+  expect holds(camp) == [14]
+  expect weekend_of(camp, 0).map(review => Int(review.pull)) == [8, 10, 7]
+  expect stars(camp, 0) == [3, 3, 5]
+}
+
+test "only a windbreak makes a walk longer, or the wind weaker" {
+  // The pyramid faces the tap, which is due south, and Sunday's gale comes from there.
+  open = Camp(Site { field: Festival(1).field, tents: [tent(:pyramid, 19, 2)] })
+  kind = each(Kind.all)
+  before = weekend_of(open, 0)[2]
+  after = weekend_of(open.with_piece(piece(kind, 18, 8)), 0)[2]
+  expect (after.length > before.length) == (kind == :windbreak)
+  expect (after.pull < before.pull) == (kind == :windbreak)
+}
+
+test "a windbreak can't wall anyone in" {
+  expect refusal(juns_camp(), piece(:windbreak, 12, 9)) == :walled_in(0)
+}
+
+test "a tent is refused if a windbreak would help it to wall anyone in" {
+  // The first pyramid's door opens onto a yard in the northwest corner, whose south side is the
+  // piece. The second closes the east side, or has its own door against the piece.
+  (kind, ground) = (each(Kind.board, Kind.windbreak), Festival(1).field)
+  (second, who) = each((tent(:pyramid, 4, 4, turns: 3), 0), (tent(:pyramid, 1, 8, turns: 2), 1))
+  camp = Camp(Site { field: ground, tents: [tent(:pyramid, 1, 1)], gear: [piece(kind, 0, 6)] })
+  if kind == :windbreak {
+    expect camp.with_tent(second) fails Obstacle.walled_in(who)
+  } else {
+    expect camp.with_tent(second).site.tents.size == 2
+  }
+}

@@ -65,10 +65,10 @@ pub fn review_all(camp: Camp, wind: Wind) -> List<Review> {
       and review.length == camp.routes[tent].length
   }
 
-  windbreaks = camp.site.solids()
+  solids = camp.site.solids()
   List.filled_by(camp.site.tents.size, index => Review {
     hold: hold(camp, index),
-    pull: wind.pull(windbreaks, camp.site.tents[index].outline),
+    pull: wind.pull(solids, camp.site.tents[index].outline),
     ropes: camp.routes[index].ropes,
     length: camp.routes[index].length,
   })

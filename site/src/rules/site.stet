@@ -14,15 +14,21 @@ pub fn Site.has_stake_at(self, spot: Point) -> Bool {
 pub fn Site.solids(self) -> List<Outline> {
   claim @has_solids(result)
 
-  @tents.map(tent => tent.outline) + @field.trees.map(tree => tree.roots)
+  windbreaks = @gear.filter(piece => piece.kind == :windbreak).map(piece => piece.outline)
+  @tents.map(tent => tent.outline) + @field.trees.map(tree => tree.roots) + windbreaks
 }
 
-// The list has every tent and every tree, and nothing else.
+// The list has every tent, tree and windbreak, and nothing else.
 pub spec fn Site.has_solids(self, solids: [Outline]) -> Bool {
   (every tent in @tents { solids.has(tent.outline) })
     and (every tree in @field.trees { solids.has(tree.roots) })
+    and (every piece in @gear {
+      if piece.kind == :windbreak { solids.has(piece.outline) }
+    })
     and every solid in solids {
-      @tents.any(tent => tent.outline == solid) or @field.trees.any(tree => tree.roots == solid)
+      @tents.any(tent => tent.outline == solid)
+        or @field.trees.any(tree => tree.roots == solid)
+        or @gear.any(piece => piece.kind == :windbreak and piece.outline == solid)
     }
 }
 

@@ -1,5 +1,5 @@
-// The wind stops dead behind a tent or a tree, and picks up again over the next ten cells. That's
-// 5 m, or 7 m on a diagonal. It blows straight through the fence.
+// The wind stops dead behind a tent, a tree or a windbreak, and picks up again over the next ten
+// cells. That's 5 m, or 7 m on a diagonal. It blows straight through the fence.
 import ./geometry { Outline }
 import ./grid { Cell, Heading }
 
@@ -15,12 +15,12 @@ pub table Force | label: Str | pull_per_cell: u8 {
 
 pub data Wind { from: Heading, force: Force }
 
-// Each open cell between here and the nearest windbreak lets another tenth through.
-pub fn Wind.exposure(self, windbreaks: [Outline], cell: Cell) -> Exposure {
+// Each open cell between here and the nearest solid lets another tenth through.
+pub fn Wind.exposure(self, solids: [Outline], cell: Cell) -> Exposure {
   var upwind = cell
   for gap in 0..full_exposure {
     upwind = grid.neighbor(upwind, @from) else break
-    if windbreaks.any(windbreak => windbreak.covers(grid.middle(upwind))) { return gap }
+    if solids.any(solid => solid.covers(grid.middle(upwind))) { return gap }
   }
 
   full_exposure
@@ -34,10 +34,10 @@ fn Wind.strikes(self, tent: Outline, cell: Cell) -> Bool {
 }
 
 // How hard the wind pulls on a tent, on the same scale as an anchor's strength.
-pub fn Wind.pull(self, windbreaks: [Outline], tent: Outline) -> Int {
+pub fn Wind.pull(self, solids: [Outline], tent: Outline) -> Int {
   var tenths = 0
   for cell in 0..grid.cell_count {
-    if @strikes(tent, cell) { tenths += @exposure(windbreaks, cell) }
+    if @strikes(tent, cell) { tenths += @exposure(solids, cell) }
   }
 
   // A straight stride is ten. Diagonal rows of cells lie closer together, so each carries less

@@ -102,7 +102,8 @@ pub proof fn sets_out_indoors(site: Site, ropes: [Rope], tent: Tent, route: Rout
 
 spec fn clears_site(site: Site, from: Stance, to: Stance) -> Bool {
   (every tent in site.tents { gets_past(tent.outline, from, to) })
-    and every tree in site.field.trees { gets_past(tree.roots, from, to) }
+    and (every tree in site.field.trees { gets_past(tree.roots, from, to) })
+    and gets_past_windbreaks(site, from, to)
 }
 
 // A step from here that gets past these solids gets past all of the site's.
