@@ -52,3 +52,12 @@ pub fn pitch_day(tab: BrowserTab, day: Int) {
     pitch_at(tab, column, row)
   }
 }
+
+// Opens field 1 after these moves, each of which is written as it's saved.
+pub fn open_saved(moves: [Str]) -> BrowserTab {
+  tab = open_game()
+  tab.store(:local, "weekend", `{"field":1,"moves":[` + moves.join(",") + "]}")
+  tab
+}
+
+pub const juns_pitch = `{"pitch":{"column":13,"row":7,"turns":0}}`

@@ -22,8 +22,10 @@ pub live current = @resumed
 
 pub live best = @bests.value.stars_by_field.get(@field_number)
 
+pub live has_begun = not @moves.is_empty()
+
 // What's done can be undone until night falls.
-pub live can_undo = @moves.last() is some(:pitch(_) | :turn_away)
+pub live can_undo = @moves.last() is some(:pitch(_) | :turn_away | :place(_))
 
 fn Bests.record(edit self, field: FieldNumber, stars: Int) {
   @stars_by_field[field] = max(stars, @stars_by_field.get(field) else 0)

@@ -45,7 +45,7 @@ view FieldChooser() {
       <button type="button" on.click={@number = FieldNumber.of(1 + Random.below(field_count))}>
         <Icon name={icons.dices}/>"Pick one at random"
       </button>
-      if play.current.arrived > 0 and play.current.phase != :over {
+      if play.has_begun and play.current.phase != :over {
         <p class="alert warning">"Starting again clears the camp that you’re pitching."</p>
       }
       <footer>

@@ -77,3 +77,29 @@ test "a damaged save starts a fresh game" {
   tab.click("Pitch here")
   expect tab.texts(css(".turn h2")) == ["Wren’s ridge tent"]
 }
+
+const saved_stake = `{"place":{"kind":"stake","column":9,"row":5,"is_turned":false}}`
+
+test "saved gear is opened, and Undo takes it back in its turn" {
+  set_time_limit(2m)
+  tab = helpers.open_saved([helpers.juns_pitch, saved_stake, `"turn_away"`])
+  for (camper, hold) in [
+    ("Nell’s pyramid tent", 22),
+    ("Wren’s ridge tent", 22),
+    ("Wren’s ridge tent", 16),
+  ] {
+    expect tab.texts(css(".turn h2")) == [camper]
+    expect tab.texts(css("tbody tr")) == ["Jun’s dome Snug 8 {hold} 0 4.6 m ★★★★★"]
+    tab.click("Undo")
+  }
+
+  expect field_name(tab) == "The field, with 0 tents"
+}
+
+test "starting again warns of losing gear, even before any camper has come" {
+  set_time_limit(2m)
+  has_gear = each(false, true)
+  tab = if has_gear { helpers.open_saved([saved_stake]) } else { open_game() }
+  tab.click("Field 1")
+  expect tab.is_visible("Starting again clears the camp that you’re pitching.") == has_gear
+}

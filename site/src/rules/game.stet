@@ -3,11 +3,12 @@
 import json { Json }
 import ./camp { Camp }
 import ./festival { Camper, Day, Festival, FieldNumber, arrivals_per_day }
+import ./gear { Kind, Piece, Placing }
 import ./reviews
 import ./site { Site }
 import ./tents { Placement, Tent }
 
-pub type Move = pitch(Placement) | turn_away | nightfall | morning
+pub type Move = pitch(Placement) | turn_away | place(Placing) | nightfall | morning
 pub Move is Json
 
 // It's evening once the day's campers are all dealt with, and the weekend is over on its last
@@ -15,6 +16,7 @@ pub Move is Json
 pub type Phase = arrivals | evening | night | over
 
 pub type OutOfTurn {}
+pub type NoneLeft {}
 
 // `guests` has the owner of each of the camp's tents, and `nights` the stars for each night so far.
 pub type Game {
@@ -30,6 +32,7 @@ pub type Game {
   claim have_own_tents(@guests, @camp.site.tents)
   claim is_on_schedule(@arrived, @day, @nights.size, @phase)
   claim are_in_range(@nights)
+  claim is_within_supply(@camp.site.gear, @day)
 
 spec fn have_own_tents(guests: [Camper], standing: [Tent]) -> Bool {
   guests.size == standing.size
@@ -52,14 +55,25 @@ spec fn are_in_range(nights: [Int]) -> Bool {
   every day, stars in nights { 0 <= stars <= 5 * 6 * (day + 1) }
 }
 
-pub table allows(phase: Phase, move: Move) -> Bool {
-  :arrivals | :pitch(_) or :turn_away => true
-  :evening  | :nightfall              => true
-  :night    | :morning                => true
-  _         | _                       => false
+// Each day so far has brought one piece of each kind.
+spec fn is_within_supply(placed: [Piece], day: Int) -> Bool {
+  every kind: Kind { placed.count(piece => piece.kind == kind) <= day + 1 }
 }
 
-// Fails if a move is out of turn, or puts a tent where it can't stand.
+fn unspent(kind: Kind, placed: [Piece], day: Size) -> Int {
+  day + 1 - placed.count(piece => piece.kind == kind)
+}
+
+pub table allows(phase: Phase, move: Move) -> Bool {
+  :arrivals or :evening | :place(_)               => true
+  :arrivals             | :pitch(_) or :turn_away => true
+  :evening              | :nightfall              => true
+  :night                | :morning                => true
+  _                     | _                       => false
+}
+
+// Fails if a move is out of turn, spends gear that isn't there, or puts something where it
+// can't go.
 pub fn Game.new(number: FieldNumber, moves: [Move]) -> Game {
   claim if succeeds { result.guests.size == moves.count(move => move is :pitch(_)) }
   claim if succeeds {
@@ -75,6 +89,7 @@ pub fn Game.new(number: FieldNumber, moves: [Move]) -> Game {
       and guests.size <= arrived
       and is_on_schedule(arrived, day, nights.size, phase)
       and are_in_range(nights)
+      and is_within_supply(ground.gear, day)
       and guests.size == moves[..made].count(it => it is :pitch(_))
       and arrived == moves[..made].count(it => it is :pitch(_) | :turn_away)
 
@@ -88,6 +103,10 @@ pub fn Game.new(number: FieldNumber, moves: [Move]) -> Game {
       :pitch(_) | :turn_away => {
         arrived += 1
         if arrived % arrivals_per_day == 0 { phase = :evening }
+      }
+      :place(placing) => {
+        if unspent(placing.kind, ground.gear, day) == 0 { fail NoneLeft {} }
+        ground.gear.push(Piece(placing))
       }
       :nightfall => {
         nights.push(reviews.total_stars(reviews.review_all(Camp(copy ground), plan.days[day].wind)))
@@ -106,6 +125,10 @@ pub fn Game.today(self) -> Day { @festival.days[@day] }
 pub fn Game.queue(self) -> List<Camper> {
   @festival.campers[@arrived..(@day + 1) * arrivals_per_day]
 }
+
+pub fn Game.gear_left(self, kind: Kind) -> Int { unspent(kind, @camp.site.gear, @day) }
+
+pub fn Game.can_place(self, kind: Kind) -> Bool { not @is_dark() and @gear_left(kind) > 0 }
 
 pub fn Game.is_dark(self) -> Bool { @phase is :night | :over }
 

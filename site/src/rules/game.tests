@@ -81,3 +81,49 @@ test "two tents can't share a pitch" {
 test "no two campers have the same name" (number: FieldNumber) {
   expect Set.of(Festival(number).campers.map(camper => camper.name)).size == 18
 }
+
+fn place(kind: Kind, column: tents.Column, row: tents.Row) -> Move {
+  :place(Placing { kind, column, row })
+}
+
+fn supply(moves: [Move]) -> List<Int> {
+  game = Game(1, moves)
+  Kind.all.map(kind => game.gear_left(kind))
+}
+
+test "each day brings one of each piece, and what isn't used is kept" {
+  expect supply([]) == [1, 1, 1] and supply(empty_day + [:nightfall]) == [1, 1, 1]
+  expect supply(empty_night) == [2, 2, 2] and supply(empty_night + empty_night) == [3, 3, 3]
+  expect supply([place(:board, 1, 1)]) == [1, 0, 1]
+  expect supply([place(:stake, 1, 1)] + empty_night + [place(:windbreak, 2, 2)]) == [1, 2, 1]
+}
+
+test "no more can be placed than the days have brought" {
+  (kind, day) = (each(Kind.all), each(0..3))
+  var moves = List<Move>()
+  for _ in 0..day { moves += empty_night }
+  for row in 0..=day { moves.push(place(kind, 1, row + 1)) }
+  game = Game(1, moves)
+  expect game.camp.site.gear.size == day + 1 and not game.can_place(kind)
+  expect Game(1, moves + [place(kind, 1, 10)]) fails NoneLeft {}
+}
+
+test "gear takes no camper's turn, and can be placed until nightfall" {
+  stake = place(:stake, 9, 5)
+  expect Game(1, [stake]).queue() == Game(1, []).queue()
+  expect Game(1, empty_day + [stake]).phase == :evening
+  expect Game(1, empty_day).can_place(:stake)
+  for night in [empty_day + [:nightfall], empty_night + empty_night + empty_day + [:nightfall]] {
+    expect not Game(1, night).can_place(:stake)
+    expect Game(1, night + [stake]) fails OutOfTurn {}
+  }
+}
+
+test "gear counts from the night after it's placed, for the rest of the weekend" {
+  // Alone, Jun's dome earns 5, 3 and 0. The board leaves a rope loose, and the stake saves Sunday.
+  jun = Move.pitch(Placement { column: 13, row: 7 })
+  (friday, rest) = (until_night([jun]) + [:morning], empty_night + until_night([]))
+  expect Game(1, friday + [place(:board, 12, 9)]).nights == [5]
+  expect Game(1, [place(:board, 12, 9)] + friday).nights == [3]
+  expect Game(1, friday + [place(:stake, 9, 5)] + rest).nights == [5, 3, 3]
+}
