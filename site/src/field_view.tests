@@ -1,5 +1,5 @@
 import test_tabs
-import ./helpers { aim_at, color_at, open_game, pitch_at }
+import ./helpers { aim_at, color_at, open_game, pitch_at, placed }
 
 with test_tabs
 
@@ -62,4 +62,41 @@ test "the wind is still only for someone who has asked for less motion" {
   test_tabs.wait(500ms)
   after = [185, 196, 207].map(x => color_at(tab, x, 20))
   expect (after == before) == is_reduced
+}
+
+// Jun's dome, with a stake by the tree, a board at its door and a windbreak off to the east.
+fn camp_with_gear() -> test_tabs.BrowserTab {
+  helpers.open_saved([
+    helpers.juns_pitch,
+    placed("stake", 9, 5),
+    placed("board", 12, 9),
+    placed("windbreak", 24, 12),
+  ])
+}
+
+test "each piece is drawn where it is, and stands out at night and on a phone" {
+  set_time_limit(2m)
+  tab = camp_with_gear()
+  if each(false, true) { tab.resize(390, 800, pixel_ratio: 2.0) }
+  stake_color = (0x35, 0xd0, 0xff)
+  expect color_at(tab, 88, 50) == stake_color
+  expect color_at(tab, 152, 95) == (0xe8, 0xae, 0x6b)
+  expect [253, 257].map(x => color_at(tab, x, 125)) == [(0x1f, 0x4f, 0xc4), (0xfd, 0xfb, 0xf2)]
+
+  helpers.send_away(tab, 5)
+  tab.click("Let night fall")
+  test_tabs.wait(2s)
+  expect color_at(tab, 257, 145).0 < 40
+  expect color_at(tab, 88, 50) == stake_color
+  expect color_at(tab, 152, 95).0 > 140 and color_at(tab, 257, 125).0 > 140
+}
+
+test "a loose rope lies on its own tent, and not on the board beside it" {
+  set_time_limit(2m)
+
+  // The rope from (150, 90) is loose, and its squiggle is 5 long.
+  tab = camp_with_gear()
+  tab.resize(1280, 800, pixel_ratio: 2.0)
+  expect color_at(tab, 147, 86).2 > 200
+  expect color_at(tab, 153, 94) == (0xe8, 0xae, 0x6b)
 }

@@ -54,10 +54,14 @@ pub fn pitch_day(tab: BrowserTab, day: Int) {
 }
 
 // Opens field 1 after these moves, each of which is written as it's saved.
-pub fn open_saved(moves: [Str]) -> BrowserTab {
+pub fn open_saved(moves: [Text]) -> BrowserTab {
   tab = open_game()
   tab.store(:local, "weekend", `{"field":1,"moves":[` + moves.join(",") + "]}")
   tab
 }
 
 pub const juns_pitch = `{"pitch":{"column":13,"row":7,"turns":0}}`
+
+pub fn placed(kind: Str, column: Int, row: Int) -> Text {
+  `{"place":{"kind":"` + kind + `","column":` + "{column}" + `,"row":` + "{row}" + `,"is_turned":false}}`
+}

@@ -1,5 +1,5 @@
 import test_tabs { css, open_blank_tab }
-import ./helpers { field_name, open_game, pitch_at, send_away }
+import ./helpers { field_name, open_game, pitch_at, placed, send_away }
 
 with test_tabs
 
@@ -78,11 +78,9 @@ test "a damaged save starts a fresh game" {
   expect tab.texts(css(".turn h2")) == ["Wren’s ridge tent"]
 }
 
-const saved_stake = `{"place":{"kind":"stake","column":9,"row":5,"is_turned":false}}`
-
 test "saved gear is opened, and Undo takes it back in its turn" {
   set_time_limit(2m)
-  tab = helpers.open_saved([helpers.juns_pitch, saved_stake, `"turn_away"`])
+  tab = helpers.open_saved([helpers.juns_pitch, placed("stake", 9, 5), `"turn_away"`])
   for (camper, hold) in [
     ("Nell’s pyramid tent", 22),
     ("Wren’s ridge tent", 22),
@@ -99,7 +97,7 @@ test "saved gear is opened, and Undo takes it back in its turn" {
 test "starting again warns of losing gear, even before any camper has come" {
   set_time_limit(2m)
   has_gear = each(false, true)
-  tab = if has_gear { helpers.open_saved([saved_stake]) } else { open_game() }
+  tab = if has_gear { helpers.open_saved([placed("stake", 9, 5)]) } else { open_game() }
   tab.click("Field 1")
   expect tab.is_visible("Starting again clears the camp that you’re pitching.") == has_gear
 }

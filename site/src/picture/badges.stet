@@ -18,7 +18,7 @@ expect [0, 2, -1].map(change => stars_label(3, change)) == ["3★", "1→3★", 
 
 pub fn draw(pen: Pen, center: Vector, label: Str, color: Str = plain_color) {
   // On a small screen a label takes up more of the field, so that it can still be read.
-  size = max(4.8, 9.5 * paint.width / F64(max(pen.canvas.client_width, 1)))
+  size = max(4.8, paint.screen_pixels(pen, 9.5))
   pen.font = "bold {size}px system-ui, sans-serif"
   half = pen.measure_text(label).width / 2.0
   pen.begin_path()

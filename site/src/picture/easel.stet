@@ -2,12 +2,14 @@
 import browser
 import vectors { vec2 }
 import ../rules/field { Field }
+import ../rules/gear { Kind }
 import ../rules/tents { Tent }
 import ./badges
 import ./canopy { Pose }
 import ./ground
 import ./night
 import ./paint { Pen, at }
+import ./pieces
 import ./ropes
 import ./scene { Pitch, Scene, Timing }
 import ./scenery
@@ -31,7 +33,9 @@ pub fn Easel.draw(self, scene: Scene, timing: Timing) {
   @draw_ground(scene, timing)
   draw_ropes(@pen, scene, timing)
   draw_scenery(@pen, scene, timing)
+  draw_gear(@pen, scene, :windbreak, timing)
   draw_tents(@pen, scene, timing)
+  draw_gear(@pen, scene, :stake, timing)
   if timing.darkness > 0.0 { @draw_night(scene, timing) }
   scene.air.draw_streaks(@pen, timing.now, 0.7 - 0.35 * timing.darkness)
   if not scene.is_dark { draw_notes(@pen, scene, timing) }
@@ -45,7 +49,13 @@ fn Easel.draw_night(self, scene: Scene, timing: Timing) {
   @pen.global_composite_operation = :multiply
   paint.overlay(@pen, @light)
   @pen.global_composite_operation = :source_over
+
+  // Gear catches the moonlight.
+  @pen.global_alpha = 0.55 * timing.darkness
+  for kind in [Kind.board, Kind.windbreak] { draw_gear(@pen, scene, kind, timing) }
+  @pen.global_alpha = timing.darkness
   draw_straining_ropes(@pen, scene, timing)
+  draw_gear(@pen, scene, :stake, timing)
   night.draw_traces(@pen, scene, timing)
   night.draw_walkers(@pen, scene, timing)
   night.draw_fairy_lights(@pen, timing.now)
@@ -62,6 +72,7 @@ fn Easel.draw_night(self, scene: Scene, timing: Timing) {
 fn draw_straining_ropes(pen: Pen, scene: Scene, timing: Timing) {
   for index, rope in scene.camp.ropes {
     if scene.collapse(rope.eyelet.tent, timing) > 0.0 { continue }
+    if ropes.is_flung_back(scene.camp, rope) { continue }
     tension = scene.tension(rope)
     hum = tension * tension * 0.7 * (timing.now * 38.0 + F64(index)).sin()
     ropes.draw_rope(pen, rope, 1.0, hum, ropes.color_at_night(tension))
@@ -75,6 +86,7 @@ fn Easel.draw_ground(self, scene: Scene, timing: Timing) {
   paint.overlay(@pen, @shade)
   for pitch in scene.pitches { pitch.trail.draw_worn(@pen) }
   scene.air.draw_grass(@pen, timing.now)
+  draw_gear(@pen, scene, :board, timing)
   ground.draw_tap(@pen, at(scene.camp.site.field.paving.center()))
   for index, pitch in scene.pitches {
     canopy.draw_footprint(@pen, pitch.tent, scene.pose(index, timing))
@@ -83,12 +95,19 @@ fn Easel.draw_ground(self, scene: Scene, timing: Timing) {
 
 fn draw_ropes(pen: Pen, scene: Scene, timing: Timing) {
   for index, rope in scene.camp.ropes {
+    if ropes.is_flung_back(scene.camp, rope) { continue }
     thrown = timing.progress(rope.eyelet.tent, 0.05 * F64(index % 4))
     slack = 5.0 * (1.0 - thrown) + 2.0 * scene.collapse(rope.eyelet.tent, timing)
     ropes.draw_rope(pen, rope, thrown, slack, ropes.rope_color)
   }
 
   for rope in scene.camp.ropes { ropes.draw_peg(pen, scene.camp, rope) }
+}
+
+fn draw_gear(pen: Pen, scene: Scene, kind: Kind, timing: Timing) {
+  for piece in scene.camp.site.gear.filter(it => it.kind == kind) {
+    pieces.draw(pen, scene.camp, piece, scene.air.gust(at(piece.outline.center()), timing.now))
+  }
 }
 
 fn draw_scenery(pen: Pen, scene: Scene, timing: Timing) {
@@ -105,6 +124,10 @@ fn draw_tents(pen: Pen, scene: Scene, timing: Timing) {
 
     // In full darkness, a standing tent is hidden by its glowing self.
     if timing.darkness < 1.0 or pose.collapse > 0.0 { canopy.draw(pen, pitch.tent, pose) }
+  }
+
+  for rope in scene.camp.ropes.filter(it => ropes.is_flung_back(scene.camp, it)) {
+    ropes.draw_flung_back(pen, rope, timing.progress(rope.eyelet.tent, 0.0))
   }
 }
 

@@ -37,6 +37,11 @@ pub fn anywhere(index: Int, salt: Int) -> Vector {
   vec2(scatter(index, salt) * width, scatter(index, salt + 100) * height) - margin
 }
 
+// How many of the field's units this many pixels take up, at the size that the canvas is shown.
+pub fn screen_pixels(pen: Pen, pixels: F64) -> F64 {
+  pixels * width / F64(max(pen.canvas.client_width, 1))
+}
+
 pub fn clear(pen: Pen) { pen.clear_rect(-margin, -margin, width, height) }
 
 pub fn cover(pen: Pen, color: Str) {

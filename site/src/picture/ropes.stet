@@ -28,6 +28,16 @@ pub fn draw_rope(pen: Pen, rope: Rope, thrown: F64, slack: F64, color: Str) {
   paint.line(pen, curve, 0.65, color)
 }
 
+// Whether the rope is loose, and would lie on a board or a windbreak if it fell outward.
+pub fn is_flung_back(camp: Camp, rope: Rope) -> Bool {
+  rope.end is none and camp.site.gear.any(piece => piece.outline.covers(rope.eyelet.corner))
+}
+
+// Such a rope lies on its own tent instead.
+pub fn draw_flung_back(pen: Pen, rope: Rope, thrown: F64) {
+  paint.line(pen, tangle(rope, -thrown), 0.65, rope_color)
+}
+
 // A rope that found no anchor lies in a squiggle by its corner.
 fn tangle(rope: Rope, thrown: F64) -> List<Vector> {
   corner = at(rope.eyelet.corner)
@@ -41,7 +51,7 @@ fn tangle(rope: Rope, thrown: F64) -> List<Vector> {
 // A peg that two tents share is drawn larger, and in gold.
 pub fn draw_peg(pen: Pen, camp: Camp, rope: Rope) {
   end = rope.end else return
-  if camp.site.field.has_tree_at(end) { return }
+  if camp.site.field.has_tree_at(end) or camp.site.has_stake_at(end) { return }
   if rigging.is_neighbors_peg(camp.site.field, camp.ropes, rope.eyelet.tent, end) {
     paint.disc(pen, at(end), 1.8, shared_peg_color)
   } else {
