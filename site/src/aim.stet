@@ -1,52 +1,85 @@
-// Where the player is holding the next camper's tent, and what would come of pitching it there.
+// Where the player is holding the next camper's tent or a piece of gear, and what would come of
+// putting it there.
 import ./play
 import ./rules/camp { Camp, Obstacle }
-import ./rules/grid { Cell, Heading }
+import ./rules/game { Move }
+import ./rules/gear { Kind, Piece, Placing }
+import ./rules/geometry { Point }
+import ./rules/grid { Heading }
 import ./rules/tents { Placement, QuarterTurns, Tent }
 
-pub type Trial = idle | fits(Camp) | refused(Tent, Obstacle)
+pub type Trial = idle | fits(Camp) | refused(Obstacle)
 
-const first_cell = 7 * grid.columns + 13
+const first_spot = Point(135, 75)
 
-var cell: Cell = first_cell
+// A tent goes by the cell that this is in, and a stake by the nearest corner of that cell.
+var spot = first_spot
 var turns: QuarterTurns = 0
+var picked: Kind? = none
+var is_piece_turned = false
 
-// Each tent starts out right on top of the last one. That's no mistake of the player's, so it isn't
-// shown as refused until they've moved it.
+// Each tent starts out right on top of the last thing that was put down. That's no mistake of the
+// player's, so it isn't shown as refused until they've moved it.
 var has_aimed = false
 
-pub live camper = play.current.queue().first()
-live middle = @camper.map(next => tents.nearest_inside(next.shape, @cell, @turns)) else @cell
-live placement = Placement.over(@middle, @turns)
-pub live trial = try_out()
-
-// When there's no tent to pitch, pointing at one singles out its camper.
-pub live spotlight = if @camper is none and @has_aimed {
-  play.current.camp.site.tents.find_where(tent => tent.outline.covers(grid.middle(@cell)))
+pub live held_kind = if @picked is some(kind) and play.current.can_place(kind) {
+  kind
 } else {
   none
 }
 
+live placing = @held_kind.map(kind => Placing.near(kind, @spot, @is_piece_turned))
+pub live piece = @placing.map(it => Piece(it))
+
+// The camper whose tent is in hand.
+pub live camper = if @held_kind is none { play.current.queue().first() } else { none }
+live cell = grid.cell_under(@spot) else panic("the aim is always in the field")
+live middle = @camper.map(next => tents.nearest_inside(next.shape, @cell, @turns)) else @cell
+live placement = Placement.over(@middle, @turns)
+pub live tent = @camper.map(next => Tent(next.shape, @placement))
+
+pub live is_holding = @held_kind is not none or @camper is not none
+pub live trial = try_out()
+
+// When there's nothing in hand, pointing at a tent singles out its camper.
+pub live spotlight = if not @is_holding and @has_aimed {
+  play.current.camp.site.tents.find_where(it => it.outline.covers(grid.middle(@cell)))
+} else {
+  none
+}
+
+// Nightfall puts a piece back for good, and so does another tab that uses up the last one.
+task let_go {
+  run while @picked is not none and @held_kind is none
+
+  put_back()
+}
+
 fn try_out() -> Trial {
-  next = @camper else return :idle
-  tent = Tent(next.shape, @placement)
-  tried = play.current.camp.with_tent(tent) catch obstacle {
-    return if @has_aimed { :refused(tent, obstacle) } else { :idle }
+  if @piece is some(piece) {
+    return :fits(play.current.camp.with_piece(piece) catch obstacle { return :refused(obstacle) })
+  }
+
+  tried = play.current.camp.with_tent(@tent else return :idle) catch obstacle {
+    return if @has_aimed { :refused(obstacle) } else { :idle }
   }
 
   :fits(tried)
 }
 
-pub fn point_at(target: Cell) {
-  if target == @cell { return }
-  @cell = target
-  @has_aimed = true
+pub fn point_at(target: Point) {
+  if grid.cell_under(target) != @cell { @has_aimed = true }
+  @spot = target
 }
 
-// With no tent in hand there's nothing to show where the aim is, so it goes from tent to tent.
+// With nothing in hand there's nothing to show where the aim is, so it goes from tent to tent.
 pub fn nudge(heading: Heading) {
-  if @camper is none { return visit_next_tent(heading.dx + heading.dy) }
-  point_at(grid.neighbor(@middle, heading) else return)
+  if not @is_holding { return visit_next_tent(heading.dx + heading.dy) }
+  piece_middle = @piece?.outline.center()
+    else return point_at(grid.middle(grid.neighbor(@middle, heading) else return))
+  x = (piece_middle.x + heading.dx * grid.cell_size).clamp(0, grid.width - 1)
+  y = (piece_middle.y + heading.dy * grid.cell_size).clamp(0, grid.height - 1)
+  point_at(Point(x, y))
 }
 
 // `stride` is 1 for the tent that was pitched next, and -1 for the one before.
@@ -54,17 +87,36 @@ fn visit_next_tent(stride: Int) {
   standing = play.current.camp.site.tents
   if standing.is_empty() { return }
   index = @spotlight.map(it => (it + stride).floor_mod(standing.size)) else 0
-  @cell = grid.cell_under(standing[index].outline.center()) else panic("tents are in the field")
+  @spot = standing[index].outline.center()
   @has_aimed = true
 }
 
 pub fn turn() {
-  @turns = (@turns + 1) % 4
+  if @held_kind is none {
+    @turns = (@turns + 1) % 4
+  } else {
+    @is_piece_turned = not @is_piece_turned
+  }
+
   @has_aimed = true
 }
 
-pub fn pitch() {
-  if @trial is :fits(_) and play.make(:pitch(@placement)) { @has_aimed = false }
+pub fn put_down() {
+  if @trial is not :fits(_) { return }
+  move = @placing.map(it => Move.place(it)) else Move.pitch(@placement)
+  if play.make(move) { (@picked, @has_aimed) = (none, false) }
 }
 
-pub fn reset() { (@cell, @turns, @has_aimed) = (first_cell, 0, false) }
+// Picking the kind that's already in hand puts it back.
+pub fn pick(kind: Kind) {
+  if @held_kind == kind { put_back() } else if play.current.can_place(kind) { @picked = kind }
+}
+
+pub fn put_back() {
+  if @picked is not none { (@picked, @has_aimed) = (none, false) }
+}
+
+pub fn reset() {
+  (@spot, @turns, @has_aimed) = (first_spot, 0, false)
+  (@picked, @is_piece_turned) = (none, false)
+}

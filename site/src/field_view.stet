@@ -10,14 +10,20 @@ import ./picture/paint
 import ./picture/scene { Pitch, Scene, Timing }
 import ./picture/trails { Trail }
 import ./play
-import ./rules/grid { Cell }
+import ./rules/geometry { Point }
 
 live shown = Scene {
   camp: outlook.camp,
   air: Air(outlook.forecast.wind, outlook.camp.site),
   pitches: List.filled_by(outlook.guests.size, index => pitch_to_draw(index)),
-  ghost: if aim.trial is :fits(_) { play.current.guests.size } else { none },
-  misfit: if aim.trial is :refused(tent, _) { tent } else { none },
+  ghost: if aim.trial is :fits(_) and aim.tent is not none {
+    play.current.guests.size
+  } else {
+    none
+  },
+  misfit: if aim.trial is :refused(_) { aim.tent } else { none },
+  ghost_piece: if aim.trial is :fits(_) { aim.piece } else { none },
+  misfit_piece: if aim.trial is :refused(_) { aim.piece } else { none },
   spotlight: aim.spotlight,
   is_dark: play.current.is_dark(),
 }
@@ -57,16 +63,16 @@ fn animate(canvas: HTMLCanvasElement) {
   }
 }
 
-// The cell that's nearest the pointer. The canvas may be shown at any size.
-fn cell_under(event: PointerEvent) -> Cell {
-  paint.nearest_cell(vec2(event.x, event.y) * (paint.width / event.width) - paint.margin)
+// The point of the field that's nearest the pointer. The canvas may be shown at any size.
+fn spot_under(event: PointerEvent) -> Point {
+  paint.nearest_point(vec2(event.x, event.y) * (paint.width / event.width) - paint.margin)
 }
 
-// A finger only aims, since it hides the tent. It pitches with the button.
+// A finger only aims, since it hides what's held. That's put down with the button.
 fn press(event: PointerEvent) {
-  aim.point_at(cell_under(event))
+  aim.point_at(spot_under(event))
   if event.touch { return }
-  if event.button == 2 or event.ctrl { aim.turn() } else if event.button == 0 { aim.pitch() }
+  if event.button == 2 or event.ctrl { aim.turn() } else if event.button == 0 { aim.put_down() }
 }
 
 pub view FieldView() {
@@ -77,12 +83,12 @@ pub view FieldView() {
     role="application"
     tabindex="0"
     autofocus
-    class.aiming={aim.camper is not none}
+    class.aiming={aim.is_holding}
     aria-label="The field, with {@camp.site.tents.size.with_noun("tent", "tents")}"
     on.mount={await animate(element)}
     on.keydown={keys.press(event, keys.field_commands)}
     on.pointerdown={press(event)}
-    on.pointermove={aim.point_at(cell_under(event))}
+    on.pointermove={aim.point_at(spot_under(event))}
     on.contextmenu={event.prevent_default()}
   ></canvas>
 }

@@ -15,13 +15,24 @@ li { display: flex; gap: 0.4rem; align-items: center; margin: 0; }
 
 i { flex: none; width: 0.8rem; height: 0.8rem; border-radius: 3px; }
 .mark-tree { border-radius: 50%; background: #2f7040; }
-.mark-stake { margin-inline: 0.1rem; border: 2px solid #14213d; background: #35d0ff; rotate: 45deg; }
 .mark-clay { background: #c3b070; }
 .mark-grass { background: #86b85f; }
 .mark-mud { background: #84704a; }
 .mark-shared { border: 1px solid #4a3d2a; border-radius: 50%; background: #ffc933; }
 .mark-shelter { width: 1.4rem; background: linear-gradient(90deg, #4c7558, #86b85f); }
 .mark-hazard { border: 2px solid white; border-radius: 50%; background: #ff4a3d; }
+.mark-stake { border: 2px solid #14213d; background: #35d0ff; transform: rotate(45deg) scale(0.9); }
+.mark-board, .mark-windbreak { width: 1.9rem; height: 0.65rem; border: 1px solid; border-radius: 1px; }
+
+.mark-board {
+  border-color: #5a3a1c;
+  background: repeating-linear-gradient(90deg, #e8ae6b 0 3.5px, #5a3a1c 0 4.5px);
+}
+
+.mark-windbreak {
+  border-color: #14213d;
+  background: repeating-linear-gradient(90deg, #1f4fc4 0 20%, #fdfbf2 0 40%);
+}
 
 .controls { color: var(--muted-foreground); }
 .for-touch { display: none; }

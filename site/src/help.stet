@@ -3,6 +3,7 @@ import icons { Icon }
 import widgets/dialog { Dialog }
 import widgets/shortcuts
 import ./keys
+import ./rules/gear { Kind }
 import ./rules/rigging { Anchor, sharing_bonus }
 
 pub view Legend() {
@@ -17,11 +18,17 @@ pub view Legend() {
   </ul>
 }
 
-pub view Controls() {
+pub view GearMark(kind: Kind) { <i class="mark-{kind.name}"></i> }
+
+// `piece` is none while a tent is in hand.
+pub view Controls(piece: Kind?) {
   <small class="controls for-mouse">
-    "Click the field to pitch. Right-click or press R to rotate."
+    if piece is none { "Click the field to pitch." } else { "Click the field to place it." }
+    if piece != :stake { " Right-click or press R to rotate." }
   </small>
-  <small class="controls for-touch">"Drag on the field to move the tent."</small>
+  <small class="controls for-touch">
+    "Drag on the field to move the {piece?.label else "tent"}."
+  </small>
 }
 
 pub view HelpButton() {

@@ -63,5 +63,11 @@ pub fn open_saved(moves: [Text]) -> BrowserTab {
 pub const juns_pitch = `{"pitch":{"column":13,"row":7,"turns":0}}`
 
 pub fn placed(kind: Str, column: Int, row: Int) -> Text {
-  `{"place":{"kind":"` + kind + `","column":` + "{column}" + `,"row":` + "{row}" + `,"is_turned":false}}`
+  `{"place":{"kind":"`
+    + kind
+    + `","column":`
+    + "{column}"
+    + `,"row":`
+    + "{row}"
+    + `,"is_turned":false}}`
 }

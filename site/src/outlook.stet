@@ -1,5 +1,5 @@
-// The camp that the page shows, which includes a tent that's being tried out, and how it would fare
-// in the wind that the player is looking at.
+// The camp that the page shows, which includes a tent or a piece that's being tried out, and how it
+// would fare in the wind that the player is looking at.
 import ./aim
 import ./play
 import ./rules/reviews { review_all, total_stars }
@@ -19,9 +19,10 @@ pub live camp = if aim.trial is :fits(tried) { tried } else { play.current.camp 
 pub live guests = (play.current.guests + play.current.queue())[..@camp.site.tents.size]
 pub live verdicts = review_all(@camp, @forecast.wind)
 
-// The same reviews, without the tent that's being tried out.
+// The same reviews, without what's being tried out.
 pub live standing_verdicts = review_all(play.current.camp, @forecast.wind)
 
+// The stars that the tents already standing would gain from it.
 pub live neighbors_gain =
   total_stars(@verdicts[..@standing_verdicts.size]) - total_stars(@standing_verdicts)
 

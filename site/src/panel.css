@@ -70,6 +70,9 @@ dd small { display: block; }
 
 .hint .tent { width: 6rem; }
 
+.held { display: flex; align-items: start; justify-content: space-between; }
+.gain { font-size: 1.3rem; }
+
 .queue h3 {
   color: var(--muted-foreground);
   font: inherit;

@@ -5,16 +5,21 @@ import ./help { Controls }
 import ./nightfall { Evening, Night, Overheard }
 import ./outlook
 import ./play
+import ./rules/camp { Obstacle }
 import ./rules/festival { Camper, arrivals_per_day }
-import ./rules/reviews { Review, Stars }
+import ./rules/gear { Kind }
+import ./rules/reviews { Review, Stars, total_stars }
 import ./rules/tents { Placement, Tent }
+import ./tray { GearTray }
 import ./words
 
 pub view Panel() {
   <aside>
     <Forecast/>
+    <GearTray/>
     <section class="turn" tabindex="-1">
       match play.current.phase {
+        _ if aim.held_kind is some(kind) => <HeldPiece kind={kind}/>
         :arrivals => if aim.camper is some(camper) { <Arrival camper={camper}/> }
         :evening => <Evening/>
         :night | :over => <Night/>
@@ -55,22 +60,24 @@ view Arrival(camper: Camper) {
   <div class="prospect" role="status">
     match aim.trial {
       :idle => <p class="hint"><TentIcon camper={camper}/>"Point at some open ground."</p>
-      :refused(_, obstacle) => <p class="hint">
-        <Icon name={icons.ban}/>{words.refusal(obstacle, play.current.guests)}
-      </p>
+      :refused(obstacle) => <Refusal obstacle={obstacle}/>
       :fits(_) => if outlook.verdicts.last() is some(review) { <Prospect review={review}/> }
     }
   </div>
   <div class="buttons">
-    <button class="primary" disabled={aim.trial is not :fits(_)} on.click={aim.pitch()}>
+    <button class="primary" disabled={aim.trial is not :fits(_)} on.click={aim.put_down()}>
       "Pitch here"
     </button>
     <button on.click={aim.turn()}><Icon name={icons.rotate_cw}/>"Rotate"</button>
   </div>
-  <Controls/>
+  <Controls piece={none}/>
   <button class="link small" on.click={play.make(:turn_away)}>
     "No room? Send {camper.name} away"
   </button>
+}
+
+view Refusal(obstacle: Obstacle) {
+  <p class="hint"><Icon name={icons.ban}/>{words.refusal(obstacle, play.current.guests)}</p>
 }
 
 view Prospect(review: Review) {
@@ -94,6 +101,69 @@ view Prospect(review: Review) {
       </b>
     </dd>
   </dl>
+}
+
+// The buttons go away with the piece, so the field takes the focus.
+fn place() {
+  aim.put_down()
+  Window.focus("field")
+}
+
+fn put_back() {
+  aim.put_back()
+  Window.focus("field")
+}
+
+view HeldPiece(kind: Kind) {
+  <header class="held">
+    <hgroup>
+      <p>
+        {
+          play.current.queue().first().map(next => "{next.name} is still next")
+            else "The gate is shut"
+        }
+      </p>
+      <h2 aria-live="polite">"A {kind.label}"</h2>
+    </hgroup>
+    <button class="ghost small" on.click={put_back()}><Icon name={icons.x}/>"Put back"</button>
+  </header>
+  <div class="prospect" role="status">
+    if aim.trial is :refused(obstacle) {
+      <Refusal obstacle={obstacle}/>
+    } else {
+      <Gain kind={kind}/>
+    }
+  </div>
+  <div class="buttons">
+    <button class="primary" disabled={aim.trial is not :fits(_)} on.click={place()}>
+      "Place here"
+    </button>
+    <button disabled={kind == :stake} on.click={aim.turn()}>
+      <Icon name={icons.rotate_cw}/>"Rotate"
+    </button>
+  </div>
+  <Controls piece={kind}/>
+  if play.current.phase == :evening {
+    <button class="link small" on.click={play.make(:nightfall)}>"Let night fall without it"</button>
+  }
+}
+
+view Gain(kind: Kind) {
+  gain = outlook.neighbors_gain
+
+  <div class="hint">
+    <p>{purpose(kind)}</p>
+    <b class="gain" class.success={gain > 0} class.danger={gain < 0}>{words.gain(gain)}</b>
+    <p>
+      "The camp would earn {total_stars(outlook.verdicts).with_noun("star", "stars")} on {outlook.forecast.name} night."
+    </p>
+  </div>
+}
+
+table purpose(kind: Kind) -> Str {
+  :stake     => "A strong anchor for three ropes, in any soil."
+  :board     => "Keeps ropes off a path."
+  :windbreak => "Stops the wind, but also ropes and walkers."
 }
 
 pub view StarRow(stars: Stars) {

@@ -4,7 +4,7 @@ import ./paint { Pen, Vector }
 
 const plain_color = "#2b2c3f"
 
-// `change` is how many of the stars are owed to the tent that's being tried out.
+// `change` is how many of the stars are owed to the tent or the piece that's being tried out.
 pub fn draw_stars(pen: Pen, center: Vector, stars: Int, change: Int) {
   color = if change == 0 { plain_color } else if change > 0 { "#17803c" } else { "#c8271b" }
   draw(pen, center, stars_label(stars, change), color: color)

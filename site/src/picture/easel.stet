@@ -3,17 +3,19 @@ import browser
 import vectors { vec2 }
 import ../rules/field { Field }
 import ../rules/gear { Kind }
-import ../rules/tents { Tent }
 import ./badges
 import ./canopy { Pose }
 import ./ground
 import ./night
-import ./paint { Pen, at }
+import ./paint { Pen, Vector, at }
 import ./pieces
 import ./ropes
 import ./scene { Pitch, Scene, Timing }
 import ./scenery
 import ./trails
+
+const ghost_tint = "rgb(255 255 255 / 0.22)"
+const misfit_tint = "rgb(220 40 30 / 0.45)"
 
 // The canvas and its layers. `shade` and `light` are small, and blur as they're stretched to fit.
 pub type Easel { pen: Pen, backdrop: Pen, shade: Pen, light: Pen }
@@ -138,8 +140,14 @@ fn draw_notes(pen: Pen, scene: Scene, timing: Timing) {
   }
 
   if scene.ghost is some(index) {
-    draw_held(pen, scene.pitches[index].tent, "rgb(255 255 255 / 0.22)", timing.now)
+    draw_held(pen, scene.pitches[index].tent.outline.corners.map(at), ghost_tint, timing.now)
     scene.pitches[index].trail.draw_marked(pen, timing.now)
+  }
+
+  // A piece can change anyone's route.
+  if scene.ghost_piece is some(piece) {
+    draw_held(pen, pieces.halo(pen, piece), ghost_tint, timing.now)
+    for pitch in scene.pitches { pitch.trail.draw_marked(pen, timing.now) }
   }
 
   for pitch in scene.pitches {
@@ -147,8 +155,13 @@ fn draw_notes(pen: Pen, scene: Scene, timing: Timing) {
   }
 
   if scene.misfit is some(tent) {
-    draw_held(pen, tent, "rgb(220 40 30 / 0.45)", timing.now)
+    draw_held(pen, tent.outline.corners.map(at), misfit_tint, timing.now)
     paint.disc(pen, at(tent.doormat), 2.0, "white")
+  }
+
+  if scene.misfit_piece is some(piece) {
+    pieces.draw(pen, scene.camp, piece, vec2(0.0, 0.0))
+    draw_held(pen, pieces.halo(pen, piece), misfit_tint, timing.now)
   }
 }
 
@@ -157,8 +170,8 @@ fn draw_spotlight(pen: Pen, pitch: Pitch, seconds: F64) {
   badges.draw(pen, at(pitch.tent.outline.center()), "{pitch.camper.name} {pitch.review.stars()}★")
 }
 
-fn draw_held(pen: Pen, tent: Tent, tint: Str, seconds: F64) {
-  paint.polygon(pen, tent.outline.corners.map(at), tint)
+fn draw_held(pen: Pen, corners: [Vector], tint: Str, seconds: F64) {
+  paint.polygon(pen, corners, tint)
   pen.close_path()
   pen.save()
   pen.set_line_dash([2.5, 2.5])

@@ -17,10 +17,13 @@ pub const height = field_height + 2.0 * margin
 
 pub fn at(point: Point) -> Vector { vec2(F64(point.x), F64(point.y)) }
 
+pub fn nearest_point(spot: Vector) -> Point {
+  Point(spot.x.to_int_clamped(0, grid.width - 1), spot.y.to_int_clamped(0, grid.height - 1))
+}
+
 pub fn nearest_cell(spot: Vector) -> grid.Cell {
-  column = spot.x.to_int_clamped(0, grid.width - 1) / grid.cell_size
-  row = spot.y.to_int_clamped(0, grid.height - 1) / grid.cell_size
-  row * grid.columns + column
+  point = nearest_point(spot)
+  point.y / grid.cell_size * grid.columns + point.x / grid.cell_size
 }
 
 pub fn toward(angle: F64) -> Vector { vec2(angle.cos(), angle.sin()) }

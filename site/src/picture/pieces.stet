@@ -1,5 +1,6 @@
 // The player's gear: a slatted board, a striped windbreak, and a stake with a diamond head.
 import browser
+import math { tau }
 import vectors { vec2 }
 import ../rules/camp { Camp }
 import ../rules/gear { Piece }
@@ -38,7 +39,7 @@ fn is_shared(camp: Camp, stake: Piece) -> Bool {
 }
 
 // On a small screen a stake takes up more of the field, so that it isn't taken for a peg.
-pub fn stake_radius(pen: Pen) -> F64 { max(3.8, paint.screen_pixels(pen, 5.5)) }
+fn stake_radius(pen: Pen) -> F64 { max(3.8, paint.screen_pixels(pen, 5.5)) }
 
 fn draw_stake(pen: Pen, center: Vector, is_shared: Bool) {
   radius = stake_radius(pen)
@@ -54,6 +55,13 @@ fn draw_stake(pen: Pen, center: Vector, is_shared: Bool) {
   } else {
     paint.disc(pen, center, radius * 0.25, "#14213d")
   }
+}
+
+// The line to draw round a piece that's held. A stake's is wide, so that it's easy to find.
+pub fn halo(pen: Pen, piece: Piece) -> List<Vector> {
+  if piece.kind != :stake { return piece.outline.corners.map(at) }
+  center = at(piece.outline.center())
+  List.filled_by(24, i => center + paint.toward(F64(i) / 24.0 * tau) * 2.4 * stake_radius(pen))
 }
 
 fn draw_board(pen: Pen, strip: Strip) {

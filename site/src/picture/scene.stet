@@ -1,6 +1,7 @@
 // What there is to draw, and how it stands at a given moment.
 import ../rules/camp { Camp }
 import ../rules/festival { Camper }
+import ../rules/gear { Piece }
 import ../rules/reviews { Review }
 import ../rules/rigging { Rope }
 import ../rules/tents { Tent }
@@ -10,17 +11,20 @@ import ./paint { at }
 import ./trails { Trail }
 import ./walkers { Walker }
 
-// One tent and its camper. `change` is the stars that they'd gain from the tent that's being tried.
+// One tent and its camper. `change` is the stars that they'd gain from what's being tried out.
 pub data Pitch { tent: Tent, camper: Camper, review: Review, trail: Trail, change: Int }
 
 // `ghost` is the number of a tent that's only being tried out, and `misfit` is a tent that's being
-// held where it can't stand. `spotlight` is the number of a tent whose route is picked out.
+// held where it can't stand. `ghost_piece` and `misfit_piece` are the same for gear. `spotlight` is
+// the number of a tent whose route is picked out.
 pub data Scene {
   camp: Camp,
   air: Air,
   pitches: List<Pitch>,
   ghost: Size?,
   misfit: Tent?,
+  ghost_piece: Piece? = none,
+  misfit_piece: Piece? = none,
   spotlight: Size?,
   is_dark: Bool,
 }

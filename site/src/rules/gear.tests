@@ -31,6 +31,20 @@ test "a board or a windbreak is 2 m by 0.5 m, either way round" {
   expect (outline.low, outline.high) == (Point(120, 110), high)
 }
 
+test "a piece is held as near to the pointer as the grid and the fence allow" (
+  kind: Kind,
+  is_turned: Bool,
+  cell: grid.Cell,
+  offset: u8,
+) {
+  spot = Point(cell % 32 * 10 + offset % 10, cell / 32 * 10 + offset / 10 % 10)
+  outline = Piece(Placing.near(kind, spot, is_turned)).outline
+  middle = outline.center()
+  expect kind == :stake or grid.is_in_field(outline)
+  expect (middle.x - spot.x).abs() <= 5 or outline.low.x == 0 or outline.high.x == grid.width
+  expect (middle.y - spot.y).abs() <= 5 or outline.low.y == 0 or outline.high.y == grid.height
+}
+
 test "a stake may not touch the fence, a tent, the paving or a tree" {
   camp = juns_camp()
   spots = [(0, 5), (32, 5), (5, 0), (5, 22), (13, 5), (18, 10), (7, 4), (8, 4), (1, 1), (31, 21)]

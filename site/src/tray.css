@@ -1,0 +1,24 @@
+.tray {
+  display: grid;
+  grid-template-columns: repeat(3, 1fr);
+  gap: 0.4rem;
+}
+
+button {
+  display: grid;
+  grid-template-columns: auto auto;
+  gap: 0.1rem 0.4rem;
+  place-content: center;
+  height: auto;
+  padding: 0.35rem 0.25rem;
+  background: var(--paper);
+  box-shadow: inset 0 0 0 1px light-dark(#dbcfb2, #333a5e);
+}
+
+button[aria-pressed="true"] { box-shadow: inset 0 0 0 2px var(--primary); }
+b { grid-column: span 2; font-size: 0.9rem; }
+
+/* On a narrow screen it goes right under the field. */
+@media (width < 760px) {
+  .tray { order: -2; }
+}

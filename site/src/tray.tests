@@ -1,0 +1,197 @@
+import test_tabs { BrowserTab, css }
+import ./helpers { color_at, field_name, juns_pitch, open_game, open_saved, placed, send_away }
+
+with test_tabs
+
+// The spot is in meters, as in the ticket's cases.
+fn point_at(tab: BrowserTab, east: F64, south: F64) {
+  (x, y) = helpers.to_pixels(tab, (east * 20.0).to_int_clamped(), (south * 20.0).to_int_clamped())
+  tab.point_at(css("#field"), x, y)
+}
+
+fn click_at(tab: BrowserTab, east: F64, south: F64) {
+  point_at(tab, east, south)
+  tab.pointer_down()
+  tab.pointer_up()
+}
+
+fn left(tab: BrowserTab) -> List<Text> { tab.texts(css(".tray small")) }
+fn in_hand(tab: BrowserTab) -> Text { tab.texts(css(".turn h2")).join("") }
+fn juns_row(tab: BrowserTab) -> Text { tab.texts(css("tbody tr"))[0] }
+
+fn last_move_is(tab: BrowserTab, move: Str) -> Bool {
+  tab.stored(:local, "weekend") is some(saved) and saved.ends_with(move + "]}")
+}
+
+test "a stake shows its gain, is placed and saved, and comes back with Undo" {
+  set_time_limit(2m)
+  tab = open_saved([juns_pitch])
+  tab.click("Sunday: gale from the south")
+  tab.click("Stake: 1 left")
+  point_at(tab, 4.4, 2.4)
+  expect tab.texts(css(".gain")) == ["Gain 3 stars"] and tab.is_visible("Wren is still next")
+  expect tab.is_visible("The camp would earn 3 stars on Sunday night.")
+  expect juns_row(tab) == "Jun’s dome Blown flat 20 16 0 4.6 m ☆☆☆☆☆"
+
+  // The second click of a double click doesn't pitch Wren's tent.
+  for _ in 0..2 { click_at(tab, 4.5, 2.5) }
+  expect last_move_is(tab, placed("stake", 9, 5))
+  for _ in 0..2 {
+    tab.press("s")
+    expect in_hand(tab) == "Wren’s ridge tent" and tab.is_disabled("Stake: 0 left")
+    tab.click("Sunday: gale from the south")
+    expect juns_row(tab) == "Jun’s dome Flapping 20 22 0 4.6 m ★★★☆☆"
+    tab.reload()
+  }
+
+  tab.click("Undo")
+  expect tab.is_enabled("Stake: 1 left") and juns_row(tab) == "Jun’s dome Snug 8 16 0 4.6 m ★★★★★"
+}
+
+test "a held windbreak shows its ropes, shelter, routes and stars in the chosen forecast" {
+  set_time_limit(2m)
+  tab = open_saved([juns_pitch])
+  tab.set_reduced_motion(true)
+  tab.click("Sunday: gale from the south")
+  tab.click("Windbreak: 1 left")
+  point_at(tab, 2.0, 1.0)
+  open_grass = color_at(tab, 125, 102).1
+
+  // The windbreak will move a peg to the first spot, and a dot of Jun's route to the second.
+  spots = [(160, 100), (153, 104)]
+  marks = [(0xdf, 0xe5, 0xe8), (0xff, 0xff, 0xff)]
+  expect spots.all(((x, y)) => not marks.has(color_at(tab, x, y)))
+  expect tab.texts(css(".gain")) == ["No change"]
+  point_at(tab, 7.0, 5.75)
+  expect color_at(tab, 125, 102).1 < open_grass - 15
+  expect spots.map(((x, y)) => color_at(tab, x, y)) == marks
+  expect tab.texts(css(".gain")) == ["Gain 5 stars"]
+  expect color_at(tab, 135, 67) == (0x17, 0x80, 0x3c)
+  tab.click("Friday: breeze from the east")
+  expect tab.texts(css(".gain")) == ["Lose 2 stars"]
+  expect color_at(tab, 135, 67) == (0xc8, 0x27, 0x1b)
+}
+
+test "a refusal says what's in the way or who is cut off, and spends nothing" {
+  set_time_limit(2m)
+  tab = open_saved([juns_pitch])
+  for (key, spots) in [
+    ("s", [(0.0, 2.5, "The fence is in the way."), (6.5, 2.5, "Jun’s tent is in the way.")]),
+    (
+      "w",
+      [(7.0, 4.75, "That would cut Jun off from the tap."), (4.0, 2.0, "A tree is in the way.")],
+    ),
+    ("s", [(16.0, 2.5, "The fence is in the way."), (9.0, 5.0, "The tap has to be kept clear.")]),
+  ] {
+    tab.press(key)
+    for (east, south, reason) in spots {
+      click_at(tab, east, south)
+      expect tab.is_visible(reason) and tab.is_disabled("Place here")
+    }
+  }
+
+  expect left(tab) == ["1 left", "1 left", "1 left"]
+  click_at(tab, 4.5, 2.5)
+  tab.press("b")
+  for (east, south, reason) in [
+    (8.5, 5.25, "The tap has to be kept clear."),
+    (3.5, 2.75, "A storm stake is in the way."),
+  ] {
+    click_at(tab, east, south)
+    expect tab.is_visible(reason)
+  }
+
+  click_at(tab, 8.0, 5.25)
+  expect last_move_is(tab, placed("board", 14, 10))
+  point_at(tab, 7.5, 6.0)
+  expect tab.is_visible("A board is in the way.") and left(tab) == ["0 left", "0 left", "1 left"]
+}
+
+test "a board can be picked, moved, turned and laid by keyboard, with the gate shut" {
+  set_time_limit(2m)
+  tab = open_saved([juns_pitch, `{"pitch":{"column":11,"row":12,"turns":3}}`])
+  send_away(tab, 4)
+  expect juns_row(tab).ends_with("★★★★☆")
+  for key in ["b", "r", "right", "right", "right", "left", "down", "down", "down"] {
+    tab.press(key)
+  }
+
+  expect tab.texts(css(".gain")) == ["Gain 1 star"]
+  tab.press("enter")
+  expect last_move_is(tab, `{"place":{"kind":"board","column":15,"row":9,"is_turned":true}}`)
+  expect juns_row(tab) == "Jun’s dome Snug 8 17 0 5.4 m ★★★★★"
+    and in_hand(tab) == "The gate is shut"
+}
+
+test "Escape or a button puts a piece back, and the tent is in hand as it was" {
+  set_time_limit(2m)
+  tab = open_game()
+  helpers.aim_at(tab, 13, 7)
+  for way in ["escape", "Put back", "Board: 1 left"] {
+    tab.click("Board: 1 left")
+    tab.press("r")
+    expect in_hand(tab) == "A board" and tab.attribute("Board: 1 left", "aria-pressed") == "true"
+    if way == "escape" { tab.press(way) } else { tab.click(way) }
+    expect in_hand(tab) == "Jun’s dome" and tab.has_text(css(".prospect"), "pull 8,")
+    expect tab.is_focused(css("#field"))
+  }
+}
+
+test "nightfall puts a piece back, and tomorrow's gear leaves tonight's stars alone" {
+  set_time_limit(3m)
+  tab = open_saved([juns_pitch])
+  send_away(tab, 5)
+  tab.press("b")
+  point_at(tab, 7.0, 4.75)
+  if each(true, false) { tab.press("n") } else { tab.click("Let night fall without it") }
+  tab.press("s")
+  click_at(tab, 4.5, 2.5)
+  expect in_hand(tab) == "5 stars tonight" and tab.is_disabled("Stake: 1 left")
+  tab.press("n")
+  expect left(tab) == ["2 left", "2 left", "2 left"] and tab.is_visible("Saturday, arrival 1 of 6")
+  tab.press("b")
+  click_at(tab, 7.0, 4.75)
+  expect juns_row(tab) == "Jun’s dome Flapping 12 12 0 3.9 m ★★★☆☆"
+  expect tab.texts(css(".forecast .earned")) == ["★ 5"]
+  tab.reload()
+  expect tab.texts(css(".forecast .earned")) == ["★ 5"]
+  send_away(tab, 6)
+  tab.click("Stake: 2 left")
+  click_at(tab, 4.5, 2.5)
+  expect left(tab) == ["1 left", "1 left", "2 left"] and in_hand(tab) == "The gate is shut"
+}
+
+test "on a phone, a finger aims a piece and the button places it, without bringing the night" {
+  set_time_limit(2m)
+  tab = open_saved([juns_pitch])
+  send_away(tab, 5)
+  tab.resize(390, 800)
+  tab.tap("Windbreak: 1 left")
+  expect not tab.overflows_horizontally(css("html"))
+  (start, end) = (helpers.to_pixels(tab, 250, 60), helpers.to_pixels(tab, 140, 115))
+  tab.finger_down(css("#field"), start.0, start.1)
+  tab.finger_move(css("#field"), end.0, end.1)
+  tab.finger_up()
+  expect in_hand(tab) == "A windbreak"
+  tab.double_click("Place here")
+  expect last_move_is(tab, placed("windbreak", 12, 11))
+}
+
+test "two tabs can't both spend the last stake" {
+  set_time_limit(2m)
+  (first, second) = (open_game(), open_game())
+  for tab in [first, second] { tab.click("Stake: 1 left") }
+  first.click("Place here")
+  expect in_hand(second) == "Jun’s dome" and second.is_disabled("Stake: 0 left")
+  first.click("Undo")
+  expect in_hand(second) == "Jun’s dome" and second.is_enabled("Stake: 1 left")
+}
+
+test "a new weekend starts with a tent in hand" {
+  set_time_limit(2m)
+  tab = open_game()
+  tab.press("w")
+  tab.click("Field 1")
+  tab.click("Start")
+  expect in_hand(tab) == "Jun’s dome" and field_name(tab) == "The field, with 0 tents"
+}
