@@ -34,6 +34,9 @@ i { flex: none; width: 0.8rem; height: 0.8rem; border-radius: 3px; }
   background: repeating-linear-gradient(90deg, #1f4fc4 0 20%, #fdfbf2 0 40%);
 }
 
+.mark-loose { flex: none; width: 1.4rem; border-radius: 3px; background: #5c8f4c; }
+.mark-loose path { fill: none; stroke: #fffaea; stroke-width: 1.4; stroke-linecap: round; }
+
 .controls { color: var(--muted-foreground); }
 .for-touch { display: none; }
 
@@ -53,3 +56,9 @@ h2 { outline: none; }
 
 section { display: grid; gap: 0.4rem; align-content: start; }
 section :global(dl) { gap: 0; }
+
+.gear { display: grid; gap: 0.4rem; }
+.gear li, .marked { display: grid; grid-template-columns: 1.9rem 1fr; gap: 0.5rem; place-items: center; }
+
+.keys { grid-column: 1 / -1; }
+.keys :global(dl) { display: block; columns: 16rem; column-gap: 2rem; }

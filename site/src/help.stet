@@ -15,7 +15,16 @@ pub view Legend() {
     <li><i class="mark-shared"></i>"Shared peg +{sharing_bonus}"</li>
     <li class="apart"><i class="mark-shelter"></i>"Shelter"</li>
     <li><i class="mark-hazard"></i>"Rope to step over"</li>
+    <li><LooseRopeMark/>"Loose rope: found no anchor, holds nothing"</li>
+    <li><GearMark kind={:board}/>"Board: keeps ropes off"</li>
+    <li><GearMark kind={:windbreak}/>"Windbreak: stops wind, ropes and walkers"</li>
   </ul>
+}
+
+view LooseRopeMark() {
+  <svg class="mark-loose" viewBox="0 0 22 13" aria-hidden="true">
+    <path d="M3 6.5q2 -7 4 0t4 0t4 0t4 0"/>
+  </svg>
 }
 
 pub view GearMark(kind: Kind) { <i class="mark-{kind.name}"></i> }
@@ -63,6 +72,33 @@ view Rules() {
         }
         <li><i class="mark-shared"></i>"A peg that tents share: strength +{sharing_bonus}"</li>
       </ul>
+      <p class="marked">
+        <LooseRopeMark/>
+        "A rope with no free anchor in reach hangs loose. It holds nothing, and trips nobody."
+      </p>
+    </section>
+    <section>
+      <h3>"Gear"</h3>
+      <p>
+        "Each day brings one of each piece, and what you don’t use is kept. Place it any time before nightfall. It takes no camper’s turn, and stays all weekend."
+      </p>
+      <ul class="gear">
+        <li>
+          <GearMark kind={:stake}/>
+          "A storm stake is a strong peg in any soil. It may not touch anything but a rope or a peg."
+        </li>
+        <li>
+          <GearMark kind={:board}/>
+          "A board keeps a path clear. No rope may touch it, except where it leaves a tent’s corner."
+        </li>
+        <li>
+          <GearMark kind={:windbreak}/>
+          "A windbreak keeps ropes off too. It gives shelter and blocks walkers as a tent does, and never falls."
+        </li>
+      </ul>
+      <p>
+        "Nothing may overlap, or wall anyone in. Every rope is thrown afresh after each piece, so gear can also do harm."
+      </p>
     </section>
     <section>
       <h3>"Wind"</h3>
@@ -82,7 +118,7 @@ view Rules() {
         "They give five stars, less one for each rope and two for flapping. A tent that stands gets at least one star, and a flat one gets none."
       </p>
     </section>
-    <section>
+    <section class="keys">
       <h3>"Keys"</h3>
       <shortcuts.Sheet commands={keys.field_commands + keys.page_commands}/>
     </section>

@@ -25,7 +25,27 @@ test "the rules list each anchor, and the game's keys wait while they're open" {
   expect tab.is_visible("Friday evening")
 }
 
-// How far it is from a windbreak to the furthest cell that it shelters, to the nearest meter.
+test "the key and the rules both explain each piece of gear, and a loose rope" {
+  set_time_limit(2m)
+  tab = open_game()
+  for entry in [
+    "Storm stake 5",
+    "Board: keeps ropes off",
+    "Windbreak: stops wind, ropes and walkers",
+    "Loose rope: found no anchor, holds nothing",
+  ] {
+    expect tab.texts(css(".legend li")).has(entry)
+  }
+
+  tab.click("Rules")
+  for words in [
+    "A storm stake is", "A board keeps", "A windbreak keeps", "hangs loose", "Put it back",
+  ] {
+    expect tab.has_text(css(".rules"), words)
+  }
+}
+
+// How far it is from a solid to the furthest cell that it shelters, to the nearest meter.
 fn meters_of_shelter(from: Heading) -> Text {
   center = Point(155, 115)
   var furthest = 0
