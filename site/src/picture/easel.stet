@@ -141,13 +141,13 @@ fn draw_notes(pen: Pen, scene: Scene, timing: Timing) {
 
   if scene.ghost is some(index) {
     draw_held(pen, scene.pitches[index].tent.outline.corners.map(at), ghost_tint, timing.now)
-    scene.pitches[index].trail.draw_marked(pen, timing.now)
+    trails.draw_marked(pen, [scene.pitches[index].trail], timing.now)
   }
 
   // A piece can change anyone's route.
   if scene.ghost_piece is some(piece) {
     draw_held(pen, pieces.halo(pen, piece), ghost_tint, timing.now)
-    for pitch in scene.pitches { pitch.trail.draw_marked(pen, timing.now) }
+    trails.draw_marked(pen, scene.pitches.map(pitch => pitch.trail), timing.now)
   }
 
   for pitch in scene.pitches {
@@ -166,7 +166,7 @@ fn draw_notes(pen: Pen, scene: Scene, timing: Timing) {
 }
 
 fn draw_spotlight(pen: Pen, pitch: Pitch, seconds: F64) {
-  pitch.trail.draw_marked(pen, seconds)
+  trails.draw_marked(pen, [pitch.trail], seconds)
   badges.draw(pen, at(pitch.tent.outline.center()), "{pitch.camper.name} {pitch.review.stars()}★")
 }
 

@@ -2,7 +2,7 @@
 import browser
 import ../rules/camp { Camp }
 import ../rules/footpaths
-import ../rules/geometry { Line }
+import ../rules/geometry { Line, Point }
 import ../rules/grid
 import ./paint { Pen, Vector, at }
 
@@ -33,14 +33,28 @@ fn meeting(path: Line, rope: Line) -> Vector {
 // Where many people go the same way, the grass wears into a footpath.
 pub fn Trail.draw_worn(self, pen: Pen) { paint.line(pen, @points, 4.5, "rgb(238 222 165 / 0.17)") }
 
-pub fn Trail.draw_marked(self, pen: Pen, seconds: F64) {
+// Where trails run together, the stretch that they share is dotted only once.
+pub fn draw_marked(pen: Pen, trails: [Trail], seconds: F64) {
+  var traced = Set<(Point, Point)>()
+  pen.begin_path()
+  for trail in trails {
+    var is_pen_down = false
+    for index in 1..trail.points.size {
+      (from, to) = (trail.points[index - 1], trail.points[index])
+      is_new = traced.add((paint.nearest_point(from), paint.nearest_point(to)))
+      if is_new and not is_pen_down { pen.move_to(from.x, from.y) }
+      if is_new { pen.line_to(to.x, to.y) }
+      is_pen_down = is_new
+    }
+  }
+
   pen.save()
   pen.set_line_dash([0.01, 3.2])
   pen.line_dash_offset = -seconds * 6.0
-  paint.line(pen, @points, 2.2, "rgb(30 40 60 / 0.6)")
+  paint.stroke(pen, 2.2, "rgb(30 40 60 / 0.6)")
   paint.stroke(pen, 1.4, "white")
   pen.restore()
-  for hazard in @hazards { draw_hazard(pen, hazard, 2.0) }
+  for hazard in trails.flat_map(trail => trail.hazards) { draw_hazard(pen, hazard, 2.0) }
 }
 
 pub fn draw_hazard(pen: Pen, spot: Vector, radius: F64) {
