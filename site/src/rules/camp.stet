@@ -126,6 +126,31 @@ spec fn starts_indoors(tent: Tent, route: Route) -> Bool {
   not plane.is_outside(grid.footing(first.from), tent.outline.corners)
 }
 
+// A stake doesn't even touch the fence, the paving, a tent or another piece.
+pub proof fn stakes_stand_alone(camp: Camp, index: Size) {
+  require index < camp.site.gear.size and camp.site.gear[index].kind == :stake
+
+  spec stake = camp.site.gear[index]
+  spec spot = stake.outline.center()
+  claim 0 < spot.x < 320 and 0 < spot.y < 220
+  claim plane.is_outside(spot, camp.site.field.paving.corners)
+  claim every tent in camp.site.tents { plane.is_outside(spot, tent.outline.corners) }
+  claim every other, piece in camp.site.gear {
+    other == index or plane.is_outside(spot, piece.outline.corners)
+  }
+
+  gear.head_guards_point(stake, camp.site.field.paving.corners)
+  prove every tent in camp.site.tents { plane.is_outside(spot, tent.outline.corners) } by {
+    gear.head_guards_point(stake, tent.outline.corners)
+  }
+
+  prove every other, piece in camp.site.gear {
+    other == index or plane.is_outside(spot, piece.outline.corners)
+  } by {
+    gear.head_guards_point(stake, piece.outline.corners)
+  }
+}
+
 pub fn Camp.new(take site: Site) -> Camp fails Obstacle {
   claim if succeeds { result.site == site }
 
@@ -175,7 +200,17 @@ pub fn Camp.with_piece(self, piece: Piece) -> Camp fails Obstacle {
 
   // A site doesn't say which came first, so Camp.new would blame this piece for a tent in its way.
   check_room(@site.field, @site.tents, @site.gear, plot_for_piece(piece))
-  Camp(Site { ..@site, gear: @site.gear + [piece] })
+  tried = Site { ..@site, gear: @site.gear + [piece] }
+  prove every tent in @site.tents { not overlaps(piece.outline, plot_for_tent(tent)) }
+  prove every index, tent in tried.tents {
+    has_room(tried.field, tried.tents[..index], tried.gear, plot_for_tent(tent))
+  }
+
+  prove every index, placed in tried.gear {
+    has_room(tried.field, tried.tents, tried.gear[..index], plot_for_piece(placed))
+  }
+
+  Camp(tried)
 }
 
 fn check_room(field: Field, standing: [Tent], placed: [Piece], plot: Plot) fails Obstacle {

@@ -1,7 +1,8 @@
 // The gear that the player can spend on the camp, and the ground that a piece takes up.
 import json { Json }
-import ./geometry { Outline, Point }
+import ./geometry { Line, Outline, Point }
 import ./grid { cell_size }
+import ./plane
 import ./tents { Column, Row }
 
 pub table Kind | label: Str {
@@ -19,6 +20,44 @@ pub data Placing is Json { kind: Kind, column: Column, row: Row, is_turned: Bool
 // A stake's outline is its head, which is 10 cm across. That overlaps whatever the stake's point
 // touches and nothing else, so all three kinds keep the same rule as a tent: no overlapping.
 pub type Piece { pub readonly kind: Kind, pub readonly outline: Outline }
+  claim is_upright_box(@outline)
+  claim (@kind, @outline.high.x - @outline.low.x, @outline.high.y - @outline.low.y) is (
+    :stake,
+    2,
+    2,
+  )
+    | (:board | :windbreak, 40, 10)
+    | (:board | :windbreak, 10, 40)
+
+spec fn is_upright_box(outline: Outline) -> Bool {
+  (low, high) = (outline.low, outline.high)
+  outline.corners == [low, Point(high.x, low.y), high, Point(low.x, high.y)]
+}
+
+// Whatever keeps off a stake's head doesn't touch its point.
+pub proof fn head_guards_point(stake: Piece, corners: [Point]) {
+  require stake.kind == :stake
+
+  spec (head, spot) = (stake.outline.corners, stake.outline.center())
+  claim if plane.are_separated(corners, head) or plane.are_separated(head, corners) {
+    plane.is_outside(spot, corners)
+  }
+
+  prove every line: Line {
+    if plane.divides(line, corners, head) or plane.divides(line, head, corners) {
+      plane.is_outside(spot, corners)
+    }
+  } by {
+    // The point is halfway between each pair of opposite corners, so it can't be on the line.
+    prove plane.offset(line, head[0]) + plane.offset(line, head[2]) == 2 * plane.offset(line, spot)
+    prove plane.offset(line, head[1]) + plane.offset(line, head[3]) == 2 * plane.offset(line, spot)
+    if plane.divides(line, corners, head) {
+      prove plane.shuts_out(line, spot, corners)
+    } else {
+      prove plane.shuts_out(Line { from: line.to, to: line.from }, spot, corners)
+    }
+  }
+}
 
 // A board's or a windbreak's size, in cells.
 fn strip_size(is_turned: Bool) -> (Int, Int) {
@@ -42,6 +81,9 @@ fn nearest_start(middle: Int, cells: Int) -> Int {
 }
 
 pub fn Piece.new(placing: Placing) -> Piece {
+  spec spot = if placing.kind == :stake { result.outline.center() } else { result.outline.low }
+  claim result.kind == placing.kind and (spot.x, spot.y) == (10 * placing.column, 10 * placing.row)
+
   corner = Point(placing.column * cell_size, placing.row * cell_size)
   if placing.kind == :stake {
     return Piece { kind: :stake, outline: geometry.square(corner, 1) }

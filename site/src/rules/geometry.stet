@@ -53,6 +53,7 @@ pub fn Line.misses_box(self, low: Point, high: Point) -> Bool {
 
   if (@from.x <= low.x and @to.x < low.x) or (@from.x >= high.x and @to.x > high.x) { return true }
   if (@from.y <= low.y and @to.y < low.y) or (@from.y >= high.y and @to.y > high.y) { return true }
+  proof plane.box_is_met_or_passed(self, low, high)
   sides = [@side(low), @side(Point(high.x, low.y)), @side(high), @side(Point(low.x, high.y))]
   sides.all(side => side > 0) or sides.all(side => side < 0)
 }

@@ -2,6 +2,7 @@
 // does, so a slip in geometry.stet can't change what they say.
 import ./geometry { Line, Point }
 
+part proofs/boxes
 part proofs/walls
 
 pub spec data Arrow { x: Int, y: Int }
