@@ -7,6 +7,7 @@ import ./gear { Kind, Piece, Placing }
 import ./reviews
 import ./site { Site }
 import ./tents { Placement, Tent }
+import ./wind { Wind }
 
 pub type Move = pitch(Placement) | turn_away | place(Placing) | nightfall | morning
 pub Move is Json
@@ -72,12 +73,48 @@ pub table allows(phase: Phase, move: Move) -> Bool {
   _                     | _                       => false
 }
 
+fn stars_for(ground: Site, wind: Wind) -> Int {
+  reviews.total_stars(reviews.review_all(Camp(copy ground), wind))
+}
+
+spec fn piece_from(move: Move) -> Piece? {
+  if move is :place(placing) { Piece(placing) } else { none }
+}
+
+// Each night has the stars of just those tents and pieces that came before it fell.
+spec fn are_scored_at_nightfall(
+  plan: Festival,
+  ground: Site,
+  nights: [Int],
+  moves: [Move],
+) -> Bool {
+  every made, move in moves {
+    if move is :nightfall { is_scored_after(plan, ground, nights, moves[..made]) }
+  }
+}
+
+spec fn is_scored_after(plan: Festival, ground: Site, nights: [Int], earlier: [Move]) -> Bool {
+  night = earlier.count(move => move is :nightfall)
+  pitched = earlier.count(move => move is :pitch(_))
+  placed = earlier.count(move => move is :place(_))
+  if pitched > ground.tents.size or placed > ground.gear.size { return false }
+  day = plan.days.get(night) else return false
+  then = Site { field: plan.field, tents: ground.tents[..pitched], gear: ground.gear[..placed] }
+  nights.get(night) == (stars_for(then, day.wind) catch _ { return false })
+}
+
 // Fails if a move is out of turn, spends gear that isn't there, or puts something where it
 // can't go.
 pub fn Game.new(number: FieldNumber, moves: [Move]) -> Game {
   claim if succeeds { result.guests.size == moves.count(move => move is :pitch(_)) }
   claim if succeeds {
     result.arrived == moves.count(move => move is :pitch(_) | :turn_away)
+  }
+
+  claim if succeeds { result.camp.site.gear == moves.filter_map(piece_from) }
+  claim if succeeds {
+    result.nights.size == moves.count(move => move is :nightfall)
+      and are_scored_at_nightfall(result.festival, result.camp.site, result.nights, moves)
   }
 
   plan = Festival(number)
@@ -92,6 +129,12 @@ pub fn Game.new(number: FieldNumber, moves: [Move]) -> Game {
       and is_within_supply(ground.gear, day)
       and guests.size == moves[..made].count(it => it is :pitch(_))
       and arrived == moves[..made].count(it => it is :pitch(_) | :turn_away)
+
+    invariant ground.gear == moves[..made].filter_map(piece_from)
+      and ground.gear.size == moves[..made].count(it => it is :place(_))
+      and nights.size == moves[..made].count(it => it is :nightfall)
+
+    invariant are_scored_at_nightfall(plan, ground, nights, moves[..made])
 
     if not allows(phase, move) { fail OutOfTurn {} }
     if move is :pitch(placement) {
@@ -109,7 +152,7 @@ pub fn Game.new(number: FieldNumber, moves: [Move]) -> Game {
         ground.gear.push(Piece(placing))
       }
       :nightfall => {
-        nights.push(reviews.total_stars(reviews.review_all(Camp(copy ground), plan.days[day].wind)))
+        nights.push(stars_for(ground, plan.days[day].wind))
         phase = if nights.size == plan.days.size { :over } else { :night }
       }
       :morning => (day, phase) = (day + 1, :arrivals)
