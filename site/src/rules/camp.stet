@@ -39,15 +39,24 @@ pub type Camp {
   claim every tent in @site.tents { is_on_open_ground(@site.field, plot_for_tent(tent)) }
   // Nor does any piece of gear.
   claim every index, piece in @site.gear {
-    has_room(@site.field, @site.tents, @site.gear[..index], plot_for_piece(piece))
+    has_room(@site.field, [], @site.gear[..index], plot_for_piece(piece))
+  }
+  claim every tent in @site.tents {
+    every piece in @site.gear { are_separated(piece.outline.corners, tent.outline.corners) }
   }
 
 // The ground that a tent or a piece needs.
 data Plot { outline: Outline, is_stake: Bool }
 
-fn plot_for_tent(tent: Tent) -> Plot { Plot { outline: tent.outline, is_stake: false } }
+fn plot_for_tent(tent: Tent) -> Plot {
+  claim result.outline == tent.outline and not result.is_stake
+
+  Plot { outline: tent.outline, is_stake: false }
+}
 
 fn plot_for_piece(piece: Piece) -> Plot {
+  claim result.outline == piece.outline and result.is_stake == (piece.kind == :stake)
+
   Plot { outline: piece.outline, is_stake: piece.kind == :stake }
 }
 
@@ -103,7 +112,7 @@ spec fn is_real(site: Site, obstacle: Obstacle) -> Bool {
     is_under(field, standing[..index], placed, plot_for_tent(tent), obstacle)
   })
     or any index, piece in placed {
-      is_under(field, standing, placed[..index], plot_for_piece(piece), obstacle)
+      is_under(field, [], placed[..index], plot_for_piece(piece), obstacle)
     }
 }
 
@@ -163,7 +172,7 @@ pub fn Camp.new(take site: Site) -> Camp fails Obstacle {
   }
 
   for index, piece in site.gear {
-    check_room(site.field, site.tents, site.gear[..index], plot_for_piece(piece))
+    check_room(site.field, [], site.gear[..index], plot_for_piece(piece))
   }
 
   ropes = rigging.rig(site)
@@ -207,7 +216,7 @@ pub fn Camp.with_piece(self, piece: Piece) -> Camp fails Obstacle {
   }
 
   prove every index, placed in tried.gear {
-    has_room(tried.field, tried.tents, tried.gear[..index], plot_for_piece(placed))
+    has_room(tried.field, [], tried.gear[..index], plot_for_piece(placed))
   }
 
   Camp(tried)
