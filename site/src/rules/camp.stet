@@ -148,15 +148,8 @@ pub proof fn stakes_stand_alone(camp: Camp, index: Size) {
     other == index or plane.is_outside(spot, piece.outline.corners)
   }
 
-  gear.head_guards_point(stake, camp.site.field.paving.corners)
   prove every tent in camp.site.tents { plane.is_outside(spot, tent.outline.corners) } by {
     gear.head_guards_point(stake, tent.outline.corners)
-  }
-
-  prove every other, piece in camp.site.gear {
-    other == index or plane.is_outside(spot, piece.outline.corners)
-  } by {
-    gear.head_guards_point(stake, piece.outline.corners)
   }
 }
 
@@ -209,17 +202,8 @@ pub fn Camp.with_piece(self, piece: Piece) -> Camp fails Obstacle {
 
   // A site doesn't say which came first, so Camp.new would blame this piece for a tent in its way.
   check_room(@site.field, @site.tents, @site.gear, plot_for_piece(piece))
-  tried = Site { ..@site, gear: @site.gear + [piece] }
   prove every tent in @site.tents { not overlaps(piece.outline, plot_for_tent(tent)) }
-  prove every index, tent in tried.tents {
-    has_room(tried.field, tried.tents[..index], tried.gear, plot_for_tent(tent))
-  }
-
-  prove every index, placed in tried.gear {
-    has_room(tried.field, [], tried.gear[..index], plot_for_piece(placed))
-  }
-
-  Camp(tried)
+  Camp(Site { ..@site, gear: @site.gear + [piece] })
 }
 
 fn check_room(field: Field, standing: [Tent], placed: [Piece], plot: Plot) fails Obstacle {

@@ -23,21 +23,6 @@ spec fn Span.holds(self, part: Int, whole: Int) -> Bool {
   0 < part <= whole and @near * whole <= @end * part <= @far * whole
 }
 
-// The line ends in the box, or is in it as it reaches one of the far walls.
-proof fn last_point_is_in_both(x: Span, y: Span) {
-  require x.enters() and y.enters()
-  require x.end * y.near <= y.end * x.far and y.end * x.near <= x.end * y.far
-  claim (x.holds(1, 1) and y.holds(1, 1))
-    or (x.holds(x.far, x.end) and y.holds(x.far, x.end))
-    or (x.holds(y.far, y.end) and y.holds(y.far, y.end))
-
-  if x.end > x.far and y.end * x.far <= x.end * y.far {
-    prove x.holds(x.far, x.end) and y.holds(x.far, x.end)
-  } else if y.end > y.far and x.end * y.far <= y.end * x.far {
-    prove x.holds(y.far, y.end) and y.holds(y.far, y.end)
-  }
-}
-
 proof fn held_point_meets_box(line: Line, part: Int, whole: Int, low: Point, high: Point) {
   spec x = span(line.from.x, line.to.x, low.x, high.x)
   spec y = span(line.from.y, line.to.y, low.y, high.y)
@@ -60,15 +45,12 @@ pub proof fn box_is_met_or_passed(line: Line, low: Point, high: Point) {
     or meets_box(line, low, high)
 
   if x.end * y.near <= y.end * x.far and y.end * x.near <= x.end * y.far {
-    last_point_is_in_both(x, y)
+    // The line ends in the box, or is in it as it reaches one of the far walls.
     held_point_meets_box(line, 1, 1, low, high)
     held_point_meets_box(line, x.far, x.end, low, high)
     held_point_meets_box(line, y.far, y.end, low, high)
   } else {
     prove (every corner in corners { offset(line, corner) > 0 })
-        or (every corner in corners { offset(line, corner) < 0 }) by {
-      cases line.to.x >= line.from.x
-      cases line.to.y >= line.from.y
-    }
+      or (every corner in corners { offset(line, corner) < 0 })
   }
 }
