@@ -71,3 +71,5 @@ pub fn placed(kind: Str, column: Int, row: Int) -> Text {
     + "{row}"
     + `,"is_turned":false}}`
 }
+
+pub fn taken_up(index: Int) -> Text { `{"take_up":` + "{index}}" }

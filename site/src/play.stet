@@ -25,7 +25,7 @@ pub live best = @bests.value.stars_by_field.get(@field_number)
 pub live has_begun = not @moves.is_empty()
 
 // What's done can be undone until night falls.
-pub live can_undo = @moves.last() is some(:pitch(_) | :turn_away | :place(_))
+pub live can_undo = @moves.last() is some(:pitch(_) | :turn_away | :place(_) | :take_up(_))
 
 fn Bests.record(edit self, field: FieldNumber, stars: Int) {
   @stars_by_field[field] = max(stars, @stars_by_field.get(field) else 0)

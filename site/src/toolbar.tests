@@ -101,3 +101,14 @@ test "starting again warns of losing gear, even before any camper has come" {
   tab.click("Field 1")
   expect tab.is_visible("Starting again clears the camp that you’re pitching.") == has_gear
 }
+
+test "a saved taking up is opened, and Undo puts the piece back in its turn" {
+  set_time_limit(2m)
+  stake = placed("stake", 9, 5)
+  tab = helpers.open_saved([helpers.juns_pitch, stake, helpers.taken_up(0), `"turn_away"`])
+  for (hold, left) in [(16, 1), (16, 1), (22, 0), (16, 1)] {
+    expect tab.texts(css("tbody tr")) == ["Jun’s dome Snug 8 {hold} 0 4.6 m ★★★★★"]
+    expect tab.is_visible("Stake: {left} left")
+    tab.click("Undo")
+  }
+}

@@ -9,7 +9,8 @@ import ./site { Site }
 import ./tents { Placement, Tent }
 import ./wind { Wind }
 
-pub type Move = pitch(Placement) | turn_away | place(Placing) | nightfall | morning
+// `take_up` has the piece's number among those that are on the field at the time, oldest first.
+pub type Move = pitch(Placement) | turn_away | place(Placing) | take_up(Size) | nightfall | morning
 pub Move is Json
 
 // It's evening once the day's campers are all dealt with, and the weekend is over on its last
@@ -18,6 +19,7 @@ pub type Phase = arrivals | evening | night | over
 
 pub type OutOfTurn {}
 pub type NoneLeft {}
+pub type NoSuchPiece {}
 
 // `guests` has the owner of each of the camp's tents, and `nights` the stars for each night so far.
 pub type Game {
@@ -66,22 +68,29 @@ fn unspent(kind: Kind, placed: [Piece], day: Size) -> Int {
 }
 
 pub table allows(phase: Phase, move: Move) -> Bool {
-  :arrivals or :evening | :place(_)               => true
-  :arrivals             | :pitch(_) or :turn_away => true
-  :evening              | :nightfall              => true
-  :night                | :morning                => true
-  _                     | _                       => false
+  :arrivals or :evening | :place(_) or :take_up(_) => true
+  :arrivals             | :pitch(_) or :turn_away  => true
+  :evening              | :nightfall               => true
+  :night                | :morning                 => true
+  _                     | _                        => false
 }
 
 fn stars_for(ground: Site, wind: Wind) -> Int {
   reviews.total_stars(reviews.review_all(Camp(copy ground), wind))
 }
 
-spec fn piece_from(move: Move) -> Piece? {
-  if move is :place(placing) { Piece(placing) } else { none }
+// The pieces that these moves leave on the field, in the order that they were placed.
+spec fn gear_after(moves: [Move]) -> [Piece] {
+  last = moves.last() else return []
+  before = gear_after(moves[..moves.size - 1])
+  match last {
+    :place(placing) => before + [Piece(placing)]
+    :take_up(index) if index < before.size => before[..index] + before[index + 1..]
+    else => before
+  }
 }
 
-// Each night has the stars of just those tents and pieces that came before it fell.
+// Each night has the stars of just those tents and pieces that were there when it fell.
 spec fn are_scored_at_nightfall(
   plan: Festival,
   ground: Site,
@@ -96,22 +105,27 @@ spec fn are_scored_at_nightfall(
 spec fn is_scored_after(plan: Festival, ground: Site, nights: [Int], earlier: [Move]) -> Bool {
   night = earlier.count(move => move is :nightfall)
   pitched = earlier.count(move => move is :pitch(_))
-  placed = earlier.count(move => move is :place(_))
-  if pitched > ground.tents.size or placed > ground.gear.size { return false }
+  if pitched > ground.tents.size { return false }
   day = plan.days.get(night) else return false
-  then = Site { field: plan.field, tents: ground.tents[..pitched], gear: ground.gear[..placed] }
-  nights.get(night) == (stars_for(then, day.wind) catch _ { return false })
+  any placed: List<Piece> {
+    then = Site { field: plan.field, tents: ground.tents[..pitched], gear: placed }
+    placed == gear_after(earlier) and earns(then, day.wind, nights.get(night))
+  }
 }
 
-// Fails if a move is out of turn, spends gear that isn't there, or puts something where it
-// can't go.
+spec fn earns(ground: Site, wind: Wind, stars: Int?) -> Bool {
+  stars == (stars_for(ground, wind) catch _ { return false })
+}
+
+// Fails if a move is out of turn, spends or takes up gear that isn't there, or puts something where
+// it can't go.
 pub fn Game.new(number: FieldNumber, moves: [Move]) -> Game {
   claim if succeeds { result.guests.size == moves.count(move => move is :pitch(_)) }
   claim if succeeds {
     result.arrived == moves.count(move => move is :pitch(_) | :turn_away)
   }
 
-  claim if succeeds { result.camp.site.gear == moves.filter_map(piece_from) }
+  claim if succeeds { result.camp.site.gear == gear_after(moves) }
   claim if succeeds {
     result.nights.size == moves.count(move => move is :nightfall)
       and are_scored_at_nightfall(result.festival, result.camp.site, result.nights, moves)
@@ -130,8 +144,7 @@ pub fn Game.new(number: FieldNumber, moves: [Move]) -> Game {
       and guests.size == moves[..made].count(it => it is :pitch(_))
       and arrived == moves[..made].count(it => it is :pitch(_) | :turn_away)
 
-    invariant ground.gear == moves[..made].filter_map(piece_from)
-      and ground.gear.size == moves[..made].count(it => it is :place(_))
+    invariant ground.gear == gear_after(moves[..made])
       and nights.size == moves[..made].count(it => it is :nightfall)
 
     invariant are_scored_at_nightfall(plan, ground, nights, moves[..made])
@@ -150,6 +163,10 @@ pub fn Game.new(number: FieldNumber, moves: [Move]) -> Game {
       :place(placing) => {
         if unspent(placing.kind, ground.gear, day) == 0 { fail NoneLeft {} }
         ground.gear.push(Piece(placing))
+      }
+      :take_up(index) => {
+        if index >= ground.gear.size { fail NoSuchPiece {} }
+        _ = ground.gear.remove(index)
       }
       :nightfall => {
         nights.push(stars_for(ground, plan.days[day].wind))
@@ -172,6 +189,8 @@ pub fn Game.queue(self) -> List<Camper> {
 pub fn Game.gear_left(self, kind: Kind) -> Int { unspent(kind, @camp.site.gear, @day) }
 
 pub fn Game.can_place(self, kind: Kind) -> Bool { not @is_dark() and @gear_left(kind) > 0 }
+
+pub fn Game.can_take_up(self) -> Bool { not @is_dark() and not @camp.site.gear.is_empty() }
 
 pub fn Game.is_dark(self) -> Bool { @phase is :night | :over }
 

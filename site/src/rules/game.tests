@@ -1,3 +1,5 @@
+import random
+
 const empty_day: List<Move> = List.filled(arrivals_per_day, Move.turn_away)
 const empty_night: List<Move> = empty_day + [:nightfall, :morning]
 const first_pitch = Move.pitch(Placement { column: 16, row: 5 })
@@ -126,4 +128,87 @@ test "gear counts from the night after it's placed, for the rest of the weekend"
   expect Game(1, friday + [place(:board, 12, 9)]).nights == [5]
   expect Game(1, [place(:board, 12, 9)] + friday).nights == [3]
   expect Game(1, friday + [place(:stake, 9, 5)] + rest).nights == [5, 3, 3]
+}
+
+test "a piece that's taken up goes back to the supply, to be placed at once or on a later day" {
+  kind = each(Kind.all)
+  moves = [place(kind, 1, 1), :take_up(0)]
+  expect supply(moves) == [1, 1, 1] and supply(moves + empty_night) == [2, 2, 2]
+  expect supply([place(kind, 1, 1)] + empty_night + [:take_up(0)]) == [2, 2, 2]
+  expect Game(1, moves + [place(kind, 1, 2)]).gear_left(kind) == 0
+  expect Game(1, moves + [place(kind, 1, 2), place(kind, 1, 4)]) fails NoneLeft {}
+}
+
+test "taking up has no limit, uses no camper's turn, and can be done until nightfall" {
+  stake = place(:stake, 9, 5)
+  over_and_over = List.filled(500, [stake, :take_up(0)]).flat_map(moves => moves)
+  expect Game(1, over_and_over).queue() == Game(1, []).queue()
+  expect Game(1, [stake]).can_take_up() and Game(1, [stake] + empty_day).can_take_up()
+  expect Game(1, [stake] + empty_day + [:take_up(0)]).phase == :evening
+  for night in [empty_day + [:nightfall], empty_night + empty_night + empty_day + [:nightfall]] {
+    expect not Game(1, [stake] + night).can_take_up()
+    expect Game(1, [stake] + night + [:take_up(0)]) fails OutOfTurn {}
+  }
+}
+
+test "only a piece that's on the field can be taken up" {
+  stake = place(:stake, 9, 5)
+  expect not Game(1, [first_pitch]).can_take_up()
+  expect Game(1, [first_pitch, :take_up(0)]) fails NoSuchPiece {}
+  expect Game(1, [stake, :take_up(1)]) fails NoSuchPiece {}
+  expect Game(1, [stake, :take_up(0), :take_up(0)]) fails NoSuchPiece {}
+}
+
+test "taking up a piece changes the nights to come, and none that's already scored" {
+  // With the board at its door, Jun's dome earns 3 on Friday. Without it, it earns 5, 3 and 0.
+  boarded = [place(:board, 12, 9)] + until_night([:pitch(Placement { column: 13, row: 7 })])
+  expect Game(1, boarded + [:morning, :take_up(0)]).nights == [3]
+  expect Game(1, [place(:board, 12, 9), :take_up(0)] + boarded[1..]).nights == [5]
+
+  // A stake would have saved Sunday.
+  saturday = [place(:stake, 9, 5)] + boarded[1..] + [:morning] + empty_night
+  expect Game(1, saturday + until_night([])).nights == [5, 3, 3]
+  expect Game(1, saturday + [:take_up(0)] + until_night([])).nights == [5, 3, 0]
+}
+
+// Everything is near the middle of the field, so that the gear has ropes and routes to disturb.
+fn random_move(edit rng: random.Rng, pieces: Size) -> Move {
+  (column, row) = (rng.between(8, 24), rng.between(4, 18))
+  match rng.below(10) {
+    0..=2 => :pitch(Placement { column, row, turns: rng.below(4) })
+    3..=6 =>
+      :place(Placing { kind: Kind.all[rng.below(3)], column, row, is_turned: rng.chance(0.5) })
+    7 if pieces > 0 => :take_up(rng.below(pieces))
+    else => [Move.turn_away, Move.nightfall, Move.morning][rng.below(3)]
+  }
+}
+
+test "after any taking up, the camp is that of a weekend in which the piece was never placed" {
+  set_time_limit(2m)
+  var rng = random.new(each(0..6))
+  number = rng.between(1, 9999)
+
+  // `plain` has the same moves, but for each taking up and the placing that it reversed.
+  var moves = List<Move>(), plain = List<Move>(), game = Game(number, []), taken = 0
+  while game.phase != :over {
+    move = random_move(edit rng, game.camp.site.gear.size)
+    if move is :take_up(index) and not game.is_dark() {
+      gone = game.camp.site.gear[index]
+      plain.retain(it => not (it is :place(placing) and Piece(placing) == gone))
+      game = Game(number, moves + [move])
+      expect game.camp == Game(number, plain).camp
+      taken += 1
+    } else {
+      game = Game(number, moves + [move]) catch _ { continue }
+      plain.push(move)
+    }
+
+    moves.push(move)
+    for kind in Kind.all {
+      out = plain.count(it => it is :place(placing) and placing.kind == kind)
+      expect out + game.gear_left(kind) == 1 + moves.count(it => it is :morning)
+    }
+  }
+
+  expect taken > 0
 }
