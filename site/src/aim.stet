@@ -1,5 +1,5 @@
-// Where the player is holding the next camper's tent or a piece of gear, and what would come of
-// putting it there.
+// Where the player is holding the next camper's tent or a piece of gear, or which piece they've
+// chosen to take up, and what would come of it.
 import ./play
 import ./rules/camp { Camp, Obstacle }
 import ./rules/game { Move }
@@ -10,19 +10,22 @@ import ./rules/tents { Placement, QuarterTurns, Tent }
 
 pub type Trial = idle | fits(Camp) | refused(Obstacle)
 
+// What the player has picked in place of the next tent. `take_up` has the piece that's chosen.
+type Pick = place(Kind) | take_up(Piece?)
+
 const first_spot = Point(135, 75)
 
 // A tent goes by the cell that this is in, and a stake by the nearest corner of that cell.
 var spot = first_spot
 var turns: QuarterTurns = 0
-var picked: Kind? = none
+var picked: Pick? = none
 var is_piece_turned = false
 
 // Each tent starts out right on top of the last thing that was put down. That's no mistake of the
 // player's, so it isn't shown as refused until they've moved it.
 var has_aimed = false
 
-pub live held_kind = if @picked is some(kind) and play.current.can_place(kind) {
+pub live held_kind = if @picked is some(:place(kind)) and play.current.can_place(kind) {
   kind
 } else {
   none
@@ -31,31 +34,50 @@ pub live held_kind = if @picked is some(kind) and play.current.can_place(kind) {
 live placing = @held_kind.map(kind => Placing.near(kind, @spot, @is_piece_turned))
 pub live piece = @placing.map(it => Piece(it))
 
+pub live is_choosing = @picked is some(:take_up(_)) and play.current.can_take_up()
+
+// The chosen piece's number. Undo or another tab can change that, or take the piece away.
+live chosen = if @is_choosing and @picked is some(:take_up(some(it))) {
+  play.current.camp.site.gear.find(it)
+} else {
+  none
+}
+
+pub live chosen_piece = @chosen.map(index => play.current.camp.site.gear[index])
+live is_busy_with_gear = @held_kind is not none or @is_choosing
+
 // The camper whose tent is in hand.
-pub live camper = if @held_kind is none { play.current.queue().first() } else { none }
+pub live camper = if not @is_busy_with_gear { play.current.queue().first() } else { none }
 live cell = grid.cell_under(@spot) else panic("the aim is always in the field")
 live middle = @camper.map(next => tents.nearest_inside(next.shape, @cell, @turns)) else @cell
 live placement = Placement.over(@middle, @turns)
 pub live tent = @camper.map(next => Tent(next.shape, @placement))
 
-pub live is_holding = @held_kind is not none or @camper is not none
+pub live is_aiming = @is_busy_with_gear or @camper is not none
 pub live trial = try_out()
 
 // When there's nothing in hand, pointing at a tent singles out its camper.
-pub live spotlight = if not @is_holding and @has_aimed {
+pub live spotlight = if not @is_aiming and @has_aimed {
   play.current.camp.site.tents.find_where(it => it.outline.covers(grid.middle(@cell)))
 } else {
   none
 }
 
-// Nightfall puts a piece back for good, and so does another tab that uses up the last one.
+// Nightfall puts a piece back for good, and so does another tab that uses up the last one. Choosing
+// ends in the same way, at nightfall or when the field has no piece left.
 task let_go {
-  run while @picked is not none and @held_kind is none
+  run while @picked is not none and not @is_busy_with_gear
 
   put_back()
 }
 
 fn try_out() -> Trial {
+  if @chosen is some(index) {
+    return :fits(play.current.camp.without_piece(index) catch _ {
+      panic("gear only takes up room")
+    })
+  }
+
   if @piece is some(piece) {
     return :fits(play.current.camp.with_piece(piece) catch obstacle { return :refused(obstacle) })
   }
@@ -74,7 +96,8 @@ pub fn point_at(target: Point) {
 
 // With nothing in hand there's nothing to show where the aim is, so it goes from tent to tent.
 pub fn nudge(heading: Heading) {
-  if not @is_holding { return visit_next_tent(heading.dx + heading.dy) }
+  if @is_choosing { return choose_next_piece(heading.dx + heading.dy) }
+  if not @is_aiming { return visit_next_tent(heading.dx + heading.dy) }
   piece_middle = @piece?.outline.center()
     else return point_at(grid.middle(grid.neighbor(@middle, heading) else return))
   x = (piece_middle.x + heading.dx * grid.cell_size).clamp(0, grid.width - 1)
@@ -91,7 +114,18 @@ fn visit_next_tent(stride: Int) {
   @has_aimed = true
 }
 
+// `stride` is as for tents.
+fn choose_next_piece(stride: Int) {
+  placed = play.current.camp.site.gear
+  choose(placed[@chosen.map(it => (it + stride).floor_mod(placed.size)) else 0])
+}
+
+pub fn choose(target: Piece) {
+  if @is_choosing { @picked = :take_up(target) }
+}
+
 pub fn turn() {
+  if @is_choosing { return }
   if @held_kind is none {
     @turns = (@turns + 1) % 4
   } else {
@@ -101,15 +135,26 @@ pub fn turn() {
   @has_aimed = true
 }
 
-pub fn put_down() {
+// Makes the move that's being tried out.
+pub fn confirm() {
   if @trial is not :fits(_) { return }
-  move = @placing.map(it => Move.place(it)) else Move.pitch(@placement)
+  move = @chosen.map(it => Move.take_up(it))
+    else @placing.map(it => Move.place(it))
+    else Move.pitch(@placement)
   if play.make(move) { (@picked, @has_aimed) = (none, false) }
 }
 
 // Picking the kind that's already in hand puts it back.
 pub fn pick(kind: Kind) {
-  if @held_kind == kind { put_back() } else if play.current.can_place(kind) { @picked = kind }
+  if @held_kind == kind {
+    put_back()
+  } else if play.current.can_place(kind) {
+    @picked = :place(kind)
+  }
+}
+
+pub fn start_or_stop_choosing() {
+  if @is_choosing { put_back() } else if play.current.can_take_up() { @picked = :take_up(none) }
 }
 
 pub fn put_back() {

@@ -71,8 +71,8 @@ fn spot_under(event: PointerEvent) -> Point {
 // A finger only aims, since it hides what's held. That's put down with the button.
 fn press(event: PointerEvent) {
   aim.point_at(spot_under(event))
-  if event.touch { return }
-  if event.button == 2 or event.ctrl { aim.turn() } else if event.button == 0 { aim.put_down() }
+  if event.touch or aim.is_choosing { return }
+  if event.button == 2 or event.ctrl { aim.turn() } else if event.button == 0 { aim.confirm() }
 }
 
 pub view FieldView() {
@@ -83,7 +83,7 @@ pub view FieldView() {
     role="application"
     tabindex="0"
     autofocus
-    class.aiming={aim.is_holding}
+    class.aiming={aim.is_aiming}
     aria-label="The field, with {@camp.site.tents.size.with_noun("tent", "tents")}"
     on.mount={await animate(element)}
     on.keydown={keys.press(event, keys.field_commands)}

@@ -73,3 +73,19 @@ pub fn placed(kind: Str, column: Int, row: Int) -> Text {
 }
 
 pub fn taken_up(index: Int) -> Text { `{"take_up":` + "{index}}" }
+
+// The spot is in meters, as in the ticket's cases.
+pub fn point_at(tab: BrowserTab, east: F64, south: F64) {
+  (x, y) = to_pixels(tab, (east * 20.0).to_int_clamped(), (south * 20.0).to_int_clamped())
+  tab.point_at(css("#field"), x, y)
+}
+
+pub fn click_at(tab: BrowserTab, east: F64, south: F64) {
+  point_at(tab, east, south)
+  tab.pointer_down()
+  tab.pointer_up()
+}
+
+pub fn left(tab: BrowserTab) -> List<Text> { tab.texts(css(".tray small")) }
+pub fn in_hand(tab: BrowserTab) -> Text { tab.texts(css(".turn h2")).join("") }
+pub fn juns_row(tab: BrowserTab) -> Text { tab.texts(css("tbody tr"))[0] }

@@ -7,7 +7,15 @@ import ./rules/gear { Kind }
 import ./rules/grid { Heading }
 import ./tray
 
-pub type Action = nudge(Heading) | rotate | put_down | pick(Kind) | put_back | pass_time | undo
+pub type Action =
+  | nudge(Heading)
+  | rotate
+  | confirm
+  | pick(Kind)
+  | take_up
+  | put_back
+  | pass_time
+  | undo
 
 // These work only while the field has the focus, since elsewhere they scroll or press a button.
 pub const field_commands: List<Command<Action>> = [
@@ -15,7 +23,7 @@ pub const field_commands: List<Command<Action>> = [
   Command { id: Action.nudge(:south), label: "Move down", keys: "down" },
   Command { id: Action.nudge(:west), label: "Move left", keys: "left" },
   Command { id: Action.nudge(:east), label: "Move right", keys: "right" },
-  Command { id: Action.put_down, label: "Pitch, or place", keys: "enter" },
+  Command { id: Action.confirm, label: "Pitch, place or take up", keys: "enter" },
 ]
 
 pub const page_commands: List<Command<Action>> = [
@@ -23,7 +31,8 @@ pub const page_commands: List<Command<Action>> = [
   Command { id: Action.pick(:stake), label: "Pick up a stake", keys: "s" },
   Command { id: Action.pick(:board), label: "Pick up a board", keys: "b" },
   Command { id: Action.pick(:windbreak), label: "Pick up a windbreak", keys: "w" },
-  Command { id: Action.put_back, label: "Put it back", keys: "escape" },
+  Command { id: Action.take_up, label: "Choose a piece to take up", keys: "t" },
+  Command { id: Action.put_back, label: "Put it back, or cancel", keys: "escape" },
   Command { id: Action.pass_time, label: "Night, or morning", keys: "n" },
   Command { id: Action.undo, label: "Undo", keys: "mod+z" },
 ]
@@ -36,8 +45,9 @@ pub fn press(event: KeyEvent, commands: [Command<Action>]) {
   match chosen {
     :nudge(heading) => aim.nudge(heading)
     :rotate => aim.turn()
-    :put_down => aim.put_down()
+    :confirm => aim.confirm()
     :pick(kind) => tray.pick(kind)
+    :take_up => tray.take_up()
     :put_back => aim.put_back()
     :pass_time => if not play.make(:nightfall) { nightfall.wake_up() }
     :undo => play.undo()

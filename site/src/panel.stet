@@ -20,6 +20,7 @@ pub view Panel() {
     <section class="turn" tabindex="-1">
       match play.current.phase {
         _ if aim.held_kind is some(kind) => <HeldPiece kind={kind}/>
+        _ if aim.is_choosing => <TakingUp/>
         :arrivals => if aim.camper is some(camper) { <Arrival camper={camper}/> }
         :evening => <Evening/>
         :night | :over => <Night/>
@@ -65,7 +66,7 @@ view Arrival(camper: Camper) {
     }
   </div>
   <div class="buttons">
-    <button class="primary" disabled={aim.trial is not :fits(_)} on.click={aim.put_down()}>
+    <button class="primary" disabled={aim.trial is not :fits(_)} on.click={aim.confirm()}>
       "Pitch here"
     </button>
     <button on.click={aim.turn()}><Icon name={icons.rotate_cw}/>"Rotate"</button>
@@ -104,8 +105,8 @@ view Prospect(review: Review) {
 }
 
 // The buttons go away with the piece, so the field takes the focus.
-fn place() {
-  aim.put_down()
+fn confirm() {
+  aim.confirm()
   Window.focus("field")
 }
 
@@ -114,7 +115,7 @@ fn put_back() {
   Window.focus("field")
 }
 
-view HeldPiece(kind: Kind) {
+view GearHeader(title: Str, way_out: Str) {
   <header class="held">
     <hgroup>
       <p>
@@ -123,19 +124,23 @@ view HeldPiece(kind: Kind) {
             else "The gate is shut"
         }
       </p>
-      <h2 aria-live="polite">"A {kind.label}"</h2>
+      <h2 aria-live="polite">{title}</h2>
     </hgroup>
-    <button class="ghost small" on.click={put_back()}><Icon name={icons.x}/>"Put back"</button>
+    <button class="ghost small" on.click={put_back()}><Icon name={icons.x}/>{way_out}</button>
   </header>
+}
+
+view HeldPiece(kind: Kind) {
+  <GearHeader title="A {kind.label}" way_out="Put back"/>
   <div class="prospect" role="status">
     if aim.trial is :refused(obstacle) {
       <Refusal obstacle={obstacle}/>
     } else {
-      <Gain kind={kind}/>
+      <Gain about={purpose(kind)}/>
     }
   </div>
   <div class="buttons">
-    <button class="primary" disabled={aim.trial is not :fits(_)} on.click={place()}>
+    <button class="primary" disabled={aim.trial is not :fits(_)} on.click={confirm()}>
       "Place here"
     </button>
     <button disabled={kind == :stake} on.click={aim.turn()}>
@@ -148,11 +153,28 @@ view HeldPiece(kind: Kind) {
   }
 }
 
-view Gain(kind: Kind) {
+view TakingUp() {
+  <GearHeader title="Take up a piece" way_out="Cancel"/>
+  <div class="prospect" role="status">
+    if aim.chosen_piece is some(piece) {
+      <Gain about="Without this {piece.kind.label}:"/>
+    } else {
+      <p class="hint"><Icon name={icons.hand}/>"Choose a piece on the field."</p>
+    }
+  </div>
+  <button class="primary" disabled={aim.chosen_piece is none} on.click={confirm()}>
+    "Take it up"
+  </button>
+  if play.current.phase == :evening {
+    <button class="link small" on.click={play.make(:nightfall)}>"Leave it, and let night fall"</button>
+  }
+}
+
+view Gain(about: Str) {
   gain = outlook.neighbors_gain
 
   <div class="hint">
-    <p>{purpose(kind)}</p>
+    <p>{about}</p>
     <b class="gain" class.success={gain > 0} class.danger={gain < 0}>{words.gain(gain)}</b>
     <p>
       "The camp would earn {total_stars(outlook.verdicts).with_noun("star", "stars")} on {outlook.forecast.name} night."

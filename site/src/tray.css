@@ -1,7 +1,7 @@
 .tray {
   display: grid;
-  grid-template-columns: repeat(3, 1fr);
-  gap: 0.4rem;
+  grid-template-columns: repeat(4, auto);
+  gap: 0.3rem;
 }
 
 button {
@@ -16,6 +16,8 @@ button {
 }
 
 button[aria-pressed="true"] { box-shadow: inset 0 0 0 2px var(--primary); }
+.take-up { grid-template-columns: auto; justify-items: center; }
+.take-up b { grid-column: auto; }
 b { grid-column: span 2; font-size: 0.9rem; }
 
 /* On a narrow screen it goes right under the field. */

@@ -1,4 +1,5 @@
-// The gear that's left, with a button to pick up each kind.
+// The gear that's left, with a button to pick up each kind, and one to take a piece up again.
+import icons { Icon }
 import ./aim
 import ./help { GearMark }
 import ./play
@@ -17,6 +18,12 @@ pub fn pick(kind: Kind) {
   Window.focus("field")
 }
 
+pub fn take_up() {
+  if not play.current.can_take_up() { return }
+  aim.start_or_stop_choosing()
+  Window.focus("field")
+}
+
 pub view GearTray() {
   <div class="tray" role="group" aria-label="Gear">
     for kind in Kind.all {
@@ -32,5 +39,14 @@ pub view GearTray() {
         <small>"{left} left"</small>
       </button>
     }
+    <button
+      class="take-up"
+      aria-pressed={aim.is_choosing}
+      disabled={not play.current.can_take_up()}
+      on.click={take_up()}
+    >
+      <b>"Take up"</b>
+      <Icon name={icons.hand}/>
+    </button>
   </div>
 }

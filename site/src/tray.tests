@@ -1,23 +1,10 @@
 import test_tabs { BrowserTab, css }
-import ./helpers { color_at, field_name, juns_pitch, open_game, open_saved, placed, send_away }
+import ./helpers {
+  click_at, color_at, field_name, in_hand, juns_pitch, juns_row, left, open_game, open_saved,
+  placed, point_at, send_away,
+}
 
 with test_tabs
-
-// The spot is in meters, as in the ticket's cases.
-fn point_at(tab: BrowserTab, east: F64, south: F64) {
-  (x, y) = helpers.to_pixels(tab, (east * 20.0).to_int_clamped(), (south * 20.0).to_int_clamped())
-  tab.point_at(css("#field"), x, y)
-}
-
-fn click_at(tab: BrowserTab, east: F64, south: F64) {
-  point_at(tab, east, south)
-  tab.pointer_down()
-  tab.pointer_up()
-}
-
-fn left(tab: BrowserTab) -> List<Text> { tab.texts(css(".tray small")) }
-fn in_hand(tab: BrowserTab) -> Text { tab.texts(css(".turn h2")).join("") }
-fn juns_row(tab: BrowserTab) -> Text { tab.texts(css("tbody tr"))[0] }
 
 fn last_move_is(tab: BrowserTab, move: Str) -> Bool {
   tab.stored(:local, "weekend") is some(saved) and saved.ends_with(move + "]}")

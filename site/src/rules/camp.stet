@@ -206,6 +206,12 @@ pub fn Camp.with_piece(self, piece: Piece) -> Camp fails Obstacle {
   Camp(Site { ..@site, gear: @site.gear + [piece] })
 }
 
+pub fn Camp.without_piece(self, index: Size) -> Camp fails Obstacle {
+  require index < @site.gear.size
+
+  Camp(Site { ..@site, gear: @site.gear[..index] + @site.gear[index + 1..] })
+}
+
 fn check_room(field: Field, standing: [Tent], placed: [Piece], plot: Plot) fails Obstacle {
   claim succeeds == has_room(field, standing, placed, plot)
   claim if fails Obstacle(obstacle) { is_under(field, standing, placed, plot, obstacle) }
