@@ -1,8 +1,8 @@
 // Taking up gear.
-import test_tabs { BrowserTab, css }
+import test_tabs { BrowserTab, css, wait }
 import ./helpers {
-  click_at, field_name, in_hand, juns_pitch, juns_row, left, open_game, open_saved, placed,
-  send_away,
+  click_at, color_at, field_name, in_hand, juns_pitch, juns_row, left, open_game, open_saved,
+  placed, send_away,
 }
 
 with test_tabs
@@ -154,4 +154,133 @@ test "if Undo takes away the chosen piece, no other is chosen in its place" {
   press_all(tab, ["t", "left", "left", "ctrl+z", "enter"])
   expect prospect(tab) == "Choose a piece on the field."
   expect left(tab) == ["0 left", "0 left", "1 left"]
+}
+
+test "a click takes up a stake and moves no tent, which is saved, and Undo puts it back" {
+  set_time_limit(2m)
+  tab = open_saved([juns_pitch, placed("stake", 18, 9)])
+  press_all(tab, ["r", "r", "r"])
+  click_at(tab, 10.0, 2.25)
+  click_at(tab, 7.25, 6.75)
+  expect holds(tab) == ["24", "17", "13"]
+  tab.click("Take up")
+  click_at(tab, 9.0, 4.5)
+  for _ in 0..2 {
+    expect holds(tab) == ["18", "14", "14"] and tab.texts(css("tbody td:nth-child(5)"))[0] == "1"
+    expect left(tab)[0] == "1 left" and in_hand(tab).starts_with("Priya’s")
+    expect field_name(tab) == "The field, with 3 tents"
+    tab.reload()
+  }
+
+  tab.click("Undo")
+  expect left(tab)[0] == "0 left" and holds(tab) == ["24", "17", "13"]
+  expect color_at(tab, 178, 90) == (0x35, 0xd0, 0xff)
+}
+
+test "a piece that's pointed at stays chosen, and shows its stars in each forecast" {
+  set_time_limit(2m)
+  tab = open_saved([juns_pitch, placed("windbreak", 12, 11)])
+  tab.click("Take up")
+  helpers.point_at(tab, 7.0, 5.75)
+  helpers.point_at(tab, 15.0, 1.0)
+  for index, gain in ["Gain 2 stars", "No change", "Lose 5 stars"] {
+    tab.click(forecasts[index])
+    expect tab.texts(css(".gain")) == [gain]
+  }
+
+  tab.press("escape")
+  expect left(tab)[2] == "0 left" and holds(tab) == ["14"] and in_hand(tab) == "Wren’s ridge tent"
+}
+
+test "the chosen piece is marked, and the field has the pegs, shelter and stars that it would leave" {
+  set_time_limit(2m)
+  tab = open_saved([juns_pitch, placed("windbreak", 12, 11)])
+  tab.set_reduced_motion(true)
+  tab.click(forecasts[2])
+  tab.press("t")
+  (stripe, peg, shelter) =
+    (color_at(tab, 133, 115), color_at(tab, 160, 100), color_at(tab, 125, 102))
+  expect stripe == (0x1f, 0x4f, 0xc4) and peg == (0xdf, 0xe5, 0xe8)
+  helpers.point_at(tab, 7.0, 5.75)
+  expect color_at(tab, 160, 100) != peg and color_at(tab, 125, 102).1 > shelter.1 + 15
+  expect color_at(tab, 135, 67) == (0xc8, 0x27, 0x1b)
+
+  // The stripe is faint, and there's a dashed white line round the edge.
+  faint = color_at(tab, 133, 115)
+  expect faint.0 > 90 and faint.2 > 140
+  expect [122, 123, 124, 125, 126].any(x => color_at(tab, x, 110) == (0xff, 0xff, 0xff))
+}
+
+test "a board is taken up and laid again, and three Undos go back through it all" {
+  set_time_limit(2m)
+  tab = open_saved([juns_pitch, placed("board", 12, 9)])
+  expect holds(tab) == ["12"]
+  tab.press("t")
+  click_at(tab, 7.0, 4.75)
+  expect juns_row(tab) == "Jun’s dome Snug 8 16 0 4.6 m ★★★★★"
+  tab.press("b")
+  click_at(tab, 8.0, 5.25)
+  expect holds(tab) == ["14"] and juns_row(tab).contains("3.9 m") and left(tab)[1] == "0 left"
+  for (hold, boards) in [("16", "1 left"), ("12", "0 left"), ("16", "1 left")] {
+    tab.click("Undo")
+    expect holds(tab) == [hold] and left(tab)[1] == boards
+  }
+}
+
+test "a board's ground is free once it's taken up, but a double click pitches nothing there" {
+  set_time_limit(2m)
+  tab = open_saved([juns_pitch, placed("board", 9, 11)])
+  press_all(tab, ["r", "r", "r"])
+  click_at(tab, 5.5, 5.75)
+  expect tab.is_visible("A board is in the way.")
+  tab.press("t")
+  helpers.point_at(tab, 5.5, 5.75)
+  tab.double_click(css("#field"))
+  expect left(tab)[1] == "1 left" and field_name(tab) == "The field, with 1 tent"
+  wait(1s)
+  click_at(tab, 5.5, 5.75)
+  expect holds(tab) == ["17", "13"] and tab.texts(css("tbody .stars")) == ["★★★★☆", "★★★★★"]
+}
+
+test "a click on a tent or on bare grass, or a right click, takes up nothing and pitches nothing" {
+  set_time_limit(2m)
+  tab = open_saved([juns_pitch, placed("stake", 9, 5)])
+  tab.click("Take up")
+  if each(false, true) {
+    helpers.point_at(tab, 4.5, 2.5)
+    tab.right_click(css("#field"))
+    expect prospect(tab) == "Without this storm stake:"
+  }
+
+  for (east, south) in [(6.75, 3.5), (13.0, 5.5), (4.5, 3.25)] { click_at(tab, east, south) }
+  expect left(tab)[0] == "0 left" and field_name(tab) == "The field, with 1 tent"
+  expect in_hand(tab) == "Take up a piece"
+}
+
+test "on a phone, a finger near a stake chooses it, and only the button takes it up" {
+  set_time_limit(2m)
+  tab = open_saved([juns_pitch, placed("stake", 9, 5)])
+  helpers.aim_at(tab, 26, 11)
+  before = tab.texts(css(".prospect"))
+  tab.resize(each(320, 390), 800)
+  expect not tab.overflows_horizontally(css("html"))
+
+  // These are 4 m, 0.4 m and 1.1 m from the stake.
+  for (x, y, is_near) in [(90, 130, false), (98, 50, true), (90, 72, true)] {
+    if tab.is_visible("Cancel") { tab.tap("Cancel") }
+    tab.tap("Take up")
+    (across, down) = helpers.to_pixels(tab, x, y)
+    tab.finger_down(css("#field"), across, down)
+    tab.finger_up()
+    expect tab.is_enabled("Take it up") == is_near and left(tab)[0] == "0 left"
+  }
+
+  tab.tap("Cancel")
+  expect tab.texts(css(".prospect")) == before
+  tab.tap("Take up")
+  (across, down) = helpers.to_pixels(tab, 82, 50)
+  tab.finger_down(css("#field"), across, down)
+  tab.finger_up()
+  tab.tap("Take it up")
+  expect left(tab)[0] == "1 left" and holds(tab) == ["16"] and in_hand(tab) == "Wren’s ridge tent"
 }

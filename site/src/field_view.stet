@@ -10,7 +10,14 @@ import ./picture/paint
 import ./picture/scene { Pitch, Scene, Timing }
 import ./picture/trails { Trail }
 import ./play
-import ./rules/geometry { Point }
+import ./rules/gear { Piece }
+import ./rules/geometry { Point, units_per_meter }
+
+// A finger chooses a piece from this far away, which makes a stake over 44 pixels wide on a phone.
+const finger_reach = units_per_meter
+
+// The click that last took up a piece.
+var taking_click: PointerEvent? = none
 
 live shown = Scene {
   camp: outlook.camp,
@@ -24,6 +31,7 @@ live shown = Scene {
   misfit: if aim.trial is :refused(_) { aim.tent } else { none },
   ghost_piece: if aim.trial is :fits(_) { aim.piece } else { none },
   misfit_piece: if aim.trial is :refused(_) { aim.piece } else { none },
+  chosen_piece: aim.chosen_piece,
   spotlight: aim.spotlight,
   is_dark: play.current.is_dark(),
 }
@@ -68,11 +76,40 @@ fn spot_under(event: PointerEvent) -> Point {
   paint.nearest_point(vec2(event.x, event.y) * (paint.width / event.width) - paint.margin)
 }
 
-// A finger only aims, since it hides what's held. That's put down with the button.
+fn piece_under(event: PointerEvent) -> Piece? {
+  reach = if event.touch { finger_reach } else { 0 }
+  gear.nearest_piece(play.current.camp.site.gear, spot_under(event), reach)
+}
+
+// A piece stays chosen when the pointer leaves it, so that the pointer can go on to the panel. The
+// waiting tent comes back under a mouse, but isn't moved by a finger that's only choosing.
+fn follow(event: PointerEvent) {
+  if aim.is_choosing and piece_under(event) is some(piece) { aim.choose(piece) }
+  if not (aim.is_choosing and event.touch) { aim.point_at(spot_under(event)) }
+}
+
+// A finger only aims or chooses, since it hides what's under it. The button does the rest.
 fn press(event: PointerEvent) {
-  aim.point_at(spot_under(event))
-  if event.touch or aim.is_choosing { return }
-  if event.button == 2 or event.ctrl { aim.turn() } else if event.button == 0 { aim.confirm() }
+  follow(event)
+  if event.touch { return }
+  if event.button == 2 or event.ctrl { aim.turn() } else if event.button == 0 { click(event) }
+}
+
+fn click(event: PointerEvent) {
+  // Taking up a piece frees its ground, where the rest of a double click would pitch a tent.
+  if @taking_click is some(first) and is_double_click(first, event) { return }
+  if aim.is_choosing {
+    if piece_under(event) is none { return }
+    @taking_click = event
+  }
+
+  aim.confirm()
+}
+
+// The browser doesn't count clicks for a pointerdown.
+fn is_double_click(first: PointerEvent, second: PointerEvent) -> Bool {
+  second.time_stamp - first.time_stamp < 500.0
+    and (vec2(second.x, second.y) - vec2(first.x, first.y)).length() < 8.0
 }
 
 pub view FieldView() {
@@ -88,7 +125,7 @@ pub view FieldView() {
     on.mount={await animate(element)}
     on.keydown={keys.press(event, keys.field_commands)}
     on.pointerdown={press(event)}
-    on.pointermove={aim.point_at(spot_under(event))}
+    on.pointermove={follow(event)}
     on.contextmenu={event.prevent_default()}
   ></canvas>
 }

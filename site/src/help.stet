@@ -40,6 +40,11 @@ pub view Controls(piece: Kind?) {
   </small>
 }
 
+pub view ChoosingControls() {
+  <small class="controls for-mouse">"Click a piece, or use the arrows and Enter."</small>
+  <small class="controls for-touch">"Touch a piece to choose it."</small>
+}
+
 pub view HelpButton() {
   var is_open = false
 

@@ -1,7 +1,7 @@
 // The panel beside the field: what to do now, who is waiting, and the weather.
 import icons { Icon }
 import ./aim
-import ./help { Controls }
+import ./help { ChoosingControls, Controls }
 import ./nightfall { Evening, Night, Overheard }
 import ./outlook
 import ./play
@@ -165,6 +165,7 @@ view TakingUp() {
   <button class="primary" disabled={aim.chosen_piece is none} on.click={confirm()}>
     "Take it up"
   </button>
+  <ChoosingControls/>
   if play.current.phase == :evening {
     <button class="link small" on.click={play.make(:nightfall)}>"Leave it, and let night fall"</button>
   }

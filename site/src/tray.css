@@ -1,11 +1,13 @@
+/* With wide or enlarged text, Take up drops to a row of its own. */
 .tray {
-  display: grid;
-  grid-template-columns: repeat(4, auto);
+  display: flex;
+  flex-wrap: wrap;
   gap: 0.3rem;
 }
 
 button {
   display: grid;
+  flex: auto;
   grid-template-columns: auto auto;
   gap: 0.1rem 0.4rem;
   place-content: center;
@@ -16,9 +18,9 @@ button {
 }
 
 button[aria-pressed="true"] { box-shadow: inset 0 0 0 2px var(--primary); }
+b { grid-column: span 2; font-size: 0.85rem; }
 .take-up { grid-template-columns: auto; justify-items: center; }
 .take-up b { grid-column: auto; }
-b { grid-column: span 2; font-size: 0.9rem; }
 
 /* On a narrow screen it goes right under the field. */
 @media (width < 760px) {

@@ -144,8 +144,14 @@ fn draw_notes(pen: Pen, scene: Scene, timing: Timing) {
     trails.draw_marked(pen, [scene.pitches[index].trail], timing.now)
   }
 
-  // A piece can change anyone's route.
-  if scene.ghost_piece is some(piece) {
+  if scene.chosen_piece is some(piece) {
+    pen.global_alpha = 0.4
+    pieces.draw(pen, scene.camp, piece, vec2(0.0, 0.0))
+    pen.global_alpha = 1
+  }
+
+  // Placing a piece, or taking one up, can change anyone's route.
+  if (scene.ghost_piece else scene.chosen_piece) is some(piece) {
     draw_held(pen, pieces.halo(pen, piece), ghost_tint, timing.now)
     trails.draw_marked(pen, scene.pitches.map(pitch => pitch.trail), timing.now)
   }

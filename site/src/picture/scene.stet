@@ -15,8 +15,9 @@ import ./walkers { Walker }
 pub data Pitch { tent: Tent, camper: Camper, review: Review, trail: Trail, change: Int }
 
 // `ghost` is the number of a tent that's only being tried out, and `misfit` is a tent that's being
-// held where it can't stand. `ghost_piece` and `misfit_piece` are the same for gear. `spotlight` is
-// the number of a tent whose route is picked out.
+// held where it can't stand. `ghost_piece` and `misfit_piece` are the same for gear, and
+// `chosen_piece` is one that's left out of the camp because it may be taken up. `spotlight` is the
+// number of a tent whose route is picked out.
 pub data Scene {
   camp: Camp,
   air: Air,
@@ -25,6 +26,7 @@ pub data Scene {
   misfit: Tent?,
   ghost_piece: Piece? = none,
   misfit_piece: Piece? = none,
+  chosen_piece: Piece? = none,
   spotlight: Size?,
   is_dark: Bool,
 }

@@ -1,6 +1,6 @@
 // The gear that the player can spend on the camp, and the ground that a piece takes up.
 import json { Json }
-import ./geometry { Line, Outline, Point }
+import ./geometry { Line, Outline, Point, distance_squared }
 import ./grid { cell_size }
 import ./plane
 import ./tents { Column, Row }
@@ -92,4 +92,32 @@ pub fn Piece.new(placing: Placing) -> Piece {
   (across, down) = strip_size(placing.is_turned)
   far_corner = Point(corner.x + across * cell_size, corner.y + down * cell_size)
   Piece { kind: placing.kind, outline: geometry.rectangle(corner, far_corner) }
+}
+
+// To a pointer, a stake is a square that's 60 cm across, which covers its head as it's drawn.
+const stake_target_radius = 6
+
+// The piece that's nearest to a spot, if it's within `reach`. A stake wins a tie, since it's the
+// hardest to hit.
+pub fn nearest_piece(placed: [Piece], spot: Point, reach: Int) -> Piece? {
+  nearest = try placed.min_by(
+    piece => (
+      gap_squared(piece, spot),
+      piece.kind != :stake,
+      distance_squared(piece.outline.center(), spot),
+    )
+  )
+
+  if gap_squared(nearest, spot) <= reach * reach { nearest } else { none }
+}
+
+fn gap_squared(piece: Piece, spot: Point) -> Int {
+  target = if piece.kind == :stake {
+    geometry.square(piece.outline.center(), stake_target_radius)
+  } else {
+    piece.outline
+  }
+
+  (low, high) = (target.low, target.high)
+  distance_squared(spot, Point(spot.x.clamp(low.x, high.x), spot.y.clamp(low.y, high.y)))
 }

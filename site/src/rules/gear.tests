@@ -235,3 +235,29 @@ test "a tent is refused if a windbreak would help it to wall anyone in" {
     expect camp.with_tent(second).site.tents.size == 2
   }
 }
+
+test "with no reach, a pointer finds a piece only by being on it" {
+  (stake, board) = (piece(:stake, 9, 5), piece(:board, 12, 9))
+  found = [(90, 50), (84, 56), (83, 50), (120, 90), (160, 100), (140, 89), (161, 95)].map(
+    ((x, y)) => nearest_piece([stake, board], Point(x, y), 0)?.kind
+  )
+  expect found == [:stake, :stake, none, :board, :board, none, none]
+  expect nearest_piece([], Point(90, 50), 20) is none
+}
+
+test "a finger finds a stake from 0.4 m, even between two strips, and a strip by being on it" {
+  (stake, north, south) = (piece(:stake, 9, 5), piece(:board, 7, 3), piece(:windbreak, 7, 6))
+  placed = each([stake, north, south], [north, south, stake])
+  for x in 60..120 {
+    for y in 20..80 {
+      (spot, found) = (Point(x, y), nearest_piece(placed, Point(x, y), 20))
+      if distance_squared(spot, Point(90, 50)) <= 8 * 8 { expect found == stake }
+      for strip in [north, south].filter(it => it.outline.covers(spot)) { expect found == strip }
+    }
+  }
+}
+
+test "of two stakes side by side, a pointer finds the nearer" {
+  stakes = [piece(:stake, 9, 5), piece(:stake, 10, 5)]
+  expect [94, 96].map(x => nearest_piece(stakes, Point(x, 50), 0)) == [stakes[0], stakes[1]]
+}
