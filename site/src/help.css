@@ -60,5 +60,5 @@ section :global(dl) { gap: 0; }
 .gear { display: grid; gap: 0.4rem; }
 .gear li, .marked { display: grid; grid-template-columns: 1.9rem 1fr; gap: 0.5rem; place-items: center; }
 
-.keys { grid-column: 1 / -1; }
+.taking-up, .keys { grid-column: 1 / -1; }
 .keys :global(dl) { display: block; columns: 16rem; column-gap: 2rem; }

@@ -85,7 +85,7 @@ view Rules() {
     <section>
       <h3>"Gear"</h3>
       <p>
-        "Each day brings one of each piece, and what you don’t use is kept. Place it any time before nightfall. It takes no camper’s turn, and stays all weekend."
+        "Each day brings one of each piece, and what you don’t use is kept. Place it any time before nightfall. It takes no camper’s turn, and stays until you take it up."
       </p>
       <ul class="gear">
         <li>
@@ -103,6 +103,15 @@ view Rules() {
       </ul>
       <p>
         "Nothing may overlap, or wall anyone in. Every rope is thrown afresh after each piece, so gear can also do harm."
+      </p>
+    </section>
+    <section class="taking-up">
+      <h3>"Taking up gear"</h3>
+      <p>
+        "Any time but night, press Take up or T, and choose a piece by pointing, touch or the arrows. You see the camp without it, and the stars you’d gain or lose. Click it, or press Enter or Take it up. Escape cancels."
+      </p>
+      <p>
+        "The piece goes back to your supply, for now or a later day, and the camp is as if it had never been placed. It’s free, has no limit and takes no camper’s turn. It’s saved, and Undo reverses it. Tents can’t be taken up."
       </p>
     </section>
     <section>

@@ -45,6 +45,15 @@ test "the key and the rules both explain each piece of gear, and a loose rope" {
   }
 }
 
+test "the rules explain taking up gear, and list its key" {
+  set_time_limit(2m)
+  tab = open_game()
+  tab.click("Rules")
+  for words in ["press Take up or T", "Tents can’t be taken up.", "Choose a piece to take up"] {
+    expect tab.has_text(css(".rules"), words)
+  }
+}
+
 // How far it is from a solid to the furthest cell that it shelters, to the nearest meter.
 fn meters_of_shelter(from: Heading) -> Text {
   center = Point(155, 115)
