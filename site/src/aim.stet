@@ -73,9 +73,8 @@ task let_go {
 
 fn try_out() -> Trial {
   if @chosen is some(index) {
-    return :fits(play.current.camp.without_piece(index) catch _ {
-      panic("gear only takes up room")
-    })
+    cleared = play.current.camp.without_piece(index) catch _ { panic("it's proved to succeed") }
+    return :fits(cleared)
   }
 
   if @piece is some(piece) {

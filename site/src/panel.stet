@@ -167,7 +167,9 @@ view TakingUp() {
   </button>
   <ChoosingControls/>
   if play.current.phase == :evening {
-    <button class="link small" on.click={play.make(:nightfall)}>"Leave it, and let night fall"</button>
+    <button class="link small" on.click={play.make(:nightfall)}>
+      "Leave it, and let night fall"
+    </button>
   }
 }
 

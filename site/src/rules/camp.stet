@@ -177,6 +177,12 @@ pub fn Camp.new(take site: Site) -> Camp fails Obstacle {
   Camp { site, ropes, routes: chosen }
 }
 
+// The ropes and routes are those of a camp that's worked out from the site alone, so they owe
+// nothing to what was there before.
+pub spec fn Camp.is_afresh(self) -> Bool {
+  self == (Camp(@site) catch _ { return false })
+}
+
 pub fn Camp.with_tent(self, tent: Tent) -> Camp fails Obstacle {
   claim if succeeds { result.site.adds_to(@site, [tent], []) }
   claim if fails Obstacle(obstacle) {
@@ -209,7 +215,34 @@ pub fn Camp.with_piece(self, piece: Piece) -> Camp fails Obstacle {
 pub fn Camp.without_piece(self, index: Size) -> Camp fails Obstacle {
   require index < @site.gear.size
 
-  Camp(Site { ..@site, gear: @site.gear[..index] + @site.gear[index + 1..] })
+  // Any piece can be taken up, and nothing else moves.
+  claim succeeds
+  claim if succeeds {
+    result.site.field == @site.field and result.site.tents == @site.tents
+  }
+
+  claim if succeeds {
+    result.site.gear == @site.gear[..index] + @site.gear[index + 1..]
+  }
+
+  claim if succeeds { result.is_afresh() }
+
+  cleared = Site { ..@site, gear: @site.gear[..index] + @site.gear[index + 1..] }
+  prove every piece in cleared.gear { @site.gear.has(piece) }
+  prove every camper, tent in @site.tents { not footpaths.is_walled_in(cleared, tent) } by {
+    footpaths.less_gear_walls_nobody_in(@site, cleared, @ropes, tent, @routes[camper])
+  }
+
+  prove every later, piece in cleared.gear {
+    has_room(cleared.field, [], cleared.gear[..later], plot_for_piece(piece))
+  }
+
+  prove every camper, tent in cleared.tents {
+    has_room(cleared.field, cleared.tents[..camper], cleared.gear, plot_for_tent(tent))
+  }
+
+  prove every obstacle: Obstacle { not is_real(cleared, obstacle) }
+  Camp(cleared)
 }
 
 fn check_room(field: Field, standing: [Tent], placed: [Piece], plot: Plot) fails Obstacle {

@@ -90,6 +90,16 @@ spec fn gear_after(moves: [Move]) -> [Piece] {
   }
 }
 
+// Each tent is as it was pitched, whatever moves came later.
+spec fn stand_as_pitched(standing: [Tent], moves: [Move]) -> Bool {
+  every made, move in moves {
+    if move is :pitch(placement) {
+      pitched = moves[..made].count(it => it is :pitch(_))
+      standing.get(pitched) is some(tent) and tent == Tent(tent.shape, placement)
+    }
+  }
+}
+
 // Each night has the stars of just those tents and pieces that were there when it fell.
 spec fn are_scored_at_nightfall(
   plan: Festival,
@@ -127,6 +137,10 @@ pub fn Game.new(number: FieldNumber, moves: [Move]) -> Game {
 
   claim if succeeds { result.camp.site.gear == gear_after(moves) }
   claim if succeeds {
+    stand_as_pitched(result.camp.site.tents, moves) and result.camp.is_afresh()
+  }
+
+  claim if succeeds {
     result.nights.size == moves.count(move => move is :nightfall)
       and are_scored_at_nightfall(result.festival, result.camp.site, result.nights, moves)
   }
@@ -147,6 +161,7 @@ pub fn Game.new(number: FieldNumber, moves: [Move]) -> Game {
     invariant ground.gear == gear_after(moves[..made])
       and nights.size == moves[..made].count(it => it is :nightfall)
 
+    invariant stand_as_pitched(ground.tents, moves[..made])
     invariant are_scored_at_nightfall(plan, ground, nights, moves[..made])
 
     if not allows(phase, move) { fail OutOfTurn {} }
@@ -186,7 +201,12 @@ pub fn Game.queue(self) -> List<Camper> {
   @festival.campers[@arrived..(@day + 1) * arrivals_per_day]
 }
 
-pub fn Game.gear_left(self, kind: Kind) -> Int { unspent(kind, @camp.site.gear, @day) }
+pub fn Game.gear_left(self, kind: Kind) -> Int {
+  // No piece is lost or gained.
+  claim result >= 0 and result + @camp.site.gear.count(piece => piece.kind == kind) == @day + 1
+
+  unspent(kind, @camp.site.gear, @day)
+}
 
 pub fn Game.can_place(self, kind: Kind) -> Bool { not @is_dark() and @gear_left(kind) > 0 }
 

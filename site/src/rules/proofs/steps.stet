@@ -90,6 +90,26 @@ pub proof fn ropes_never_bar_the_way(site: Site, ropes: [Rope], start: Stance) {
   }
 }
 
+// A camper's route is still a way to the tap when there's less gear, and no ropes.
+pub proof fn less_gear_walls_nobody_in(
+  site: Site,
+  cleared: Site,
+  ropes: [Rope],
+  tent: Tent,
+  route: Route,
+) {
+  require is_best_from_tent(site, ropes, tent, route)
+  require cleared.field == site.field and cleared.tents == site.tents
+  require every piece in cleared.gear { site.gear.has(piece) }
+  claim not is_walled_in(cleared, tent)
+
+  (start, walk) = (route.steps[0].to, route.steps[1..])
+  bare = walk.map(step => recounted([], step))
+  same_cells_lead(start, site.field.tap, walk, bare)
+  prove tent.doorstep() == grid.cell_of(start)
+  prove is_way_to_tap(cleared, [], start, bare)
+}
+
 pub proof fn sets_out_indoors(site: Site, ropes: [Rope], tent: Tent, route: Route) {
   require is_best_from_tent(site, ropes, tent, route)
   claim route.steps.size > 0
