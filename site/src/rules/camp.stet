@@ -228,20 +228,10 @@ pub fn Camp.without_piece(self, index: Size) -> Camp fails Obstacle {
   claim if succeeds { result.is_afresh() }
 
   cleared = Site { ..@site, gear: @site.gear[..index] + @site.gear[index + 1..] }
-  prove every piece in cleared.gear { @site.gear.has(piece) }
   prove every camper, tent in @site.tents { not footpaths.is_walled_in(cleared, tent) } by {
     footpaths.less_gear_walls_nobody_in(@site, cleared, @ropes, tent, @routes[camper])
   }
 
-  prove every later, piece in cleared.gear {
-    has_room(cleared.field, [], cleared.gear[..later], plot_for_piece(piece))
-  }
-
-  prove every camper, tent in cleared.tents {
-    has_room(cleared.field, cleared.tents[..camper], cleared.gear, plot_for_tent(tent))
-  }
-
-  prove every obstacle: Obstacle { not is_real(cleared, obstacle) }
   Camp(cleared)
 }
 

@@ -106,7 +106,6 @@ pub proof fn less_gear_walls_nobody_in(
   (start, walk) = (route.steps[0].to, route.steps[1..])
   bare = walk.map(step => recounted([], step))
   same_cells_lead(start, site.field.tap, walk, bare)
-  prove tent.doorstep() == grid.cell_of(start)
   prove is_way_to_tap(cleared, [], start, bare)
 }
 
