@@ -205,9 +205,10 @@ test "the chosen piece is marked, and the field has the pegs, shelter and stars 
   expect color_at(tab, 160, 100) != peg and color_at(tab, 125, 102).1 > shelter.1 + 15
   expect color_at(tab, 135, 67) == (0xc8, 0x27, 0x1b)
 
-  // The stripe is faint, and there's a dashed white line round the edge.
+  // The stripe is faint, and there's a red line with white dashes round the edge.
   faint = color_at(tab, 133, 115)
   expect faint.0 > 90 and faint.2 > 140
+  expect color_at(tab, 125, 109) == (0xc8, 0x27, 0x1b)
   expect [122, 123, 124, 125, 126].any(x => color_at(tab, x, 110) == (0xff, 0xff, 0xff))
 }
 

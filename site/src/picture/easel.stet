@@ -15,6 +15,7 @@ import ./scenery
 import ./trails
 
 const ghost_tint = "rgb(255 255 255 / 0.22)"
+const chosen_color = "#c8271b"
 const misfit_tint = "rgb(220 40 30 / 0.45)"
 
 // The canvas and its layers. `shade` and `light` are small, and blur as they're stretched to fit.
@@ -148,6 +149,11 @@ fn draw_notes(pen: Pen, scene: Scene, timing: Timing) {
     pen.global_alpha = 0.4
     pieces.draw(pen, scene.camp, piece, vec2(0.0, 0.0))
     pen.global_alpha = 1
+
+    // In a crowded camp, white dashes alone would be lost among the dotted routes.
+    paint.trace_path(pen, pieces.halo(pen, piece))
+    pen.close_path()
+    paint.stroke(pen, 3.0, chosen_color)
   }
 
   // Placing a piece, or taking one up, can change anyone's route.
