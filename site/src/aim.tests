@@ -243,6 +243,16 @@ test "a board's ground is free once it's taken up, but a double click pitches no
   expect holds(tab) == ["17", "13"] and tab.texts(css("tbody .stars")) == ["★★★★☆", "★★★★★"]
 }
 
+test "a piece can be placed again at once, right where it was" {
+  set_time_limit(2m)
+  tab = open_saved([juns_pitch, placed("stake", 9, 5)])
+  for (key, hold) in [("t", "16"), ("s", "22")] {
+    tab.press(key)
+    click_at(tab, 4.5, 2.5)
+    expect holds(tab) == [hold]
+  }
+}
+
 test "a click on a tent or on bare grass, or a right click, takes up nothing and pitches nothing" {
   set_time_limit(2m)
   tab = open_saved([juns_pitch, placed("stake", 9, 5)])

@@ -96,11 +96,12 @@ fn press(event: PointerEvent) {
 }
 
 fn click(event: PointerEvent) {
-  // Taking up a piece frees its ground, where the rest of a double click would pitch a tent.
-  if @taking_click is some(first) and is_double_click(first, event) { return }
   if aim.is_choosing {
     if piece_under(event) is none { return }
     @taking_click = event
+  } else if aim.tent is not none and @taking_click is some(first) {
+    // Taking up a piece frees its ground, where the rest of a double click would pitch a tent.
+    if is_double_click(first, event) { return }
   }
 
   aim.confirm()
