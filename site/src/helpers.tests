@@ -1,4 +1,4 @@
-import test_tabs { BrowserTab, css, open_tab, wait }
+import test_tabs { BrowserTab, css, open_blank_tab, open_tab, wait }
 
 // These tests work in the field's units. The picture is 344 across, with 12 outside the fence.
 pub fn to_pixels(tab: BrowserTab, x: Int, y: Int) -> (F64, F64) {
@@ -53,10 +53,22 @@ pub fn pitch_day(tab: BrowserTab, day: Int) {
   }
 }
 
-// Opens field 1 after these moves, each of which is written as it's saved.
+// The save of field 1 after these moves, each of which is written as it's saved.
+pub fn save_of(moves: [Text]) -> Text { `{"field":1,"moves":[` + moves.join(",") + "]}" }
+
 pub fn open_saved(moves: [Text]) -> BrowserTab {
   tab = open_game()
-  tab.store(:local, "weekend", `{"field":1,"moves":[` + moves.join(",") + "]}")
+  tab.store(:local, "weekend", save_of(moves))
+  tab
+}
+
+pub fn open_phone(width: Int, height: Int, moves: [Text] = []) -> BrowserTab {
+  tab = open_blank_tab()
+  tab.add_touch_screen()
+  tab.resize(width, height)
+  tab.store(:local, "weekend", save_of(moves))
+  tab.visit("/")
+  tab.set_frame_rate(2)
   tab
 }
 
@@ -74,9 +86,13 @@ pub fn placed(kind: Str, column: Int, row: Int) -> Text {
 
 pub fn taken_up(index: Int) -> Text { `{"take_up":` + "{index}}" }
 
-// The spot is in meters, as in the ticket's cases.
+// From here on a spot is in meters, as in the ticket's cases.
+fn meters_to_pixels(tab: BrowserTab, east: F64, south: F64) -> (F64, F64) {
+  to_pixels(tab, (east * 20.0).to_int_clamped(), (south * 20.0).to_int_clamped())
+}
+
 pub fn point_at(tab: BrowserTab, east: F64, south: F64) {
-  (x, y) = to_pixels(tab, (east * 20.0).to_int_clamped(), (south * 20.0).to_int_clamped())
+  (x, y) = meters_to_pixels(tab, east, south)
   tab.point_at(css("#field"), x, y)
 }
 
@@ -84,6 +100,16 @@ pub fn click_at(tab: BrowserTab, east: F64, south: F64) {
   point_at(tab, east, south)
   tab.pointer_down()
   tab.pointer_up()
+}
+
+pub fn put_finger(tab: BrowserTab, east: F64, south: F64, finger: Int = 1) {
+  (x, y) = meters_to_pixels(tab, east, south)
+  tab.finger_down(css("#field"), x, y, finger: finger)
+}
+
+pub fn touch_at(tab: BrowserTab, east: F64, south: F64) {
+  put_finger(tab, east, south)
+  tab.finger_up()
 }
 
 pub fn left(tab: BrowserTab) -> List<Text> { tab.texts(css(".tray small")) }
