@@ -1,7 +1,7 @@
 // Playing with one finger. A test's own steps scroll to whatever they touch, which a player can't
 // do, so these swipe until it's in sight.
-import test_tabs { BoundingBox, BrowserTab, css }
-import ./helpers { field_name, in_hand, juns_row, open_phone }
+import test_tabs { BoundingBox, BrowserTab, css, wait }
+import ./helpers { field_name, in_hand, juns_pitch, juns_row, open_phone, placed }
 
 with test_tabs
 
@@ -33,26 +33,35 @@ fn Phone.swipe_starts(self) -> List<F64> {
     }))
 }
 
-// Swipes, without touching the field, until the target is all on the screen.
-fn Phone.reach(self, target: Str) {
+fn Phone.swipe(self, from: F64, to: F64) {
+  surface = css(if @tab.count(css("dialog")) > 0 { "dialog" } else { "main" })
+  box = @tab.bounding_box(surface)
+  x = min(@width, box.x + box.width) - 2.0 * clearance - box.x
+  @tab.finger_down(surface, x, from - box.y)
+  @tab.finger_move(surface, x, to - box.y)
+  @tab.finger_up()
+}
+
+// Swipes, without touching the field, until this match of the target is all on the screen.
+fn Phone.reach(self, target: Str, index: Size = 0) {
   for _ in 0..12 {
-    box = @tab.bounding_box(target)
+    box = @tab.bounding_boxes(target)[index]
     if @shows(box) { return }
     (starts, distance) = (@swipe_starts(), box.y + (box.height - @height) / 2.0)
     from = (if distance > 0.0 { starts.last() } else { starts.first() })
       else panic("there's nowhere to swipe")
-    (x, top) = (@width - 2.0 * clearance, @tab.bounding_box(css("main")).y)
-    @tab.finger_down(css("main"), x, from - top)
-    @tab.finger_move(css("main"), x, (from - distance).clamp(1.0, @height - 1.0) - top)
-    @tab.finger_up()
+    @swipe(from, (from - distance).clamp(1.0, @height - 1.0))
   }
 
   panic("swiping never brought {target} into sight")
 }
 
+// The pause keeps the next press from counting as the rest of a double tap.
 fn Phone.press(self, target: Str) {
   @reach(target)
   @tab.tap(target)
+  wait(600ms)
+  expect not @tab.overflows_horizontally(css("html"))
 }
 
 fn Phone.touch(self, east: F64, south: F64) {
@@ -71,4 +80,82 @@ test "on a phone held either way, the field fits, and one finger can pitch and u
   expect in_hand(phone.tab) == "Wren’s ridge tent"
   phone.press("Undo")
   expect field_name(phone.tab) == "The field, with 0 tents"
+}
+
+test "every phone, held either way, has room for the whole field and for a swipe beside it" {
+  set_time_limit(5m)
+  tab = open_phone(568, 320)
+  for long in [568, 640, 700, 759, 760, 844, 960] {
+    for short in [320, 360, 412, 480, 540] {
+      for (width, height) in [(long, short), (short, long)] {
+        tab.resize(width, height)
+        phone = Phone { tab, width: F64(width), height: F64(height) }
+        expect phone.shows(phone.field()) and not phone.swipe_starts().is_empty()
+        expect not tab.overflows_horizontally(css("html"))
+      }
+    }
+  }
+}
+
+test "one finger reaches every button and the field again, whatever is in hand, and it stays put" {
+  set_time_limit(5m)
+  (width, height) = each((568, 320), (320, 568))
+  phone = Phone(width, height, moves: [juns_pitch, placed("windbreak", 12, 11)])
+  for (button, east, south) in [
+    ("", 9.75, 2.25), ("Board: 1 left", 8.0, 5.0), ("Take up", 7.0, 5.75),
+  ] {
+    if button != "" { phone.press(button) }
+    phone.touch(east, south)
+    before = phone.tab.texts(css(".turn"))
+    for index in 0..phone.tab.bounding_boxes(css("button")).size {
+      phone.reach(css("button"), index: index)
+      expect not phone.field().overlaps(phone.tab.bounding_boxes(css("button"))[index])
+    }
+
+    phone.reach(css("tbody .stars"))
+    expect not phone.field().overlaps(phone.tab.bounding_box(css(".guest-book")))
+    phone.reach(css("#field"))
+    expect phone.tab.texts(css(".turn")) == before
+  }
+}
+
+test "a swipe that starts just off the field, on any side, leaves the aim alone" {
+  set_time_limit(3m)
+  (width, height) = each((568, 320), (390, 844))
+  phone = Phone(width, height)
+  phone.touch(9.75, 2.25)
+  for (across, down) in [(-1.0, 0.0), (1.0, 0.0), (0.0, -1.0), (0.0, 1.0)] {
+    phone.reach(css("#field"))
+    (field, page) = (phone.field(), phone.tab.bounding_box(css("main")))
+    x = field.x + field.width / 2.0 + across * (field.width / 2.0 + 3.0)
+    y = field.y + field.height / 2.0 + down * (field.height / 2.0 + 3.0) - page.y
+    phone.tab.finger_down(css("main"), x, y)
+    phone.tab.finger_move(css("main"), x, y + 30.0)
+    phone.tab.finger_up()
+    expect phone.tab.has_text(css(".prospect"), "3.0 m")
+  }
+}
+
+test "on the smallest phone, held either way, one finger plays a whole weekend" {
+  set_time_limit(6m)
+  (width, height) = each((568, 320), (320, 568))
+  phone = Phone(width, height)
+  phone.press("Rules")
+  phone.press("Back to the field")
+  for day, (east, south) in [(9.75, 2.25), (13.25, 5.75), (2.25, 5.75)] {
+    if day > 0 { phone.press("Sleep until morning") }
+    phone.touch(east, south)
+    phone.press("Pitch here")
+    phone.press("Stake: {day + 1} left")
+    phone.touch(4.5, 2.5)
+    for button in ["Place here", "Take up"] { phone.press(button) }
+    phone.touch(4.5, 2.5)
+    phone.press("Take it up")
+    for _ in 0..5 { phone.press(css("button", showing: "No room?")) }
+    phone.press("Let night fall")
+  }
+
+  expect field_name(phone.tab) == "The field, with 3 tents"
+  for button in ["Next field", "Field 2", "Start"] { phone.press(button) }
+  expect phone.tab.is_visible("Friday, arrival 1 of 6")
 }
