@@ -70,6 +70,23 @@ h2 { font-family: var(--font-heading); font-size: 1.5rem; }
   .guest-book { padding-inline: 0.75rem; }
 }
 
+/* On a phone held sideways, a swipe on the field would drag the tent. So the panel is beside it, to
+   swipe on, and the field stays in sight meanwhile. */
+@media (orientation: landscape) and (500px <= width < 760px), (width >= 760px) and (height < 500px) {
+  main {
+    grid-template-columns: minmax(0, calc((100svh - 4.25rem) * 344 / 244)) clamp(16rem, 38vw, 21rem);
+    gap: 0.5rem 0.75rem;
+    padding: 0.25rem 0.5rem 2.5rem;
+  }
+
+  h1 { font-size: 1.1rem; }
+  main > header p { display: none; }
+  #field { position: sticky; top: 0.5rem; }
+  main > aside { grid-row: auto; }
+  .legend { grid-column: 1 / -1; }
+  .guest-book { padding-inline: 0.75rem; }
+}
+
 .tally { display: grid; grid-template-columns: 1fr auto; gap: 0.35rem 1rem; }
 .tally dd { margin: 0; font-weight: bold; text-align: end; }
 

@@ -18,7 +18,8 @@ view Page() {
       </hgroup>
       <Toolbar/>
     </header>
-    <FieldView/>
+    // Where the field sticks to the top of the screen, this box keeps it off what's below the panel.
+    <div><FieldView/></div>
     <Panel/>
     <Legend/>
     <GuestBook/>

@@ -80,7 +80,7 @@ dd small { display: block; }
 
 .queue ol {
   display: grid;
-  grid-template-columns: repeat(5, 1fr);
+  grid-template-columns: repeat(5, minmax(0, 1fr));
   gap: 0.3rem;
   margin: 0.4rem 0 0;
   padding: 0;
@@ -88,10 +88,10 @@ dd small { display: block; }
 }
 
 .queue li { display: grid; margin: 0; justify-items: center; }
-.queue .tent { width: 3.2rem; }
+.queue .tent { width: min(3.2rem, 100%); }
 
-/* On a narrow screen the panel is under the field, so its buttons come first. */
-@media (width < 760px) {
+/* A phone shows only the top of the panel along with the field, so the buttons come first. */
+@media (width < 760px), (height < 500px) {
   .turn { order: -1; }
   .prospect, .link { order: 1; }
 }

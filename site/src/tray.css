@@ -22,7 +22,7 @@ b { grid-column: span 2; font-size: 0.85rem; }
 .take-up { grid-template-columns: auto; justify-items: center; }
 .take-up b { grid-column: auto; }
 
-/* On a narrow screen it goes right under the field. */
-@media (width < 760px) {
+/* On a phone it goes at the top of the panel. */
+@media (width < 760px), (height < 500px) {
   .tray { order: -2; }
 }
