@@ -87,7 +87,7 @@ pub fn placed(kind: Str, column: Int, row: Int) -> Text {
 pub fn taken_up(index: Int) -> Text { `{"take_up":` + "{index}}" }
 
 // From here on a spot is in meters, as in the ticket's cases.
-fn meters_to_pixels(tab: BrowserTab, east: F64, south: F64) -> (F64, F64) {
+pub fn meters_to_pixels(tab: BrowserTab, east: F64, south: F64) -> (F64, F64) {
   to_pixels(tab, (east * 20.0).to_int_clamped(), (south * 20.0).to_int_clamped())
 }
 
