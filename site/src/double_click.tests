@@ -1,5 +1,5 @@
 import test_tabs { BrowserTab, css, wait }
-import ./helpers { click_at, field_name, in_hand, left, open_game }
+import ./helpers { click_at, field_name, in_hand, juns_pitch, left, open_game, open_saved, placed }
 
 with test_tabs
 
@@ -49,4 +49,84 @@ test "a double click that closes the Rules pitches and places nothing" {
     expect in_hand(tab) == held and left(tab)[0] == "1 left"
     tab.click("Stake: 1 left")
   }
+}
+
+// A point of the window, in pixels.
+type Spot = (F64, F64)
+
+// Clicks or taps a spot, whether or not a dialog's backdrop covers it.
+fn press(tab: BrowserTab, spot: Spot, is_finger: Bool) {
+  target = css(if tab.count(css("dialog")) > 0 { "dialog" } else { "main" })
+  box = tab.bounding_box(target)
+  if is_finger {
+    tab.finger_down(target, spot.0 - box.x, spot.1 - box.y)
+    tab.finger_up()
+  } else {
+    tab.point_at(target, spot.0 - box.x, spot.1 - box.y)
+    tab.pointer_down()
+    tab.pointer_up()
+  }
+}
+
+fn middle_of(tab: BrowserTab, target: Str) -> Spot {
+  box = tab.bounding_box(target)
+  (box.x + box.width / 2.0, box.y + box.height / 2.0)
+}
+
+fn on_field(tab: BrowserTab, east: F64, south: F64) -> Spot {
+  (field, (x, y)) = (tab.bounding_box(css("#field")), helpers.meters_to_pixels(tab, east, south))
+  (field.x + x, field.y + y)
+}
+
+fn saved(tab: BrowserTab) -> Text? { tab.stored(:local, "weekend") }
+
+// Closes a dialog by pressing a spot three times, and returns whether the game was left as it was.
+// The hand wanders by a few pixels in between, and a finger by more.
+fn closes_harmlessly(tab: BrowserTab, opener: Str, spot: Spot, is_finger: Bool) -> Bool {
+  before = saved(tab)
+  tab.click(opener)
+  for drift in [0.0, if is_finger { 25.0 } else { 6.0 }, 0.0] {
+    wait(400ms)
+    press(tab, (spot.0 + drift, spot.1), is_finger)
+  }
+
+  tab.count(css("dialog")) == 0 and saved(tab) == before
+}
+
+test "no move is made by closing a dialog over what would make it, until a separate press" {
+  set_time_limit(4m)
+  (opener, is_finger) = each(("Rules", false), ("Field 1", false), ("Field 1", true))
+  tab = open_saved([juns_pitch, placed("board", 2, 12)])
+
+  // Each has the keys that get a move ready, and the button or the spot that then makes it.
+  for (keys, button, east, south) in [
+    ("s", "Place here", 2.0, 2.0),
+    ("t left left", "Take it up", 2.0, 2.0),
+    ("", "Pitch here", 2.25, 3.75),
+    ("", "No room? Send Nell away", 2.0, 2.0),
+    ("", "Undo", 2.0, 2.0),
+    ("w", "", 1.5, 0.75),
+    ("t", "", 2.0, 6.25),
+    ("", "", 2.25, 6.25),
+  ].filter(it => it.1 != "" or not is_finger) {
+    helpers.point_at(tab, east, south)
+    for key in keys.words() { tab.press_in(css("#field"), key) }
+    spot = if button == "" { on_field(tab, east, south) } else { middle_of(tab, button) }
+    before = saved(tab)
+    expect closes_harmlessly(tab, opener, spot, is_finger)
+    wait(600ms)
+    press(tab, spot, is_finger)
+    expect saved(tab) != before
+    wait(600ms)
+  }
+}
+
+test "once a dialog is closed, a click elsewhere or a key works at once" {
+  set_time_limit(2m)
+  tab = open_game()
+  tab.click("Rules")
+  point_behind_dialog(tab, 2.25, 6.25)
+  click_twice(tab, 50ms)
+  if each(true, false) { click_at(tab, 2.25, 5.75) } else { tab.press_in("Pitch here", "enter") }
+  expect field_name(tab) == "The field, with 1 tent"
 }
