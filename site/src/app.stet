@@ -1,3 +1,4 @@
+import ./double_click
 import ./field_view { FieldView }
 import ./guest_book { GuestBook }
 import ./help { Legend }
@@ -9,6 +10,9 @@ import ./toolbar { Toolbar }
 view Page() {
   <main
     class={if play.current.is_dark() { "dark" } else { "light" }}
+    on.mount={double_click.guard_buttons()}
+    on.pointerdown={double_click.begin_press(event)}
+    on.pointerup={double_click.end_press(event)}
     on.keydown={keys.press(event, keys.page_commands)}
   >
     <header>
@@ -18,7 +22,8 @@ view Page() {
       </hgroup>
       <Toolbar/>
     </header>
-    // Where the field sticks to the top of the screen, this box keeps it off what's below the panel.
+    // Where the field sticks to the top of the screen, this box keeps it off what's below the
+    // panel.
     <div><FieldView/></div>
     <Panel/>
     <Legend/>

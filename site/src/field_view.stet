@@ -2,6 +2,7 @@
 import browser
 import vectors { vec2 }
 import ./aim
+import ./double_click { is_double_click, is_left_over }
 import ./keys
 import ./outlook
 import ./picture/air { Air }
@@ -98,6 +99,8 @@ fn follow(event: PointerEvent) {
 
 // A finger only aims or chooses, since it hides what's under it. The button does the rest.
 fn press(event: PointerEvent) {
+  @is_finger_aiming = false
+  if is_left_over(event) { return }
   if event.touch { @is_finger_aiming = is_on_canvas(event) }
   follow(event)
   if event.touch { return }
@@ -114,12 +117,6 @@ fn click(event: PointerEvent) {
   }
 
   aim.confirm()
-}
-
-// The browser doesn't count clicks for a pointerdown.
-fn is_double_click(first: PointerEvent, second: PointerEvent) -> Bool {
-  second.time_stamp - first.time_stamp < 500.0
-    and (vec2(second.x, second.y) - vec2(first.x, first.y)).length() < 8.0
 }
 
 pub view FieldView() {
