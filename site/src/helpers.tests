@@ -107,6 +107,11 @@ pub fn put_finger(tab: BrowserTab, east: F64, south: F64, finger: Int = 1) {
   tab.finger_down(css("#field"), x, y, finger: finger)
 }
 
+pub fn slide_finger(tab: BrowserTab, east: F64, south: F64, finger: Int = 1) {
+  (x, y) = meters_to_pixels(tab, east, south)
+  tab.finger_move(css("#field"), x, y, finger: finger)
+}
+
 pub fn touch_at(tab: BrowserTab, east: F64, south: F64) {
   put_finger(tab, east, south)
   tab.finger_up()
