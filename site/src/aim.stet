@@ -13,6 +13,9 @@ pub type Trial = idle | fits(Camp) | refused(Obstacle)
 // What the player has picked in place of the next tent. `take_up` has the piece that's chosen.
 type Pick = place(Kind) | take_up(Piece?)
 
+// All that pointing at the field can change.
+pub type Aim { spot: Point, has_aimed: Bool, chosen: Piece? }
+
 const first_spot = Point(135, 75)
 
 // A tent goes by the cell that this is in, and a stake by the nearest corner of that cell.
@@ -91,6 +94,13 @@ fn try_out() -> Trial {
 pub fn point_at(target: Point) {
   if grid.cell_under(target) != @cell { @has_aimed = true }
   @spot = target
+}
+
+pub fn current() -> Aim { Aim { spot: @spot, has_aimed: @has_aimed, chosen: @chosen_piece } }
+
+pub fn restore(earlier: Aim) {
+  (@spot, @has_aimed) = (earlier.spot, earlier.has_aimed)
+  if @is_choosing { @picked = :take_up(earlier.chosen) }
 }
 
 // With nothing in hand there's nothing to show where the aim is, so it goes from tent to tent.

@@ -3,6 +3,7 @@ import browser
 import vectors { vec2 }
 import ./aim
 import ./double_click { is_double_click, is_left_over }
+import ./fingers
 import ./keys
 import ./outlook
 import ./picture/air { Air }
@@ -19,8 +20,6 @@ const finger_reach = units_per_meter
 
 // The click that last took up a piece.
 var taking_click: PointerEvent? = none
-
-var is_finger_aiming = false
 
 live shown = Scene {
   camp: outlook.camp,
@@ -79,11 +78,6 @@ fn spot_under(event: PointerEvent) -> Point {
   paint.nearest_point(vec2(event.x, event.y) * (paint.width / event.width) - paint.margin)
 }
 
-// A phone also sends the canvas a touch that lands just beside it, as a swipe to a button may.
-fn is_on_canvas(event: PointerEvent) -> Bool {
-  0.0 <= event.x <= event.width and 0.0 <= event.y <= event.height
-}
-
 fn piece_under(event: PointerEvent) -> Piece? {
   reach = if event.touch { finger_reach } else { 0 }
   gear.nearest_piece(play.current.camp.site.gear, spot_under(event), reach)
@@ -92,16 +86,15 @@ fn piece_under(event: PointerEvent) -> Piece? {
 // A piece stays chosen when the pointer leaves it, so that the pointer can go on to the panel. The
 // waiting tent comes back under a mouse, but isn't moved by a finger that's only choosing.
 fn follow(event: PointerEvent) {
-  if event.touch and not @is_finger_aiming { return }
+  if event.touch and not fingers.may_aim { return }
   if aim.is_choosing and piece_under(event) is some(piece) { aim.choose(piece) }
   if not (aim.is_choosing and event.touch) { aim.point_at(spot_under(event)) }
 }
 
 // A finger only aims or chooses, since it hides what's under it. The button does the rest.
 fn press(event: PointerEvent) {
-  @is_finger_aiming = false
   if is_left_over(event) { return }
-  if event.touch { @is_finger_aiming = is_on_canvas(event) }
+  if event.touch { fingers.land(event) }
   follow(event)
   if event.touch { return }
   if event.button == 2 or event.ctrl { aim.turn() } else if event.button == 0 { click(event) }
@@ -129,10 +122,14 @@ pub view FieldView() {
     autofocus
     class.aiming={aim.is_aiming}
     aria-label="The field, with {@camp.site.tents.size.with_noun("tent", "tents")}"
-    on.mount={await animate(element)}
+    on.mount={
+      fingers.watch()
+      await animate(element)
+    }
     on.keydown={keys.press(event, keys.field_commands)}
     on.pointerdown={press(event)}
     on.pointermove={follow(event)}
+    on.pointercancel={fingers.cancel(event)}
     on.contextmenu={event.prevent_default()}
   ></canvas>
 }
