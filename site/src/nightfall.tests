@@ -1,5 +1,7 @@
 import test_tabs { BrowserTab, css, wait }
-import ./helpers { color_at, field_name, open_game, pitch_at, send_away }
+import ./helpers {
+  click_at, color_at, field_name, open_game, open_phone, pitch_at, send_away, touch_at,
+}
 
 with test_tabs
 
@@ -108,4 +110,29 @@ test "an arrow key picks out a camper at night" {
   helpers.aim_at(tab, 10, 15)
   tab.press_in(css("#field"), "right")
   expect tab.texts(css("figcaption")) == ["Jun ★★★★★"]
+}
+
+fn speaker(tab: BrowserTab) -> Text { tab.texts(css("figcaption"))[0].cut(' ').0 }
+
+// Jun and Wren will both give 3 stars, so Jun counts as the least happy. The aim is left on Wren.
+fn two_tents_on_a_phone() -> BrowserTab {
+  tab = open_phone(390, 844)
+  for (east, south) in [(15.5, 0.5), (9.75, 2.25)] {
+    touch_at(tab, east, south)
+    tab.tap("Pitch here")
+  }
+
+  tab
+}
+
+test "a touch on the last tent, right where it was aimed, singles out its camper" {
+  set_time_limit(2m)
+  tab = two_tents_on_a_phone()
+  send_away(tab, 4)
+  tab.tap("Let night fall")
+  expect tab.texts(css("figcaption")) == ["Jun ★★★☆☆"]
+  touch_at(tab, 9.75, 2.25)
+  expect tab.texts(css("figcaption")) == ["Wren ★★★☆☆"]
+  touch_at(tab, 14.75, 1.0)
+  expect speaker(tab) == "Jun"
 }
