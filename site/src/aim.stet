@@ -25,7 +25,8 @@ var picked: Pick? = none
 var is_piece_turned = false
 
 // Each tent starts out right on top of the last thing that was put down. That's no mistake of the
-// player's, so it isn't shown as refused until they've moved it.
+// player's, so it isn't shown as refused until they've moved it. Likewise, no camper is singled out
+// just because the aim was left on their tent.
 var has_aimed = false
 
 pub live held_kind = if @picked is some(:place(kind)) and play.current.can_place(kind) {
@@ -61,7 +62,7 @@ pub live trial = try_out()
 
 // When there's nothing in hand, pointing at a tent singles out its camper.
 pub live spotlight = if not @is_aiming and @has_aimed {
-  play.current.camp.site.tents.find_where(it => it.outline.covers(grid.middle(@cell)))
+  play.current.camp.site.tents.find_where(it => it.outline.covers(@spot))
 } else {
   none
 }
@@ -72,6 +73,12 @@ task let_go {
   run while @picked is not none and not @is_busy_with_gear
 
   put_back()
+}
+
+task forget_aiming {
+  run while not @is_aiming
+
+  @has_aimed = false
 }
 
 fn try_out() -> Trial {
@@ -94,6 +101,11 @@ fn try_out() -> Trial {
 pub fn point_at(target: Point) {
   if grid.cell_under(target) != @cell { @has_aimed = true }
   @spot = target
+}
+
+// With nothing in hand, this singles out the camper at the target, even if the aim was there already.
+pub fn single_out(target: Point) {
+  if not @is_aiming { (@spot, @has_aimed) = (target, true) }
 }
 
 pub fn current() -> Aim { Aim { spot: @spot, has_aimed: @has_aimed, chosen: @chosen_piece } }

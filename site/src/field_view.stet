@@ -95,7 +95,9 @@ fn follow(event: PointerEvent) {
 fn press(event: PointerEvent) {
   if is_left_over(event) { return }
   if event.touch { fingers.land(event) }
+  if event.touch and not fingers.may_aim { return }
   follow(event)
+  aim.single_out(spot_under(event))
   if event.touch { return }
   if event.button == 2 or event.ctrl { aim.turn() } else if event.button == 0 { click(event) }
 }
@@ -128,6 +130,7 @@ pub view FieldView() {
     }
     on.keydown={keys.press(event, keys.field_commands)}
     on.pointerdown={press(event)}
+    on.pointerenter={if not event.touch { aim.single_out(spot_under(event)) }}
     on.pointermove={follow(event)}
     on.pointercancel={fingers.cancel(event)}
     on.contextmenu={event.prevent_default()}
