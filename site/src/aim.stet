@@ -103,12 +103,15 @@ pub fn point_at(target: Point) {
   @spot = target
 }
 
-// With nothing in hand, this singles out the camper at the target, even if the aim was there already.
+// With nothing in hand, this singles out the camper at the target, even if the aim was there
+// already.
 pub fn single_out(target: Point) {
   if not @is_aiming { (@spot, @has_aimed) = (target, true) }
 }
 
-pub fn current() -> Aim { Aim { spot: @spot, has_aimed: @has_aimed, chosen: @chosen_piece } }
+pub fn current() -> Aim {
+  Aim { spot: @spot, has_aimed: @has_aimed, chosen: @chosen_piece }
+}
 
 pub fn restore(earlier: Aim) {
   (@spot, @has_aimed) = (earlier.spot, earlier.has_aimed)

@@ -295,3 +295,23 @@ test "on a phone, a finger near a stake chooses it, and only the button takes it
   tab.tap("Take it up")
   expect left(tab)[0] == "1 left" and holds(tab) == ["16"] and in_hand(tab) == "Wren’s ridge tent"
 }
+
+test "a click on the long grass beside a board takes up nothing, though a finger chooses it" {
+  set_time_limit(2m)
+  tab = open_saved([juns_pitch, placed("board", 20, 0)])
+  tab.press("t")
+  for south in [-0.5, 0.9] {
+    click_at(tab, 11.0, south)
+    expect left(tab)[1] == "0 left" and prospect(tab) == "Choose a piece on the field."
+  }
+
+  click_at(tab, 11.0, 0.25)
+  expect left(tab)[1] == "1 left"
+  press_all(tab, ["b", "r"])
+  click_at(tab, 0.25, 5.0)
+  tab.press("t")
+  click_at(tab, -0.5, 5.0)
+  expect left(tab)[1] == "0 left" and prospect(tab) == "Choose a piece on the field."
+  helpers.touch_at(tab, -0.5, 5.0)
+  expect prospect(tab) == "Without this board:"
+}
