@@ -1,5 +1,5 @@
-import test_tabs
-import ./helpers { aim_at, color_at, open_game, pitch_at, placed }
+import test_tabs { css }
+import ./helpers { aim_at, click_at, color_at, open_game, pitch_at, placed }
 
 with test_tabs
 
@@ -99,4 +99,77 @@ test "a loose rope lies on its own tent, and not on the board beside it" {
   tab.resize(1280, 800, pixel_ratio: 2.0)
   expect color_at(tab, 147, 86).2 > 200
   expect color_at(tab, 153, 94) == (0xe8, 0xae, 0x6b)
+}
+
+type Pixel = Int where -2000 <= it <= 4000
+type CanvasWidth = Int where 200 <= it <= 4000
+
+test "a pointer is taken to be where it is, on the canvas or dragged off it" (
+  x: Pixel,
+  y: Pixel,
+  width: CanvasWidth,
+) {
+  spot = spot_under(PointerEvent { x: F64(x), y: F64(y), width: F64(width) })
+  for (units, pixels) in [(spot.x, x), (spot.y, y)] {
+    expect ((units + 12) * width - pixels * 344).abs() <= width
+  }
+}
+
+// `x` and `y` are a point of the fence in meters, and `dx` and `dy` lead out of the field.
+table Fence | x: F64 | y: F64 | dx: F64 | dy: F64 {
+  north     | 11.0   | 0.0    | 0.0     | -1.0
+  south     | 6.0    | 11.0   | 0.0     | 1.0
+  west      | 0.0    | 5.0    | -1.0    | 0.0
+  east      | 16.0   | 5.0    | 1.0     | 0.0
+}
+
+fn Fence.press(self, tab: test_tabs.BrowserTab, beyond: F64, is_finger: Bool = false) {
+  (east, south) = (@x + @dx * beyond, @y + @dy * beyond)
+  if is_finger { helpers.touch_at(tab, east, south) } else { click_at(tab, east, south) }
+}
+
+test "at each fence, a held piece stops, a mouse has to be on a piece, and a finger reaches 1 m" {
+  set_time_limit(3m)
+  (tab, fence) = (open_game(), Fence.all[each(0..4)])
+  tab.press("b")
+  if fence.dx != 0.0 { tab.press("r") }
+  fence.press(tab, 0.5)
+  tab.press("t")
+  for beyond in [0.55, 0.1, -0.6] {
+    fence.press(tab, beyond)
+    expect tab.is_visible("Choose a piece on the field.")
+  }
+
+  fence.press(tab, -0.1)
+  expect helpers.left(tab)[1] == "1 left"
+
+  // This time there's half a meter between the board and the fence.
+  tab.press("b")
+  fence.press(tab, -0.75)
+  tab.press("t")
+  for (beyond, is_in_reach) in [(0.55, false), (0.4, true)] {
+    fence.press(tab, beyond, is_finger: true)
+    expect tab.is_enabled("Take it up") == is_in_reach
+  }
+}
+
+test "at each fence, a held tent stops, and only a press on the tent itself singles out its camper" {
+  set_time_limit(3m)
+  (tab, fence) = (open_game(), Fence.all[each(0..4)])
+
+  // Jun is on poor ground, and then Wren's tent is pitched against the fence.
+  click_at(tab, 15.5, 0.5)
+  if fence == :south {
+    for _ in 0..2 { tab.press("r") }
+  }
+
+  fence.press(tab, 0.5)
+  helpers.send_away(tab, 4)
+  tab.press("n")
+  for is_finger in [false, true] {
+    for (beyond, name) in [(-0.1, "Wren"), (0.1, "Jun"), (0.55, "Jun")] {
+      fence.press(tab, beyond, is_finger: is_finger)
+      expect tab.has_text(css("figcaption"), name)
+    }
+  }
 }
