@@ -18,7 +18,8 @@ pub type Aim { spot: Point, has_aimed: Bool, chosen: Piece? }
 
 const first_spot = Point(135, 75)
 
-// A tent goes by the cell that this is in, and a stake by the nearest corner of that cell.
+// This may be outside the fence. A tent goes by the nearest cell, and a stake by the nearest corner
+// of that cell.
 var spot = first_spot
 var turns: QuarterTurns = 0
 var picked: Pick? = none
@@ -52,7 +53,7 @@ live is_busy_with_gear = @held_kind is not none or @is_choosing
 
 // The camper whose tent is in hand.
 pub live camper = if not @is_busy_with_gear { play.current.queue().first() } else { none }
-live cell = grid.cell_under(@spot) else panic("the aim is always in the field")
+live cell = nearest_cell(@spot)
 live middle = @camper.map(next => tents.nearest_inside(next.shape, @cell, @turns)) else @cell
 live placement = Placement.over(@middle, @turns)
 pub live tent = @camper.map(next => Tent(next.shape, @placement))
@@ -81,6 +82,11 @@ task forget_aiming {
   @has_aimed = false
 }
 
+fn nearest_cell(point: Point) -> grid.Cell {
+  inside = Point(point.x.clamp(0, grid.width - 1), point.y.clamp(0, grid.height - 1))
+  grid.cell_under(inside) else panic("the point is inside the fence")
+}
+
 fn try_out() -> Trial {
   if @chosen is some(index) {
     cleared = play.current.camp.without_piece(index) catch _ { panic("it's proved to succeed") }
@@ -99,7 +105,7 @@ fn try_out() -> Trial {
 }
 
 pub fn point_at(target: Point) {
-  if grid.cell_under(target) != @cell { @has_aimed = true }
+  if nearest_cell(target) != @cell { @has_aimed = true }
   @spot = target
 }
 

@@ -13,7 +13,7 @@ import ./picture/scene { Pitch, Scene, Timing }
 import ./picture/trails { Trail }
 import ./play
 import ./rules/gear { Piece }
-import ./rules/geometry { Point, units_per_meter }
+import ./rules/geometry { Coordinate, Point, units_per_meter }
 
 // A finger chooses a piece from this far away, which makes a stake over 44 pixels wide on a phone.
 const finger_reach = units_per_meter
@@ -73,10 +73,13 @@ fn animate(canvas: HTMLCanvasElement) {
   }
 }
 
-// The point of the field that's nearest the pointer. The canvas may be shown at any size.
+// This may be outside the fence. The canvas may be shown at any size.
 fn spot_under(event: PointerEvent) -> Point {
-  paint.nearest_point(vec2(event.x, event.y) * (paint.width / event.width) - paint.margin)
+  spot = vec2(event.x, event.y) * (paint.width / event.width) - paint.margin
+  Point(coordinate(spot.x), coordinate(spot.y))
 }
+
+fn coordinate(units: F64) -> Coordinate { units.floor().to_int_clamped(-10_000, 10_000) }
 
 fn piece_under(event: PointerEvent) -> Piece? {
   reach = if event.touch { finger_reach } else { 0 }
