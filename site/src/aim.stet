@@ -26,8 +26,7 @@ var picked: Pick? = none
 var is_piece_turned = false
 
 // Each tent starts out right on top of the last thing that was put down. That's no mistake of the
-// player's, so it isn't shown as refused until they've moved it. Likewise, no camper is singled out
-// just because the aim was left on their tent.
+// player's, so it isn't shown as refused until they've moved it.
 var has_aimed = false
 
 pub live held_kind = if @picked is some(:place(kind)) and play.current.can_place(kind) {
@@ -76,6 +75,8 @@ task let_go {
   put_back()
 }
 
+// When the player's hands become empty, no camper is singled out just because the aim was left on
+// their tent.
 task forget_aiming {
   run while not @is_aiming
 

@@ -22,8 +22,7 @@ view Page() {
       </hgroup>
       <Toolbar/>
     </header>
-    // Where the field sticks to the top of the screen, this box keeps it off what's below the
-    // panel.
+    // On a phone held sideways, the field slides within this box as the page scrolls.
     <div><FieldView/></div>
     <Panel/>
     <Legend/>

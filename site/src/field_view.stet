@@ -79,6 +79,7 @@ fn spot_under(event: PointerEvent) -> Point {
   Point(coordinate(spot.x), coordinate(spot.y))
 }
 
+// A drag can leave the canvas, so this keeps to the range of a Coordinate.
 fn coordinate(units: F64) -> Coordinate { units.floor().to_int_clamped(-10_000, 10_000) }
 
 fn piece_under(event: PointerEvent) -> Piece? {
@@ -97,8 +98,7 @@ fn follow(event: PointerEvent) {
 // A finger only aims or chooses, since it hides what's under it. The button does the rest.
 fn press(event: PointerEvent) {
   if is_left_over(event) { return }
-  if event.touch { fingers.land(event) }
-  if event.touch and not fingers.may_aim { return }
+  if event.touch and not fingers.land(event) { return }
   follow(event)
   aim.single_out(spot_under(event))
   if event.touch { return }

@@ -16,10 +16,12 @@ pub fn watch() {
   }, capture: true)
 }
 
-// Lets a finger that has landed on the field aim, unless another is already down.
-pub fn land(event: PointerEvent) {
+// Lets a finger that has landed on the field aim, unless another is already down. Returns whether
+// it may.
+pub fn land(event: PointerEvent) -> Bool {
   is_alone = browser.event_of(event.handle)?.as<browser.PointerEvent>()?.is_primary == true
   if is_alone and is_on_canvas(event) { @earlier_aim = aim.current() }
+  @may_aim
 }
 
 // A phone also sends the canvas a touch that lands just beside it, as a swipe to a button may.
