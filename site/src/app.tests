@@ -1,27 +1,27 @@
 import test_tabs { css }
-import ./helpers { aim_at, field_name, open_game, pitch_at }
+import ./helpers { click_at, field_name, open_game, point_at, put_finger, slide_finger }
 
 with test_tabs
 
 test "a click pitches one tent, even if it's a double click" {
   set_time_limit(2m)
   tab = open_game()
-  pitch_at(tab, 13, 7)
-  pitch_at(tab, 13, 7)
+  click_at(tab, 6.75, 3.75)
+  click_at(tab, 6.75, 3.75)
   expect field_name(tab) == "The field, with 1 tent"
 }
 
 test "a click on the tap or a tree pitches nothing" {
   set_time_limit(2m)
   tab = open_game()
-  for (column, row) in [(19, 11), (8, 4)] { pitch_at(tab, column, row) }
+  for (east, south) in [(9.75, 5.75), (4.25, 2.25)] { click_at(tab, east, south) }
   expect field_name(tab) == "The field, with 0 tents"
 }
 
 test "a right click rotates the tent, and doesn't pitch it" {
   set_time_limit(2m)
   tab = open_game()
-  aim_at(tab, 13, 7)
+  point_at(tab, 6.75, 3.75)
   expect tab.has_text(css(".prospect"), "pull 8,")
   tab.right_click(css("#field"))
   expect tab.has_text(css(".prospect"), "pull 10,")
@@ -31,7 +31,7 @@ test "a right click rotates the tent, and doesn't pitch it" {
 test "a click on the fence pitches the tent just inside it" {
   set_time_limit(2m)
   tab = open_game()
-  pitch_at(tab, 0, 10)
+  click_at(tab, 0.25, 5.25)
   expect field_name(tab) == "The field, with 1 tent"
 }
 
@@ -40,9 +40,8 @@ test "on a phone, a finger aims and the button pitches" {
   tab = open_game()
   tab.resize(390, 800)
   expect not tab.overflows_horizontally(css("html"))
-  (start, end) = (helpers.to_pixels(tab, 135, 75), helpers.to_pixels(tab, 195, 45))
-  tab.finger_down(css("#field"), start.0, start.1)
-  tab.finger_move(css("#field"), end.0, end.1)
+  put_finger(tab, 6.75, 3.75)
+  slide_finger(tab, 9.75, 2.25)
   if each(true, false) { tab.finger_up() } else { tab.cancel_touch() }
   expect field_name(tab) == "The field, with 0 tents"
   tab.tap("Pitch here")

@@ -1,5 +1,8 @@
 import test_tabs { BrowserTab, css, wait }
-import ./helpers { click_at, field_name, in_hand, juns_pitch, left, open_game, open_saved, placed }
+import ./helpers {
+  click_at, field_name, in_hand, juns_pitch, left, open_game, open_saved, placed, point_at,
+  to_pixels,
+}
 
 with test_tabs
 
@@ -12,10 +15,10 @@ fn click_twice(tab: BrowserTab, gap: Duration) {
   }
 }
 
-// Moves the mouse to a point of the field, in meters, while a dialog's backdrop covers it.
+// Moves the mouse to a point of the field while a dialog's backdrop covers it.
 fn point_behind_dialog(tab: BrowserTab, east: F64, south: F64) {
   (field, dialog) = (tab.bounding_box(css("#field")), tab.bounding_box(css("dialog")))
-  (x, y) = helpers.meters_to_pixels(tab, east, south)
+  (x, y) = to_pixels(tab, east, south)
   tab.point_at(css("dialog"), field.x + x - dialog.x, field.y + y - dialog.y)
 }
 
@@ -74,7 +77,7 @@ fn middle_of(tab: BrowserTab, target: Str) -> Spot {
 }
 
 fn on_field(tab: BrowserTab, east: F64, south: F64) -> Spot {
-  (field, (x, y)) = (tab.bounding_box(css("#field")), helpers.meters_to_pixels(tab, east, south))
+  (field, (x, y)) = (tab.bounding_box(css("#field")), to_pixels(tab, east, south))
   (field.x + x, field.y + y)
 }
 
@@ -109,7 +112,7 @@ test "no move is made by closing a dialog over what would make it, until a separ
     ("t", "", 2.0, 6.25),
     ("", "", 2.25, 6.25),
   ].filter(it => it.1 != "" or not is_finger) {
-    helpers.point_at(tab, east, south)
+    point_at(tab, east, south)
     for key in keys.words() { tab.press_in(css("#field"), key) }
     spot = if button == "" { on_field(tab, east, south) } else { middle_of(tab, button) }
     before = saved(tab)

@@ -1,5 +1,5 @@
 import test_tabs { BrowserTab, css }
-import ./helpers { color_at, field_name, open_game, pitch_day }
+import ./helpers { color_at, field_name, open_game, pitch_day, send_away }
 
 with test_tabs
 
@@ -61,7 +61,7 @@ test "each field has its own best score, and the last field leads to the first" 
 test "an unfinished weekend sets no best score" {
   set_time_limit(2m)
   tab = open_game()
-  helpers.send_away(tab, 6)
+  send_away(tab, 6)
   tab.click("Let night fall")
   expect tab.is_visible("Friday night") and tab.stored(:local, "bests") is none
 }
@@ -70,12 +70,12 @@ test "the next field has its own ground" {
   set_time_limit(2m)
   tab = empty_sunday()
   water = (0x55, 0xb1, 0xdd)
-  grass = color_at(tab, 250, 110)
+  grass = color_at(tab, 12.5, 5.5)
   expect grass.1 > grass.0
   tab.click("Let night fall")
   tab.click("Next field")
   expect tab.is_visible("Field 2")
-  expect color_at(tab, 95, 138) == water
-  mud = color_at(tab, 250, 110)
+  expect color_at(tab, 4.75, 6.9) == water
+  mud = color_at(tab, 12.5, 5.5)
   expect mud.0 > mud.1
 }

@@ -1,5 +1,5 @@
 import test_tabs { css }
-import ./helpers { field_name, open_game, send_away }
+import ./helpers { field_name, open_game, pitch_day, send_away }
 
 with test_tabs
 
@@ -52,7 +52,7 @@ test "the field has the keys again in the morning" {
 test "with no tent to pitch, each arrow goes round every camper, a press for each" {
   set_time_limit(4m)
   tab = open_game()
-  helpers.pitch_day(tab, 0)
+  pitch_day(tab, 0)
   tab.press("n")
   for arrow in ["up", "down", "left", "right"] {
     var heard = List<Text>()

@@ -1,12 +1,13 @@
 import test_tabs { BrowserTab, css, wait }
 import ./helpers {
-  click_at, color_at, field_name, open_game, open_phone, pitch_at, send_away, touch_at,
+  click_at, color_at, field_name, juns_pitch, open_game, open_phone, open_saved, placed, point_at,
+  send_away, touch_at,
 }
 
 with test_tabs
 
-fn brightness(tab: BrowserTab, x: Int, y: Int) -> Int {
-  (red, green, blue) = color_at(tab, x, y)
+fn brightness(tab: BrowserTab, east: F64, south: F64) -> Int {
+  (red, green, blue) = color_at(tab, east, south)
   (red + green + blue) / 3
 }
 
@@ -14,9 +15,9 @@ fn brightness(tab: BrowserTab, x: Int, y: Int) -> Int {
 // grass.
 fn friday_evening() -> BrowserTab {
   tab = open_game()
-  pitch_at(tab, 19, 4)
+  click_at(tab, 9.75, 2.25)
   for _ in 0..3 { tab.click("Rotate") }
-  pitch_at(tab, 0, 0)
+  click_at(tab, 0.25, 0.25)
   send_away(tab, 4)
   tab
 }
@@ -44,23 +45,23 @@ test "the night has its own wind, whichever forecast was showing" {
 test "at night the field is dark, a standing tent glows and a flattened one doesn't" {
   set_time_limit(2m)
   tab = friday_evening()
-  expect brightness(tab, 30, 90) > 100
+  expect brightness(tab, 1.5, 4.5) > 100
   tab.click("Let night fall")
   wait(4s)
-  expect brightness(tab, 30, 90) < 50
-  expect brightness(tab, 195, 42) > 190
-  expect brightness(tab, 20, 15) < 100
+  expect brightness(tab, 1.5, 4.5) < 50
+  expect brightness(tab, 9.75, 2.1) > 190
+  expect brightness(tab, 1.0, 0.75) < 100
 }
 
 test "no tent can be pitched until morning" {
   set_time_limit(2m)
   tab = friday_evening()
-  pitch_at(tab, 12, 12)
+  click_at(tab, 6.25, 6.25)
   tab.click("Let night fall")
-  pitch_at(tab, 11, 12)
+  click_at(tab, 5.75, 6.25)
   expect field_name(tab) == "The field, with 2 tents"
   tab.click("Sleep until morning")
-  pitch_at(tab, 10, 12)
+  click_at(tab, 5.25, 6.25)
   expect field_name(tab) == "The field, with 3 tents"
 }
 
@@ -76,7 +77,7 @@ test "the least happy camper speaks, until the player points at another" {
   tab = friday_evening()
   tab.click("Let night fall")
   expect tab.texts(css("figcaption")) == ["Wren ☆☆☆☆☆"]
-  helpers.aim_at(tab, 19, 4)
+  point_at(tab, 9.75, 2.25)
   expect tab.texts(css("figure"))
     == ["“Was it windy? I never noticed. An easy stroll to the tap.” Jun ★★★★★"]
 }
@@ -84,12 +85,12 @@ test "the least happy camper speaks, until the player points at another" {
 test "a rope across a doorway is counted everywhere, and a flashlight reveals it" {
   set_time_limit(2m)
 
-  // The ropes on both sides of Priya's door run to one tree, and the way out is at (252, 156).
+  // The ropes on both sides of Priya's door run to one tree, and the way out is at (12.6, 7.8).
   tab = open_game()
   send_away(tab, 3)
-  helpers.aim_at(tab, 26, 11)
+  point_at(tab, 13.25, 5.75)
   expect tab.is_visible("1 rope")
-  pitch_at(tab, 26, 11)
+  click_at(tab, 13.25, 5.75)
   send_away(tab, 2)
   tab.click("Let night fall")
   expect tab.texts(css(".tally dd")).last() == "1"
@@ -97,9 +98,9 @@ test "a rope across a doorway is counted everywhere, and a flashlight reveals it
 
   red = (0xff, 0x4a, 0x3d)
   wait(1s)
-  expect color_at(tab, 252, 156) != red
+  expect color_at(tab, 12.6, 7.8) != red
   wait(3s)
-  expect color_at(tab, 252, 156) == red
+  expect color_at(tab, 12.6, 7.8) == red
 }
 
 test "an arrow key picks out a camper at night" {
@@ -107,7 +108,7 @@ test "an arrow key picks out a camper at night" {
   tab = friday_evening()
   tab.click("Let night fall")
   expect tab.texts(css("figcaption")) == ["Wren ☆☆☆☆☆"]
-  helpers.aim_at(tab, 10, 15)
+  point_at(tab, 5.25, 7.75)
   tab.press_in(css("#field"), "right")
   expect tab.texts(css("figcaption")) == ["Jun ★★★★★"]
 }
@@ -163,7 +164,7 @@ test "the least happy camper speaks until a tent is touched, clicked or pointed 
   match each("touch", "click", "point") {
     "touch" => touch_at(tab, 9.75, 2.25)
     "click" => click_at(tab, 9.75, 2.25)
-    else => helpers.point_at(tab, 9.75, 2.25)
+    else => point_at(tab, 9.75, 2.25)
   }
 
   expect speaker(tab) == "Wren"
@@ -174,7 +175,7 @@ test "a mouse that stays where it pitched the last tent singles out nobody until
   tab = open_game()
   send_away(tab, 4)
   for (east, south) in [(14.25, 1.25), (6.75, 3.5)] { click_at(tab, east, south) }
-  helpers.point_at(tab, 6.8, 3.6)
+  point_at(tab, 6.8, 3.6)
   tab.press("n")
   expect speaker(tab) == "Rosa"
   click_at(tab, 6.8, 3.6)
@@ -184,8 +185,8 @@ test "a mouse that stays where it pitched the last tent singles out nobody until
 test "a press singles out a camper just where their tent is, even beside a slanting wall" {
   set_time_limit(4m)
   wrens_pitch = `{"pitch":{"column":19,"row":4,"turns":0}}`
-  tab = helpers.open_saved(
-    [helpers.juns_pitch, wrens_pitch, helpers.placed("stake", 9, 5)]
+  tab = open_saved(
+    [juns_pitch, wrens_pitch, placed("stake", 9, 5)]
       + List.filled(4, `"turn_away"`)
       + [`"nightfall"`]
   )

@@ -1,5 +1,5 @@
 import test_tabs { BrowserTab, css }
-import ./helpers { aim_at, field_name, open_game, pitch_at }
+import ./helpers { click_at, color_at, field_name, open_game, point_at, send_away }
 
 with test_tabs
 
@@ -9,9 +9,9 @@ test "the panel says how a pitch would do, before it's made" {
   set_time_limit(2m)
 
   // Jun's dome gets four pegs in grass and two in the clay to its east, and is four cells wide to
-  // the breeze. Just inside its door is (19, 5), six cells north of the tap.
+  // the breeze. Just inside its door is (9.75, 2.75), 3 m north of the tap.
   tab = open_game()
-  aim_at(tab, 19, 4)
+  point_at(tab, 9.75, 2.25)
   expect prospect(tab) == ["★★★★★", "Snug pull 8, hold 16", "No ropes 3.0 m", "No change"]
 }
 
@@ -19,7 +19,7 @@ test "a later night's forecast can be tried" {
   set_time_limit(2m)
   tab = open_game()
   tab.click("Sunday: gale from the south")
-  aim_at(tab, 19, 4)
+  point_at(tab, 9.75, 2.25)
   expect tab.is_visible("On Sunday")
   expect prospect(tab)[..2] == ["☆☆☆☆☆", "Blown flat pull 20, hold 16"]
 }
@@ -27,15 +27,15 @@ test "a later night's forecast can be tried" {
 test "the panel says why a tent won't fit" {
   set_time_limit(2m)
   tab = open_game()
-  pitch_at(tab, 13, 4)
-  for (column, row, reason) in [
-    (8, 4, "A tree is in the way."),
-    (19, 11, "The tap has to be kept clear."),
-    (14, 4, "Jun’s tent is in the way."),
-    (13, 8, "That would cut Jun off from the tap."),
-    (13, 21, "There’s no way to the tap from that door. Try rotating the tent."),
+  click_at(tab, 6.75, 2.25)
+  for (east, south, reason) in [
+    (4.25, 2.25, "A tree is in the way."),
+    (9.75, 5.75, "The tap has to be kept clear."),
+    (7.25, 2.25, "Jun’s tent is in the way."),
+    (6.75, 4.25, "That would cut Jun off from the tap."),
+    (6.75, 10.75, "There’s no way to the tap from that door. Try rotating the tent."),
   ] {
-    aim_at(tab, column, row)
+    point_at(tab, east, south)
     expect tab.is_visible(reason) and tab.is_disabled("Pitch here")
   }
 }
@@ -56,11 +56,11 @@ test "a tent that would shelter a neighbor says so, and turns their badge green"
 
   // Wren's ridge tent flaps on open grass, with a pull of 8 against a hold of 8.
   tab = open_game()
-  helpers.send_away(tab, 1)
-  pitch_at(tab, 15, 3)
-  aim_at(tab, 18, 3)
+  send_away(tab, 1)
+  click_at(tab, 7.75, 1.75)
+  point_at(tab, 9.25, 1.75)
   expect prospect(tab).last() == "Gain 2 stars"
-  expect helpers.color_at(tab, 155, 27) == (0x17, 0x80, 0x3c)
+  expect color_at(tab, 7.75, 1.35) == (0x17, 0x80, 0x3c)
 }
 
 test "the forecast's arrows point the way that the wind blows" {

@@ -1,7 +1,7 @@
 // Playing with one finger. A test's own steps scroll to whatever they touch, which a player can't
 // do, so these swipe until it's in sight.
 import test_tabs { BoundingBox, BrowserTab, css, wait }
-import ./helpers { field_name, in_hand, juns_pitch, juns_row, open_phone, placed }
+import ./helpers { field_name, in_hand, juns_pitch, juns_row, open_phone, placed, touch_at }
 
 with test_tabs
 
@@ -66,7 +66,7 @@ fn Phone.press(self, target: Str) {
 
 fn Phone.touch(self, east: F64, south: F64) {
   @reach(css("#field"))
-  helpers.touch_at(@tab, east, south)
+  touch_at(@tab, east, south)
 }
 
 test "on a phone held either way, the field fits, and one finger can pitch and undo" {

@@ -1,5 +1,7 @@
 import test_tabs { css, open_blank_tab }
-import ./helpers { field_name, open_game, pitch_at, placed, send_away }
+import ./helpers {
+  click_at, field_name, juns_pitch, open_game, open_saved, placed, send_away, taken_up,
+}
 
 with test_tabs
 
@@ -7,7 +9,7 @@ test "Undo takes back pitches and refusals one at a time, even after a reload" {
   set_time_limit(2m)
   tab = open_game()
   expect tab.is_disabled("Undo")
-  pitch_at(tab, 13, 7)
+  click_at(tab, 6.75, 3.75)
   send_away(tab, 1)
   tab.reload()
   tab.click("Undo")
@@ -33,7 +35,7 @@ test "a night can't be undone" {
 test "the camp is cleared only once a real field is chosen and started" {
   set_time_limit(2m)
   tab = open_game()
-  pitch_at(tab, 13, 7)
+  click_at(tab, 6.75, 3.75)
   tab.click("Field 1")
   expect tab.is_visible("Starting again clears the camp that you’re pitching.")
   for mistake in ["", "0", "10000", "two"] {
@@ -54,7 +56,7 @@ test "two tabs play the same game" {
   (first, second) = (open_game(), open_game())
   first.click("Pitch here")
   expect second.is_visible("Wren’s ridge tent") and second.is_disabled("Pitch here")
-  pitch_at(second, 26, 11)
+  click_at(second, 13.25, 5.75)
   expect field_name(first) == "The field, with 2 tents"
   first.click("Undo")
   expect second.is_visible("Wren’s ridge tent") and field_name(second) == "The field, with 1 tent"
@@ -80,7 +82,7 @@ test "a damaged save starts a fresh game" {
 
 test "saved gear is opened, and Undo takes it back in its turn" {
   set_time_limit(2m)
-  tab = helpers.open_saved([helpers.juns_pitch, placed("stake", 9, 5), `"turn_away"`])
+  tab = open_saved([juns_pitch, placed("stake", 9, 5), `"turn_away"`])
   for (camper, hold) in [
     ("Nell’s pyramid tent", 22),
     ("Wren’s ridge tent", 22),
@@ -97,7 +99,7 @@ test "saved gear is opened, and Undo takes it back in its turn" {
 test "starting again warns of losing gear, even before any camper has come" {
   set_time_limit(2m)
   has_gear = each(false, true)
-  tab = if has_gear { helpers.open_saved([placed("stake", 9, 5)]) } else { open_game() }
+  tab = if has_gear { open_saved([placed("stake", 9, 5)]) } else { open_game() }
   tab.click("Field 1")
   expect tab.is_visible("Starting again clears the camp that you’re pitching.") == has_gear
 }
@@ -105,7 +107,7 @@ test "starting again warns of losing gear, even before any camper has come" {
 test "a saved taking up is opened, and Undo puts the piece back in its turn" {
   set_time_limit(2m)
   stake = placed("stake", 9, 5)
-  tab = helpers.open_saved([helpers.juns_pitch, stake, helpers.taken_up(0), `"turn_away"`])
+  tab = open_saved([juns_pitch, stake, taken_up(0), `"turn_away"`])
   for (hold, left) in [(16, 1), (16, 1), (22, 0), (16, 1)] {
     expect tab.texts(css("tbody tr")) == ["Jun’s dome Snug 8 {hold} 0 4.6 m ★★★★★"]
     expect tab.is_visible("Stake: {left} left")

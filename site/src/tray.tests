@@ -1,7 +1,7 @@
 import test_tabs { BrowserTab, css }
 import ./helpers {
   click_at, color_at, field_name, in_hand, juns_pitch, juns_row, left, open_game, open_saved,
-  placed, point_at, send_away,
+  placed, point_at, put_finger, send_away, slide_finger,
 }
 
 with test_tabs
@@ -42,21 +42,21 @@ test "a held windbreak shows its ropes, shelter, routes and stars in the chosen 
   tab.click("Sunday: gale from the south")
   tab.click("Windbreak: 1 left")
   point_at(tab, 2.0, 1.0)
-  open_grass = color_at(tab, 125, 102).1
+  open_grass = color_at(tab, 6.25, 5.1).1
 
   // The windbreak will move a peg to the first spot, and a dot of Jun's route to the second.
-  spots = [(160, 100), (153, 104)]
+  spots = [(8.0, 5.0), (7.65, 5.2)]
   marks = [(0xdf, 0xe5, 0xe8), (0xff, 0xff, 0xff)]
-  expect spots.all(((x, y)) => not marks.has(color_at(tab, x, y)))
+  expect spots.all(((east, south)) => not marks.has(color_at(tab, east, south)))
   expect tab.texts(css(".gain")) == ["No change"]
   point_at(tab, 7.0, 5.75)
-  expect color_at(tab, 125, 102).1 < open_grass - 15
-  expect spots.map(((x, y)) => color_at(tab, x, y)) == marks
+  expect color_at(tab, 6.25, 5.1).1 < open_grass - 15
+  expect spots.map(((east, south)) => color_at(tab, east, south)) == marks
   expect tab.texts(css(".gain")) == ["Gain 5 stars"]
-  expect color_at(tab, 135, 67) == (0x17, 0x80, 0x3c)
+  expect color_at(tab, 6.75, 3.35) == (0x17, 0x80, 0x3c)
   tab.click("Friday: breeze from the east")
   expect tab.texts(css(".gain")) == ["Lose 2 stars"]
-  expect color_at(tab, 135, 67) == (0xc8, 0x27, 0x1b)
+  expect color_at(tab, 6.75, 3.35) == (0xc8, 0x27, 0x1b)
 }
 
 test "a refusal says what's in the way or who is cut off, and spends nothing" {
@@ -113,7 +113,7 @@ test "a board can be picked, moved, turned and laid by keyboard, with the gate s
 test "Escape or a button puts a piece back, and the tent is in hand as it was" {
   set_time_limit(2m)
   tab = open_game()
-  helpers.aim_at(tab, 13, 7)
+  point_at(tab, 6.75, 3.75)
   for way in ["escape", "Put back", "Board: 1 left"] {
     tab.click("Board: 1 left")
     tab.press("r")
@@ -155,9 +155,8 @@ test "on a phone, a finger aims a piece and the button places it, without bringi
   tab.resize(390, 800)
   tab.tap("Windbreak: 1 left")
   expect not tab.overflows_horizontally(css("html"))
-  (start, end) = (helpers.to_pixels(tab, 250, 60), helpers.to_pixels(tab, 140, 115))
-  tab.finger_down(css("#field"), start.0, start.1)
-  tab.finger_move(css("#field"), end.0, end.1)
+  put_finger(tab, 12.5, 3.0)
+  slide_finger(tab, 7.0, 5.75)
   tab.finger_up()
   expect in_hand(tab) == "A windbreak"
   tab.double_click("Place here")

@@ -2,7 +2,7 @@
 import test_tabs { BrowserTab, css, wait }
 import ./helpers {
   click_at, color_at, field_name, in_hand, juns_pitch, juns_row, left, open_game, open_saved,
-  placed, send_away,
+  placed, point_at, send_away, touch_at,
 }
 
 with test_tabs
@@ -87,7 +87,7 @@ test "with no gear on the field, Take up is disabled and T does nothing" {
 test "Take up puts back a held piece, and after canceling the tent is in hand as it was" {
   set_time_limit(2m)
   tab = open_saved([placed("stake", 3, 3)])
-  helpers.aim_at(tab, 13, 7)
+  point_at(tab, 6.75, 3.75)
   for way in ["escape", "t", "Cancel", "Take up"] {
     tab.press("b")
     tab.click("Take up")
@@ -174,15 +174,15 @@ test "a click takes up a stake and moves no tent, which is saved, and Undo puts 
 
   tab.click("Undo")
   expect left(tab)[0] == "0 left" and holds(tab) == ["24", "17", "13"]
-  expect color_at(tab, 178, 90) == (0x35, 0xd0, 0xff)
+  expect color_at(tab, 8.9, 4.5) == (0x35, 0xd0, 0xff)
 }
 
 test "a piece that's pointed at stays chosen, and shows its stars in each forecast" {
   set_time_limit(2m)
   tab = open_saved([juns_pitch, placed("windbreak", 12, 11)])
   tab.click("Take up")
-  helpers.point_at(tab, 7.0, 5.75)
-  helpers.point_at(tab, 15.0, 1.0)
+  point_at(tab, 7.0, 5.75)
+  point_at(tab, 15.0, 1.0)
   for index, gain in ["Gain 2 stars", "No change", "Lose 5 stars"] {
     tab.click(forecasts[index])
     expect tab.texts(css(".gain")) == [gain]
@@ -199,17 +199,17 @@ test "the chosen piece is marked, and the field has the pegs, shelter and stars 
   tab.click(forecasts[2])
   tab.press("t")
   (stripe, peg, shelter) =
-    (color_at(tab, 133, 115), color_at(tab, 160, 100), color_at(tab, 125, 102))
+    (color_at(tab, 6.65, 5.75), color_at(tab, 8.0, 5.0), color_at(tab, 6.25, 5.1))
   expect stripe == (0x1f, 0x4f, 0xc4) and peg == (0xdf, 0xe5, 0xe8)
-  helpers.point_at(tab, 7.0, 5.75)
-  expect color_at(tab, 160, 100) != peg and color_at(tab, 125, 102).1 > shelter.1 + 15
-  expect color_at(tab, 135, 67) == (0xc8, 0x27, 0x1b)
+  point_at(tab, 7.0, 5.75)
+  expect color_at(tab, 8.0, 5.0) != peg and color_at(tab, 6.25, 5.1).1 > shelter.1 + 15
+  expect color_at(tab, 6.75, 3.35) == (0xc8, 0x27, 0x1b)
 
   // The stripe is faint, and there's a red line with white dashes round the edge.
-  faint = color_at(tab, 133, 115)
+  faint = color_at(tab, 6.65, 5.75)
   expect faint.0 > 90 and faint.2 > 140
-  expect color_at(tab, 125, 109) == (0xc8, 0x27, 0x1b)
-  expect [122, 123, 124, 125, 126].any(x => color_at(tab, x, 110) == (0xff, 0xff, 0xff))
+  expect color_at(tab, 6.25, 5.45) == (0xc8, 0x27, 0x1b)
+  expect [6.1, 6.15, 6.2, 6.25, 6.3].any(east => color_at(tab, east, 5.5) == (0xff, 0xff, 0xff))
 }
 
 test "a board is taken up and laid again, and three Undos go back through it all" {
@@ -235,7 +235,7 @@ test "a board's ground is free once it's taken up, but a double click pitches no
   click_at(tab, 5.5, 5.75)
   expect tab.is_visible("A board is in the way.")
   tab.press("t")
-  helpers.point_at(tab, 5.5, 5.75)
+  point_at(tab, 5.5, 5.75)
   tab.double_click(css("#field"))
   expect left(tab)[1] == "1 left" and field_name(tab) == "The field, with 1 tent"
   wait(1s)
@@ -258,7 +258,7 @@ test "a click on a tent or on bare grass, or a right click, takes up nothing and
   tab = open_saved([juns_pitch, placed("stake", 9, 5)])
   tab.click("Take up")
   if each(false, true) {
-    helpers.point_at(tab, 4.5, 2.5)
+    point_at(tab, 4.5, 2.5)
     tab.right_click(css("#field"))
     expect prospect(tab) == "Without this storm stake:"
   }
@@ -271,27 +271,23 @@ test "a click on a tent or on bare grass, or a right click, takes up nothing and
 test "on a phone, a finger near a stake chooses it, and only the button takes it up" {
   set_time_limit(2m)
   tab = open_saved([juns_pitch, placed("stake", 9, 5)])
-  helpers.aim_at(tab, 26, 11)
+  point_at(tab, 13.25, 5.75)
   before = tab.texts(css(".prospect"))
   tab.resize(each(320, 390), 800)
   expect not tab.overflows_horizontally(css("html"))
 
   // These are 4 m, 0.4 m and 1.1 m from the stake.
-  for (x, y, is_near) in [(90, 130, false), (98, 50, true), (90, 72, true)] {
+  for (east, south, is_near) in [(4.5, 6.5, false), (4.9, 2.5, true), (4.5, 3.6, true)] {
     if tab.is_visible("Cancel") { tab.tap("Cancel") }
     tab.tap("Take up")
-    (across, down) = helpers.to_pixels(tab, x, y)
-    tab.finger_down(css("#field"), across, down)
-    tab.finger_up()
+    touch_at(tab, east, south)
     expect tab.is_enabled("Take it up") == is_near and left(tab)[0] == "0 left"
   }
 
   tab.tap("Cancel")
   expect tab.texts(css(".prospect")) == before
   tab.tap("Take up")
-  (across, down) = helpers.to_pixels(tab, 82, 50)
-  tab.finger_down(css("#field"), across, down)
-  tab.finger_up()
+  touch_at(tab, 4.1, 2.5)
   tab.tap("Take it up")
   expect left(tab)[0] == "1 left" and holds(tab) == ["16"] and in_hand(tab) == "Wren’s ridge tent"
 }
@@ -312,6 +308,6 @@ test "a click on the long grass beside a board takes up nothing, though a finger
   tab.press("t")
   click_at(tab, -0.5, 5.0)
   expect left(tab)[1] == "0 left" and prospect(tab) == "Choose a piece on the field."
-  helpers.touch_at(tab, -0.5, 5.0)
+  touch_at(tab, -0.5, 5.0)
   expect prospect(tab) == "Without this board:"
 }
