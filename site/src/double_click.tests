@@ -99,7 +99,7 @@ fn closes_harmlessly(tab: BrowserTab, opener: Str, spot: Spot, is_finger: Bool) 
 test "no move is made by closing a dialog over what would make it, until a separate press" {
   set_time_limit(4m)
   (opener, is_finger) = each(("Rules", false), ("Field 1", false), ("Field 1", true))
-  tab = open_saved([juns_pitch, placed("board", 2, 12)])
+  tab = open_saved([juns_pitch, placed("board", 2.0, 6.25)])
 
   // Each has the keys that get a move ready, and the button or the spot that then makes it.
   for (keys, button, east, south) in [

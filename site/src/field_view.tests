@@ -71,9 +71,9 @@ test "the wind is still only for someone who has asked for less motion" {
 fn camp_with_gear() -> test_tabs.BrowserTab {
   open_saved([
     juns_pitch,
-    placed("stake", 9, 5),
-    placed("board", 12, 9),
-    placed("windbreak", 24, 12),
+    placed("stake", 4.5, 2.5),
+    placed("board", 7.0, 4.75),
+    placed("windbreak", 13.0, 6.25),
   ])
 }
 

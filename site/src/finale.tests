@@ -1,5 +1,7 @@
 import test_tabs { BrowserTab, css }
-import ./helpers { color_at, field_name, open_game, pitch_day, send_away }
+import ./helpers {
+  color_at, field_name, morning, nightfall, open_game, open_saved, pitch_day, send_away, sent_away,
+}
 
 with test_tabs
 
@@ -9,11 +11,8 @@ fn stars_in_guest_book(tab: BrowserTab) -> Int {
 
 // Opens Sunday evening of a weekend in which everyone was sent away.
 fn empty_sunday(field: Int = 1) -> BrowserTab {
-  day = `"turn_away",`.repeat(5) + `"turn_away"`
-  moves = [day, day, day].join(`,"nightfall","morning",`)
-  tab = open_game()
-  tab.store(:local, "weekend", `{"field":` + "{field}" + `,"moves":[` + moves + "]}")
-  tab
+  empty_day = sent_away(6) + [nightfall, morning]
+  open_saved(empty_day + empty_day + sent_away(6), field: field)
 }
 
 test "a whole weekend's score is the sum of its reviews" {

@@ -1,11 +1,12 @@
 import test_tabs { BrowserTab, css }
 import ./helpers {
-  juns_pitch, juns_row, left, open_phone, placed, put_finger, slide_finger, touch_at,
+  juns_pitch, juns_row, left, nightfall, open_phone, pitched, placed, put_finger, sent_away,
+  slide_finger, touch_at,
 }
 
 with test_tabs
 
-const board_by_the_east = `{"place":{"kind":"board","column":26,"row":11,"is_turned":true}}`
+const board_by_the_east = placed("board", 13.25, 6.5, is_turned: true)
 
 fn pinch(tab: BrowserTab, first: (F64, F64), second: (F64, F64)) {
   put_finger(tab, first.0, first.1)
@@ -33,7 +34,7 @@ test "a pinch leaves the tent where it was aimed, and one finger then drags the 
 
 test "a pinch that starts on another piece leaves the chosen one chosen" {
   set_time_limit(2m)
-  tab = open_phone(390, 844, moves: [juns_pitch, placed("windbreak", 12, 11), board_by_the_east])
+  tab = open_phone(390, 844, moves: [juns_pitch, placed("windbreak", 7.0, 5.75), board_by_the_east])
   tab.tap("Take up")
   touch_at(tab, 7.0, 5.75)
   expect tab.texts(css(".gain")) == ["Gain 2 stars"]
@@ -50,13 +51,11 @@ type Scene = tent_aimed | tent_not_aimed | piece_held | nothing_chosen | piece_c
 fn open_scene(scene: Scene) -> BrowserTab {
   var moves: List<Text> = [
     juns_pitch,
-    `{"pitch":{"column":19,"row":4,"turns":0}}`,
+    pitched(9.75, 2.25),
     board_by_the_east,
-    placed("stake", 9, 5),
+    placed("stake", 4.5, 2.5),
   ]
-  if scene == :night {
-    moves += List<Text>.filled(4, `"turn_away"`) + [`"nightfall"`]
-  }
+  if scene == :night { moves += sent_away(4) + [nightfall] }
 
   tab = open_phone(390, 844, moves: moves)
   if scene == :piece_held { tab.tap("Windbreak: 1 left") }

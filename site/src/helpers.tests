@@ -48,12 +48,48 @@ pub fn pitch_day(tab: BrowserTab, day: Int) {
   }
 }
 
-// The save of field 1 after these moves, each of which is written as it's saved.
-pub fn save_of(moves: [Text]) -> Text { `{"field":1,"moves":[` + moves.join(",") + "]}" }
+// These write moves as they're saved, without the page's own code. A tent or a piece is given by
+// where a player would click to put it down.
+pub fn pitched(east: F64, south: F64, turns: Int = 0) -> Text {
+  // A tent is saved by one corner of the cell that's clicked, which goes round as the tent turns.
+  (right, down) = [(-0.25, -0.25), (0.25, -0.25), (0.25, 0.25), (-0.25, 0.25)][turns]
+  `{"pitch":{` + grid_point(east + right, south + down) + `,"turns":` + "{turns}}}"
+}
 
-pub fn open_saved(moves: [Text]) -> BrowserTab {
+pub fn placed(kind: Str, east: F64, south: F64, is_turned: Bool = false) -> Text {
+  // A board or a windbreak is saved by its northwest corner.
+  (half_width, half_height) = if kind == "stake" {
+    (0.0, 0.0)
+  } else if is_turned {
+    (0.25, 1.0)
+  } else {
+    (1.0, 0.25)
+  }
+
+  corner = grid_point(east - half_width, south - half_height)
+  `{"place":{"kind":"` + kind + `",` + corner + `,"is_turned":` + "{is_turned}}}"
+}
+
+fn grid_point(east: F64, south: F64) -> Text {
+  (column, row) = (east * 2.0, south * 2.0)
+  if column != column.round() or row != row.round() { panic("that's not on the half-meter grid") }
+  `"column":` + column.to_fixed(0) + `,"row":` + row.to_fixed(0)
+}
+
+pub fn taken_up(index: Int) -> Text { `{"take_up":` + "{index}}" }
+pub fn sent_away(count: Size) -> List<Text> { List.filled(count, `"turn_away"`) }
+
+pub const nightfall: Text = `"nightfall"`
+pub const morning: Text = `"morning"`
+pub const juns_pitch = pitched(6.75, 3.75)
+
+pub fn save_of(moves: [Text], field: Int = 1) -> Text {
+  `{"field":` + "{field}" + `,"moves":[` + moves.join(",") + "]}"
+}
+
+pub fn open_saved(moves: [Text], field: Int = 1) -> BrowserTab {
   tab = open_game()
-  tab.store(:local, "weekend", save_of(moves))
+  tab.store(:local, "weekend", save_of(moves, field: field))
   tab
 }
 
@@ -66,20 +102,6 @@ pub fn open_phone(width: Int, height: Int, moves: [Text] = []) -> BrowserTab {
   tab.set_frame_rate(2)
   tab
 }
-
-pub const juns_pitch = `{"pitch":{"column":13,"row":7,"turns":0}}`
-
-pub fn placed(kind: Str, column: Int, row: Int) -> Text {
-  `{"place":{"kind":"`
-    + kind
-    + `","column":`
-    + "{column}"
-    + `,"row":`
-    + "{row}"
-    + `,"is_turned":false}}`
-}
-
-pub fn taken_up(index: Int) -> Text { `{"take_up":` + "{index}}" }
 
 pub fn point_at(tab: BrowserTab, east: F64, south: F64) {
   (x, y) = to_pixels(tab, east, south)

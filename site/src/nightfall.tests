@@ -1,7 +1,7 @@
 import test_tabs { BrowserTab, css, wait }
 import ./helpers {
-  click_at, color_at, field_name, juns_pitch, open_game, open_phone, open_saved, placed, point_at,
-  send_away, touch_at,
+  click_at, color_at, field_name, juns_pitch, nightfall, open_game, open_phone, open_saved, pitched,
+  placed, point_at, send_away, sent_away, touch_at,
 }
 
 with test_tabs
@@ -184,11 +184,8 @@ test "a mouse that stays where it pitched the last tent singles out nobody until
 
 test "a press singles out a camper just where their tent is, even beside a slanting wall" {
   set_time_limit(4m)
-  wrens_pitch = `{"pitch":{"column":19,"row":4,"turns":0}}`
   tab = open_saved(
-    [juns_pitch, wrens_pitch, placed("stake", 9, 5)]
-      + List.filled(4, `"turn_away"`)
-      + [`"nightfall"`]
+    [juns_pitch, pitched(9.75, 2.25), placed("stake", 4.5, 2.5)] + sent_away(4) + [nightfall]
   )
   is_finger = each(true, false)
 

@@ -100,7 +100,7 @@ test "every phone, held either way, has room for the whole field and for a swipe
 test "one finger reaches every button and the field again, whatever is in hand, and it stays put" {
   set_time_limit(5m)
   (width, height) = each((568, 320), (320, 568))
-  phone = Phone(width, height, moves: [juns_pitch, placed("windbreak", 12, 11)])
+  phone = Phone(width, height, moves: [juns_pitch, placed("windbreak", 7.0, 5.75)])
   for (button, east, south) in [
     ("", 9.75, 2.25), ("Board: 1 left", 8.0, 5.0), ("Take up", 7.0, 5.75),
   ] {

@@ -1,5 +1,5 @@
 import test_tabs { css }
-import ./helpers { open_saved }
+import ./helpers { open_saved, pitched }
 
 with test_tabs
 
@@ -28,6 +28,14 @@ const old_moves: List<Text> = [
   `{"pitch":{"column":5,"row":7,"turns":1}}`,
   `{"pitch":{"column":23,"row":5,"turns":3}}`,
   `"nightfall"`,
+]
+
+// The other tests' saves are written in the same way, whichever way round a tent is.
+expect old_moves[..4] == [
+  pitched(2.25, 5.75, turns: 2),
+  pitched(6.25, 6.25, turns: 3),
+  pitched(5.75, 8.75, turns: 1),
+  pitched(13.25, 5.75),
 ]
 
 test "a weekend that was saved before there was gear opens with the same stars" {

@@ -1,8 +1,8 @@
 // Taking up gear.
 import test_tabs { BrowserTab, css, wait }
 import ./helpers {
-  click_at, color_at, field_name, in_hand, juns_pitch, juns_row, left, open_game, open_saved,
-  placed, point_at, send_away, touch_at,
+  click_at, color_at, field_name, in_hand, juns_pitch, juns_row, left, morning, nightfall,
+  open_game, open_saved, placed, point_at, send_away, sent_away, touch_at,
 }
 
 with test_tabs
@@ -33,9 +33,9 @@ fn juns_stars(tab: BrowserTab) -> List<Int> {
 fn one_of_each() -> BrowserTab {
   open_saved([
     juns_pitch,
-    placed("stake", 9, 5),
-    placed("board", 12, 9),
-    placed("windbreak", 12, 11),
+    placed("stake", 4.5, 2.5),
+    placed("board", 7.0, 4.75),
+    placed("windbreak", 7.0, 5.75),
   ])
 }
 
@@ -86,7 +86,7 @@ test "with no gear on the field, Take up is disabled and T does nothing" {
 
 test "Take up puts back a held piece, and after canceling the tent is in hand as it was" {
   set_time_limit(2m)
-  tab = open_saved([placed("stake", 3, 3)])
+  tab = open_saved([placed("stake", 1.5, 1.5)])
   point_at(tab, 6.75, 3.75)
   for way in ["escape", "t", "Cancel", "Take up"] {
     tab.press("b")
@@ -105,7 +105,7 @@ test "Take up puts back a held piece, and after canceling the tent is in hand as
 
 test "a piece can be taken up with the gate shut, and nightfall cancels" {
   set_time_limit(3m)
-  tab = open_saved([juns_pitch] + List.filled(5, `"turn_away"`) + [`"nightfall"`, `"morning"`])
+  tab = open_saved([juns_pitch] + sent_away(5) + [nightfall, morning])
   for (east, south) in [(4.5, 2.5), (9.0, 3.5)] {
     tab.press("s")
     click_at(tab, east, south)
@@ -126,7 +126,7 @@ test "a piece can be taken up with the gate shut, and nightfall cancels" {
 
 test "a double click on Take it up doesn't pitch the waiting tent" {
   set_time_limit(2m)
-  tab = open_saved([placed("stake", 3, 3)])
+  tab = open_saved([placed("stake", 1.5, 1.5)])
   press_all(tab, ["t", "right"])
   tab.double_click("Take it up")
   expect field_name(tab) == "The field, with 0 tents" and tab.is_enabled("Pitch here")
@@ -158,7 +158,7 @@ test "if Undo takes away the chosen piece, no other is chosen in its place" {
 
 test "a click takes up a stake and moves no tent, which is saved, and Undo puts it back" {
   set_time_limit(2m)
-  tab = open_saved([juns_pitch, placed("stake", 18, 9)])
+  tab = open_saved([juns_pitch, placed("stake", 9.0, 4.5)])
   press_all(tab, ["r", "r", "r"])
   click_at(tab, 10.0, 2.25)
   click_at(tab, 7.25, 6.75)
@@ -179,7 +179,7 @@ test "a click takes up a stake and moves no tent, which is saved, and Undo puts 
 
 test "a piece that's pointed at stays chosen, and shows its stars in each forecast" {
   set_time_limit(2m)
-  tab = open_saved([juns_pitch, placed("windbreak", 12, 11)])
+  tab = open_saved([juns_pitch, placed("windbreak", 7.0, 5.75)])
   tab.click("Take up")
   point_at(tab, 7.0, 5.75)
   point_at(tab, 15.0, 1.0)
@@ -194,7 +194,7 @@ test "a piece that's pointed at stays chosen, and shows its stars in each foreca
 
 test "the chosen piece is marked, and the field has the pegs, shelter and stars that it would leave" {
   set_time_limit(2m)
-  tab = open_saved([juns_pitch, placed("windbreak", 12, 11)])
+  tab = open_saved([juns_pitch, placed("windbreak", 7.0, 5.75)])
   tab.set_reduced_motion(true)
   tab.click(forecasts[2])
   tab.press("t")
@@ -214,7 +214,7 @@ test "the chosen piece is marked, and the field has the pegs, shelter and stars 
 
 test "a board is taken up and laid again, and three Undos go back through it all" {
   set_time_limit(2m)
-  tab = open_saved([juns_pitch, placed("board", 12, 9)])
+  tab = open_saved([juns_pitch, placed("board", 7.0, 4.75)])
   expect holds(tab) == ["12"]
   tab.press("t")
   click_at(tab, 7.0, 4.75)
@@ -230,7 +230,7 @@ test "a board is taken up and laid again, and three Undos go back through it all
 
 test "a board's ground is free once it's taken up, but a double click pitches nothing there" {
   set_time_limit(2m)
-  tab = open_saved([juns_pitch, placed("board", 9, 11)])
+  tab = open_saved([juns_pitch, placed("board", 5.5, 5.75)])
   press_all(tab, ["r", "r", "r"])
   click_at(tab, 5.5, 5.75)
   expect tab.is_visible("A board is in the way.")
@@ -245,7 +245,7 @@ test "a board's ground is free once it's taken up, but a double click pitches no
 
 test "a piece can be placed again at once, right where it was" {
   set_time_limit(2m)
-  tab = open_saved([juns_pitch, placed("stake", 9, 5)])
+  tab = open_saved([juns_pitch, placed("stake", 4.5, 2.5)])
   for (key, hold) in [("t", "16"), ("s", "22")] {
     tab.press(key)
     click_at(tab, 4.5, 2.5)
@@ -255,7 +255,7 @@ test "a piece can be placed again at once, right where it was" {
 
 test "a click on a tent or on bare grass, or a right click, takes up nothing and pitches nothing" {
   set_time_limit(2m)
-  tab = open_saved([juns_pitch, placed("stake", 9, 5)])
+  tab = open_saved([juns_pitch, placed("stake", 4.5, 2.5)])
   tab.click("Take up")
   if each(false, true) {
     point_at(tab, 4.5, 2.5)
@@ -270,7 +270,7 @@ test "a click on a tent or on bare grass, or a right click, takes up nothing and
 
 test "on a phone, a finger near a stake chooses it, and only the button takes it up" {
   set_time_limit(2m)
-  tab = open_saved([juns_pitch, placed("stake", 9, 5)])
+  tab = open_saved([juns_pitch, placed("stake", 4.5, 2.5)])
   point_at(tab, 13.25, 5.75)
   before = tab.texts(css(".prospect"))
   tab.resize(each(320, 390), 800)
@@ -294,7 +294,7 @@ test "on a phone, a finger near a stake chooses it, and only the button takes it
 
 test "a click on the long grass beside a board takes up nothing, though a finger chooses it" {
   set_time_limit(2m)
-  tab = open_saved([juns_pitch, placed("board", 20, 0)])
+  tab = open_saved([juns_pitch, placed("board", 11.0, 0.25)])
   tab.press("t")
   for south in [-0.5, 0.9] {
     click_at(tab, 11.0, south)

@@ -1,6 +1,7 @@
 import test_tabs { css, open_blank_tab }
 import ./helpers {
-  click_at, field_name, juns_pitch, open_game, open_saved, placed, send_away, taken_up,
+  click_at, field_name, juns_pitch, morning, open_game, open_saved, placed, save_of, send_away,
+  sent_away, taken_up,
 }
 
 with test_tabs
@@ -74,7 +75,7 @@ test "the game goes on when it can't be saved, and says so" {
 test "a damaged save starts a fresh game" {
   set_time_limit(2m)
   tab = open_blank_tab()
-  tab.store(:local, "weekend", each("nonsense", `{"field":1,"moves":["morning"]}`))
+  tab.store(:local, "weekend", each("nonsense", save_of([morning])))
   tab.visit("/")
   tab.click("Pitch here")
   expect tab.texts(css(".turn h2")) == ["Wren’s ridge tent"]
@@ -82,7 +83,7 @@ test "a damaged save starts a fresh game" {
 
 test "saved gear is opened, and Undo takes it back in its turn" {
   set_time_limit(2m)
-  tab = open_saved([juns_pitch, placed("stake", 9, 5), `"turn_away"`])
+  tab = open_saved([juns_pitch, placed("stake", 4.5, 2.5)] + sent_away(1))
   for (camper, hold) in [
     ("Nell’s pyramid tent", 22),
     ("Wren’s ridge tent", 22),
@@ -99,15 +100,15 @@ test "saved gear is opened, and Undo takes it back in its turn" {
 test "starting again warns of losing gear, even before any camper has come" {
   set_time_limit(2m)
   has_gear = each(false, true)
-  tab = if has_gear { open_saved([placed("stake", 9, 5)]) } else { open_game() }
+  tab = if has_gear { open_saved([placed("stake", 4.5, 2.5)]) } else { open_game() }
   tab.click("Field 1")
   expect tab.is_visible("Starting again clears the camp that you’re pitching.") == has_gear
 }
 
 test "a saved taking up is opened, and Undo puts the piece back in its turn" {
   set_time_limit(2m)
-  stake = placed("stake", 9, 5)
-  tab = open_saved([juns_pitch, stake, taken_up(0), `"turn_away"`])
+  stake = placed("stake", 4.5, 2.5)
+  tab = open_saved([juns_pitch, stake, taken_up(0)] + sent_away(1))
   for (hold, left) in [(16, 1), (16, 1), (22, 0), (16, 1)] {
     expect tab.texts(css("tbody tr")) == ["Jun’s dome Snug 8 {hold} 0 4.6 m ★★★★★"]
     expect tab.is_visible("Stake: {left} left")

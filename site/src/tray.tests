@@ -1,7 +1,7 @@
 import test_tabs { BrowserTab, css }
 import ./helpers {
   click_at, color_at, field_name, in_hand, juns_pitch, juns_row, left, open_game, open_saved,
-  placed, point_at, put_finger, send_away, slide_finger,
+  pitched, placed, point_at, put_finger, send_away, slide_finger,
 }
 
 with test_tabs
@@ -22,7 +22,7 @@ test "a stake shows its gain, is placed and saved, and comes back with Undo" {
 
   // The second click of a double click doesn't pitch Wren's tent.
   for _ in 0..2 { click_at(tab, 4.5, 2.5) }
-  expect last_move_is(tab, placed("stake", 9, 5))
+  expect last_move_is(tab, placed("stake", 4.5, 2.5))
   for _ in 0..2 {
     tab.press("s")
     expect in_hand(tab) == "Wren’s ridge tent" and tab.is_disabled("Stake: 0 left")
@@ -89,14 +89,14 @@ test "a refusal says what's in the way or who is cut off, and spends nothing" {
   }
 
   click_at(tab, 8.0, 5.25)
-  expect last_move_is(tab, placed("board", 14, 10))
+  expect last_move_is(tab, placed("board", 8.0, 5.25))
   point_at(tab, 7.5, 6.0)
   expect tab.is_visible("A board is in the way.") and left(tab) == ["0 left", "0 left", "1 left"]
 }
 
 test "a board can be picked, moved, turned and laid by keyboard, with the gate shut" {
   set_time_limit(2m)
-  tab = open_saved([juns_pitch, `{"pitch":{"column":11,"row":12,"turns":3}}`])
+  tab = open_saved([juns_pitch, pitched(5.75, 5.75, turns: 3)])
   send_away(tab, 4)
   expect juns_row(tab).ends_with("★★★★☆")
   for key in ["b", "r", "right", "right", "right", "left", "down", "down", "down"] {
@@ -105,7 +105,7 @@ test "a board can be picked, moved, turned and laid by keyboard, with the gate s
 
   expect tab.texts(css(".gain")) == ["Gain 1 star"]
   tab.press("enter")
-  expect last_move_is(tab, `{"place":{"kind":"board","column":15,"row":9,"is_turned":true}}`)
+  expect last_move_is(tab, placed("board", 7.75, 5.5, is_turned: true))
   expect juns_row(tab) == "Jun’s dome Snug 8 17 0 5.4 m ★★★★★"
     and in_hand(tab) == "The gate is shut"
 }
@@ -160,7 +160,7 @@ test "on a phone, a finger aims a piece and the button places it, without bringi
   tab.finger_up()
   expect in_hand(tab) == "A windbreak"
   tab.double_click("Place here")
-  expect last_move_is(tab, placed("windbreak", 12, 11))
+  expect last_move_is(tab, placed("windbreak", 7.0, 5.75))
 }
 
 test "two tabs can't both spend the last stake" {
