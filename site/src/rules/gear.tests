@@ -5,13 +5,13 @@ import ./rigging
 import ./site { Site }
 import ./tents { Placement, Shape, Tent }
 
-// Columns and rows are in half meters, so the ticket's (4.5, 2.5) is column 9 and row 5.
+// Columns and rows are in half meters, so 4.5 m east and 2.5 m south is column 9 and row 5.
 fn piece(kind: Kind, column: Column, row: Row, is_turned: Bool = false) -> Piece {
   Piece(Placing { kind, column, row, is_turned })
 }
 
-fn tent(shape: Shape, column: Int, row: Int, turns: tents.QuarterTurns = 0) -> Tent {
-  Tent(shape, Placement.over(row * grid.columns + column, turns))
+fn tent(shape: Shape, column: Column, row: Row, turns: tents.QuarterTurns = 0) -> Tent {
+  Tent(shape, Placement { column, row, turns })
 }
 
 // Field 1, with Jun's dome from column 11 to 16 and from row 5 to 9. The paving runs from (18, 10)
@@ -137,7 +137,7 @@ test "a stake draws the ropes that can reach it, and keeps Jun up on Sunday" {
 
 test "a stake takes three ropes, and is stronger by one when tents share it" {
   camp =
-    juns_camp().with_tent(tent(:ridge, 20, 4, turns: 3)).with_tent(tent(:pyramid, 14, 13, turns: 3))
+    juns_camp().with_tent(tent(:ridge, 20, 5, turns: 3)).with_tent(tent(:pyramid, 14, 14, turns: 3))
   expect holds(camp) == [18, 14, 14]
   (staked, spot) = (camp.with_piece(piece(:stake, 18, 9)), Point(180, 90))
   within_reach = staked.ropes.filter(rope => rigging.can_reach(staked.site, rope.eyelet, spot))
@@ -164,7 +164,7 @@ fn end_of_rope(camp: Camp, corner: Point) -> Point? {
 }
 
 test "a board moves a rope out of the way, even one that starts from its corner" {
-  camp = juns_camp().with_tent(tent(:ridge, 11, 11, turns: 3))
+  camp = juns_camp().with_tent(tent(:ridge, 11, 12, turns: 3))
   expect weekend_of(camp, 0)[0].ropes == 1 and stars(camp, 0)[0] == 4
   expect holds(camp)[1] == 13 and stars(camp, 1)[0] == 5
   boarded = camp.with_piece(piece(:board, 15, 9, is_turned: true))
@@ -227,7 +227,7 @@ test "a tent is refused if a windbreak would help it to wall anyone in" {
   // The first pyramid's door opens onto a yard in the northwest corner, whose south side is the
   // piece. The second closes the east side, or has its own door against the piece.
   (kind, ground) = (each(Kind.board, Kind.windbreak), Festival(1).field)
-  (second, who) = each((tent(:pyramid, 4, 4, turns: 3), 0), (tent(:pyramid, 1, 8, turns: 2), 1))
+  (second, who) = each((tent(:pyramid, 4, 5, turns: 3), 0), (tent(:pyramid, 2, 9, turns: 2), 1))
   camp = Camp(Site { field: ground, tents: [tent(:pyramid, 1, 1)], gear: [piece(kind, 0, 6)] })
   if kind == :windbreak {
     expect camp.with_tent(second) fails Obstacle.walled_in(who)

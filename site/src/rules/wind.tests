@@ -2,7 +2,7 @@ import ./tents { Placement, Shape, Tent }
 
 const westerly = Wind { from: :west, force: :gale }
 
-fn tent(
+fn outline_of(
   shape: Shape,
   column: tents.Column,
   row: tents.Row,
@@ -14,30 +14,31 @@ fn tent(
 test "the wind picks up again behind a tent, and is untouched in front of it" {
   // The pyramid covers columns 9 to 11.
   exposures = [8, 12, 13, 21, 22].map(
-    column => westerly.exposure([tent(:pyramid, 10, 10)], 10 * grid.columns + column)
+    column => westerly.exposure([outline_of(:pyramid, 10, 10)], 10 * grid.columns + column)
   )
   expect exposures == [10, 0, 1, 9, 10]
 }
 
 test "a tunnel tent catches half as much wind end on" {
-  expect westerly.pull([], tent(:tunnel, 10, 10)) == 6 * 4
-  expect westerly.pull([], tent(:tunnel, 10, 10, turns: 1)) == 3 * 4
+  expect westerly.pull([], outline_of(:tunnel, 10, 10)) == 6 * 4
+  expect westerly.pull([], outline_of(:tunnel, 10, 10, turns: 1)) == 3 * 4
 }
 
 test "each night's wind pulls harder" {
-  pulls = Force.all.map(force => Wind { from: :west, force }.pull([], tent(:pyramid, 10, 10)))
+  pulls = Force.all.map(force => Wind { from: :west, force }.pull([], outline_of(:pyramid, 10, 10)))
   expect pulls == [3 * 2, 3 * 3, 3 * 4]
 }
 
 test "a diagonal wind meets two walls" {
-  expect Wind { from: :northwest, force: :gale }.pull([], tent(:pyramid, 10, 10)) == 14
+  expect Wind { from: :northwest, force: :gale }.pull([], outline_of(:pyramid, 10, 10)) == 14
 }
 
-test "the fence is no shelter" { expect westerly.pull([], tent(:pyramid, 1, 10)) == 12 }
+test "the fence is no shelter" { expect westerly.pull([], outline_of(:pyramid, 1, 10)) == 12 }
 
 test "a neighbor shelters a tent only from upwind, and better from close by" {
-  pulls =
-    [7, 2, 13].map(column => westerly.pull([tent(:pyramid, column, 10)], tent(:pyramid, 10, 10)))
+  pulls = [7, 2, 13].map(
+    column => westerly.pull([outline_of(:pyramid, column, 10)], outline_of(:pyramid, 10, 10))
+  )
   expect pulls == [0, 6, 12]
 }
 
@@ -47,6 +48,7 @@ test "one more tent never makes the wind worse" (
   a: Placement,
   b: Placement,
 ) {
-  (mine, first, second) = (tent(:dome, 15, 10), Tent(shape, a).outline, Tent(shape, b).outline)
+  (mine, first, second) =
+    (outline_of(:dome, 15, 10), Tent(shape, a).outline, Tent(shape, b).outline)
   expect wind.pull([first, second], mine) <= wind.pull([first], mine)
 }
