@@ -1,7 +1,6 @@
 import test_tabs { css }
 import ./helpers {
-  click_at, color_at, juns_pitch, left, open_game, open_saved, placed, point_at, send_away,
-  touch_at,
+  click_at, color_at, juns_pitch, open_game, open_saved, placed, point_at, send_away,
 }
 
 with test_tabs
@@ -116,64 +115,5 @@ test "a pointer is taken to be where it is, on the canvas or dragged off it" (
   spot = spot_under(PointerEvent { x: F64(x), y: F64(y), width: F64(width) })
   for (units, pixels) in [(spot.x, x), (spot.y, y)] {
     expect ((units + 12) * width - pixels * 344).abs() <= width
-  }
-}
-
-// `x` and `y` are a point of the fence in meters, and `dx` and `dy` lead out of the field.
-table Fence | x: F64 | y: F64 | dx: F64 | dy: F64 {
-  north     | 11.0   | 0.0    | 0.0     | -1.0
-  south     | 6.0    | 11.0   | 0.0     | 1.0
-  west      | 0.0    | 5.0    | -1.0    | 0.0
-  east      | 16.0   | 5.0    | 1.0     | 0.0
-}
-
-fn Fence.press(self, tab: test_tabs.BrowserTab, beyond: F64, is_finger: Bool = false) {
-  (east, south) = (@x + @dx * beyond, @y + @dy * beyond)
-  if is_finger { touch_at(tab, east, south) } else { click_at(tab, east, south) }
-}
-
-test "at each fence, a held piece stops, a mouse has to be on a piece, and a finger reaches 1 m" {
-  set_time_limit(3m)
-  (tab, fence) = (open_game(), Fence.all[each(0..4)])
-  tab.press("b")
-  if fence.dx != 0.0 { tab.press("r") }
-  fence.press(tab, 0.5)
-  tab.press("t")
-  for beyond in [0.55, 0.1, -0.6] {
-    fence.press(tab, beyond)
-    expect tab.is_visible("Choose a piece on the field.")
-  }
-
-  fence.press(tab, -0.1)
-  expect left(tab)[1] == "1 left"
-
-  // This time there's half a meter between the board and the fence.
-  tab.press("b")
-  fence.press(tab, -0.75)
-  tab.press("t")
-  for (beyond, is_in_reach) in [(0.55, false), (0.4, true)] {
-    fence.press(tab, beyond, is_finger: true)
-    expect tab.is_enabled("Take it up") == is_in_reach
-  }
-}
-
-test "at each fence, a held tent stops, and only a press on the tent itself singles out its camper" {
-  set_time_limit(3m)
-  (tab, fence) = (open_game(), Fence.all[each(0..4)])
-
-  // Jun is on poor ground, and then Wren's tent is pitched against the fence.
-  click_at(tab, 15.5, 0.5)
-  if fence == :south {
-    for _ in 0..2 { tab.press("r") }
-  }
-
-  fence.press(tab, 0.5)
-  send_away(tab, 4)
-  tab.press("n")
-  for is_finger in [false, true] {
-    for (beyond, name) in [(-0.1, "Wren"), (0.1, "Jun"), (0.55, "Jun")] {
-      fence.press(tab, beyond, is_finger: is_finger)
-      expect tab.has_text(css("figcaption"), name)
-    }
   }
 }

@@ -1,3 +1,4 @@
+// Zooming and scrolling, which leave the game as it was.
 import test_tabs { BrowserTab, css }
 import ./helpers {
   juns_pitch, juns_row, left, nightfall, open_phone, pitched, placed, put_finger, sent_away,

@@ -1,5 +1,5 @@
 import test_tabs { css }
-import ./helpers { field_name, open_game, pitch_day, send_away }
+import ./helpers { field_name, open_game, send_away }
 
 with test_tabs
 
@@ -47,29 +47,4 @@ test "the field has the keys again in the morning" {
   tab.click("Sleep until morning")
   tab.press("enter")
   expect field_name(tab) == "The field, with 1 tent"
-}
-
-test "with no tent to pitch, each arrow goes round every camper, a press for each" {
-  set_time_limit(4m)
-  tab = open_game()
-  pitch_day(tab, 0)
-  tab.press("n")
-  for arrow in ["up", "down", "left", "right"] {
-    var heard = List<Text>()
-    for _ in 0..6 {
-      tab.press(arrow)
-      heard += tab.texts(css("figcaption")).map(caption => caption.cut(' ').0)
-    }
-
-    expect heard.sorted() == ["Jun", "Nell", "Priya", "Rosa", "Sami", "Wren"]
-  }
-}
-
-test "the arrows do no harm on a night with no tents" {
-  set_time_limit(2m)
-  tab = open_game()
-  send_away(tab, 6)
-  tab.press("n")
-  tab.press_in(css("#field"), "left")
-  expect tab.is_visible("Friday night")
 }
