@@ -133,3 +133,15 @@ test "once a dialog is closed, a click elsewhere or a key works at once" {
   if each(true, false) { click_at(tab, 2.25, 5.75) } else { tab.press_in("Pitch here", "enter") }
   expect field_name(tab) == "The field, with 1 tent"
 }
+
+test "once a piece is taken up, a click elsewhere pitches at once" {
+  set_time_limit(2m)
+  tab = open_saved([juns_pitch, placed("board", 7.0, 4.75)])
+  tab.press("t")
+  click_at(tab, 7.0, 4.75)
+  wait(100ms)
+  click_at(tab, 13.25, 5.75)
+  expect left(tab)[1] == "1 left" and field_name(tab) == "The field, with 2 tents"
+  expect tab.texts(css("tbody tr"))[1].starts_with("Wren’s")
+  expect tab.texts(css("tbody tr"))[1].contains(" 12 0 5.2 m")
+}

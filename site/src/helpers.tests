@@ -129,6 +129,17 @@ pub fn touch_at(tab: BrowserTab, east: F64, south: F64) {
   tab.finger_up()
 }
 
+pub fn press_all(tab: BrowserTab, keys: [Str]) {
+  for key in keys { tab.press(key) }
+}
+
+pub fn last_move_is(tab: BrowserTab, move: Str) -> Bool {
+  tab.stored(:local, "weekend") is some(saved) and saved.ends_with(move + "]}")
+}
+
+// The pull, the hold and the walk that the panel gives for the tent in hand.
+pub fn figures(tab: BrowserTab) -> Text { tab.texts(css(".prospect small")).join(", ") }
+
 pub fn left(tab: BrowserTab) -> List<Text> { tab.texts(css(".tray small")) }
 pub fn in_hand(tab: BrowserTab) -> Text { tab.texts(css(".turn h2")).join("") }
 pub fn juns_row(tab: BrowserTab) -> Text { tab.texts(css("tbody tr"))[0] }

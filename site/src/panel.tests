@@ -1,5 +1,5 @@
-import test_tabs { BrowserTab, css }
-import ./helpers { click_at, color_at, field_name, open_game, point_at, send_away }
+import test_tabs { BrowserTab, css, wait }
+import ./helpers { click_at, color_at, field_name, left, open_game, point_at, press_all, send_away }
 
 with test_tabs
 
@@ -72,4 +72,28 @@ test "the forecast's arrows point the way that the wind blows" {
     style = tab.attribute(css(".forecast button:nth-child({day + 1}) .vane"), "style") else ""
     expect style.contains(" {degrees}deg")
   }
+}
+
+test "the panel says what each piece is for, and its buttons leave the focus on the field" {
+  set_time_limit(2m)
+  tab = open_game()
+  click_at(tab, 6.75, 3.75)
+  send_away(tab, 5)
+  for (key, east, south, purpose, gain) in [
+    ("s", 4.5, 2.5, "A strong anchor for three ropes, in any soil.", "No change"),
+    ("b", 7.0, 4.75, "Keeps ropes off a path.", "Lose 2 stars"),
+    ("w", 7.0, 5.75, "Stops the wind, but also ropes and walkers.", "Lose 2 stars"),
+  ] {
+    tab.press(key)
+    point_at(tab, east, south)
+    expect tab.is_visible("The gate is shut") and tab.is_visible(purpose)
+    expect tab.texts(css(".gain")) == [gain] and tab.is_disabled("Rotate") == (key == "s")
+  }
+
+  tab.click("Place here")
+  expect left(tab)[2] == "0 left" and tab.is_focused(css("#field"))
+  press_all(tab, ["t", "right"])
+  wait(1s)
+  tab.click("Take it up")
+  expect left(tab)[2] == "1 left" and tab.is_focused(css("#field"))
 }

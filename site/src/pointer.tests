@@ -1,7 +1,8 @@
 // What a mouse or one finger does on the field.
 import test_tabs { BrowserTab, css }
 import ./helpers {
-  click_at, field_name, left, open_game, point_at, put_finger, send_away, slide_finger, touch_at,
+  click_at, field_name, figures, last_move_is, left, open_game, open_phone, pitched, point_at,
+  put_finger, send_away, slide_finger, touch_at,
 }
 
 with test_tabs
@@ -31,6 +32,18 @@ test "a right click rotates the tent, and doesn't pitch it" {
   expect field_name(tab) == "The field, with 0 tents"
 }
 
+test "a click with Ctrl held turns the door to the west, and pitches nothing" {
+  set_time_limit(2m)
+  tab = open_game()
+  tab.key_down("ctrl")
+  click_at(tab, 9.75, 2.25)
+  tab.key_up("ctrl")
+  expect field_name(tab) == "The field, with 0 tents"
+  expect tab.is_visible("Flapping") and figures(tab) == "pull 10, hold 16, 5.2 m"
+  tab.click("Pitch here")
+  expect last_move_is(tab, pitched(9.75, 2.25, turns: 1))
+}
+
 test "a click on the fence pitches the tent just inside it" {
   set_time_limit(2m)
   tab = open_game()
@@ -49,6 +62,17 @@ test "on a phone, a finger aims and the button pitches" {
   expect field_name(tab) == "The field, with 0 tents"
   tab.tap("Pitch here")
   expect tab.has_text(css("tbody"), "3.0 m")
+}
+
+test "a finger that slides off the canvas leaves the tent at the fence" {
+  set_time_limit(2m)
+  tab = open_phone(390, 844)
+  put_finger(tab, 9.75, 2.25)
+  slide_finger(tab, 9.75, -3.0)
+  tab.finger_up()
+  expect figures(tab).ends_with("hold 12, 4.0 m")
+  tab.tap("Pitch here")
+  expect last_move_is(tab, pitched(9.75, 1.25))
 }
 
 // `x` and `y` are a point of the fence in meters, and `dx` and `dy` lead out of the field.

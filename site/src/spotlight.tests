@@ -120,3 +120,24 @@ test "a press singles out a camper just where their tent is, even beside a slant
     }
   }
 }
+
+test "the arrows start from the first camper, and go either way round" {
+  set_time_limit(2m)
+  tab = open_game()
+  for (east, south) in [(6.75, 3.75), (9.75, 2.25), (13.25, 5.75)] { click_at(tab, east, south) }
+  send_away(tab, 3)
+  tab.press("n")
+  expect tab.texts(css("tbody .stars")) == ["★★★★★", "★★★☆☆", "★★★★★"] and speaker(tab) == "Wren"
+  for (arrow, name) in [("left", "Jun"), ("left", "Nell"), ("up", "Wren"), ("down", "Nell")] {
+    tab.press_in(css("#field"), arrow)
+    expect speaker(tab) == name
+  }
+}
+
+test "R with nothing in hand singles out the camper at the aim" {
+  set_time_limit(2m)
+  tab = open_saved([juns_pitch, pitched(9.75, 2.25)] + sent_away(4) + [nightfall])
+  expect speaker(tab) == "Wren"
+  tab.press("r")
+  expect speaker(tab) == "Jun"
+}

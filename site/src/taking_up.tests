@@ -2,7 +2,7 @@
 import test_tabs { BrowserTab, css, wait }
 import ./helpers {
   click_at, color_at, field_name, in_hand, juns_pitch, juns_row, left, morning, nightfall,
-  open_game, open_saved, placed, point_at, send_away, sent_away, touch_at,
+  open_game, open_saved, placed, point_at, press_all, send_away, sent_away, touch_at,
 }
 
 with test_tabs
@@ -15,10 +15,6 @@ const forecasts = [
 
 fn holds(tab: BrowserTab) -> List<Text> { tab.texts(css("tbody td:nth-child(4)")) }
 fn prospect(tab: BrowserTab) -> Text { tab.texts(css(".prospect p"))[0] }
-
-fn press_all(tab: BrowserTab, keys: [Str]) {
-  for key in keys { tab.press(key) }
-}
 
 fn juns_stars(tab: BrowserTab) -> List<Int> {
   var stars = List<Int>()

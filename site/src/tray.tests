@@ -1,14 +1,10 @@
 import test_tabs { BrowserTab, css }
 import ./helpers {
-  click_at, color_at, field_name, in_hand, juns_pitch, juns_row, left, open_game, open_saved,
-  pitched, placed, point_at, put_finger, send_away, slide_finger,
+  click_at, color_at, field_name, in_hand, juns_pitch, juns_row, last_move_is, left, open_game,
+  open_saved, pitched, placed, point_at, put_finger, send_away, slide_finger,
 }
 
 with test_tabs
-
-fn last_move_is(tab: BrowserTab, move: Str) -> Bool {
-  tab.stored(:local, "weekend") is some(saved) and saved.ends_with(move + "]}")
-}
 
 test "a stake shows its gain, is placed and saved, and comes back with Undo" {
   set_time_limit(2m)
