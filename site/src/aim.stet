@@ -175,18 +175,9 @@ pub fn confirm() {
   if play.make(move) { (@picked, @has_aimed) = (none, false) }
 }
 
-// Picking the kind that's already in hand puts it back.
-pub fn pick(kind: Kind) {
-  if @held_kind == kind {
-    put_back()
-  } else if play.current.can_place(kind) {
-    @picked = :place(kind)
-  }
-}
+pub fn pick(kind: Kind) { @picked = :place(kind) }
 
-pub fn start_or_stop_choosing() {
-  if @is_choosing { put_back() } else if play.current.can_take_up() { @picked = :take_up(none) }
-}
+pub fn start_choosing() { @picked = :take_up(none) }
 
 pub fn put_back() {
   if @picked is not none { (@picked, @has_aimed) = (none, false) }

@@ -1,8 +1,8 @@
 // What the panel shows once the weekend is over.
+import ./actions
 import ./play
 import ./rules/festival { arrivals_per_day }
 import ./rules/reviews { most_stars }
-import ./toolbar
 
 // Friday's campers review three nights, Saturday's two and Sunday's one.
 const perfect_score = most_stars * arrivals_per_day * (3 + 2 + 1)
@@ -36,9 +36,12 @@ pub view Finale() {
     }
   </p>
   <div class="buttons">
-    <button class="primary" on.click={toolbar.start(play.field_number % festival.field_count + 1)}>
+    <button
+      class="primary"
+      on.click={actions.start_weekend(play.field_number % festival.field_count + 1)}
+    >
       "Next field"
     </button>
-    <button on.click={toolbar.start(play.field_number)}>"Try again"</button>
+    <button on.click={actions.start_weekend(play.field_number)}>"Try again"</button>
   </div>
 }

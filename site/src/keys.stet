@@ -1,11 +1,10 @@
 // Playing by keyboard.
 import widgets/shortcuts { Command, Listener }
+import ./actions
 import ./aim
-import ./nightfall
 import ./play
 import ./rules/gear { Kind }
 import ./rules/grid { Heading }
-import ./tray
 
 pub type Action =
   | nudge(Heading)
@@ -46,10 +45,10 @@ pub fn press(event: KeyEvent, commands: [Command<Action>]) {
     :nudge(heading) => aim.nudge(heading)
     :rotate => aim.turn()
     :confirm => aim.confirm()
-    :pick(kind) => tray.pick(kind)
-    :take_up => tray.take_up()
+    :pick(kind) => actions.pick(kind)
+    :take_up => actions.start_or_stop_choosing()
     :put_back => aim.put_back()
-    :pass_time => if not play.make(:nightfall) { nightfall.wake_up() }
+    :pass_time => if not play.make(:nightfall) { actions.wake_up() }
     :undo => play.undo()
   }
 }

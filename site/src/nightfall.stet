@@ -1,5 +1,6 @@
 // What the panel shows once the day's tents are up.
 import icons { Icon }
+import ./actions
 import ./aim
 import ./finale { Finale }
 import ./outlook
@@ -21,11 +22,6 @@ pub view Evening() {
   </button>
 }
 
-// The field takes the focus, so that the arrow keys move the day's first tent.
-pub fn wake_up() {
-  if play.make(:morning) { Window.focus("field") }
-}
-
 pub view Night() {
   <hgroup role="status">
     <p>"{play.current.today().name} night"</p>
@@ -42,7 +38,7 @@ pub view Night() {
     <dd>{outlook.verdicts.sum(review => Int(review.ropes))}</dd>
   </dl>
   if play.current.phase == :night {
-    <button class="primary" on.click={wake_up()}>
+    <button class="primary" on.click={actions.wake_up()}>
       <Icon name={icons.sunrise}/>"Sleep until morning"
     </button>
   } else {

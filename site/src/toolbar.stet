@@ -1,18 +1,15 @@
 // The score, and the buttons beside it.
 import icons { Icon }
 import widgets/dialog { Dialog }
-import ./aim
+import ./actions
 import ./help { HelpButton }
-import ./outlook
 import ./play
 import ./rules/festival { FieldNumber, field_count }
 
 var is_choosing_field = false
 
-pub fn start(field: FieldNumber) {
-  play.start(field)
-  aim.reset()
-  outlook.look_at(0)
+fn start(field: FieldNumber) {
+  actions.start_weekend(field)
   @is_choosing_field = false
 }
 
