@@ -1,9 +1,12 @@
 // The canvas that shows the field, and takes the pointer.
 import browser
 import vectors { vec2 }
+import ./actions
 import ./aim
+import ./choice
 import ./double_click { is_double_click, is_left_over }
 import ./fingers
+import ./hand
 import ./keys
 import ./outlook
 import ./picture/air { Air }
@@ -14,6 +17,7 @@ import ./picture/trails { Trail }
 import ./play
 import ./rules/gear { Piece }
 import ./rules/geometry { Coordinate, Point, units_per_meter }
+import ./spotlight
 
 // A finger chooses a piece from this far away, which makes a stake over 44 pixels wide on a phone.
 const finger_reach = units_per_meter
@@ -25,16 +29,16 @@ live shown = Scene {
   camp: outlook.camp,
   air: Air(outlook.forecast.wind, outlook.camp.site),
   pitches: List.filled_by(outlook.guests.size, index => pitch_to_draw(index)),
-  ghost: if aim.trial is :fits(_) and aim.tent is not none {
+  ghost: if outlook.trial is :fits(_) and aim.tent is not none {
     play.current.guests.size
   } else {
     none
   },
-  misfit: if aim.trial is :refused(_) { aim.tent } else { none },
-  ghost_piece: if aim.trial is :fits(_) { aim.piece } else { none },
-  misfit_piece: if aim.trial is :refused(_) { aim.piece } else { none },
-  chosen_piece: aim.chosen_piece,
-  spotlight: aim.spotlight,
+  misfit: if outlook.trial is :refused(_) { aim.tent } else { none },
+  ghost_piece: if outlook.trial is :fits(_) { aim.piece } else { none },
+  misfit_piece: if outlook.trial is :refused(_) { aim.piece } else { none },
+  chosen_piece: choice.piece,
+  spotlight: spotlight.tent,
   is_dark: play.current.is_dark(),
 }
 
@@ -91,8 +95,8 @@ fn piece_under(event: PointerEvent) -> Piece? {
 // waiting tent comes back under a mouse, but isn't moved by a finger that's only choosing.
 fn follow(event: PointerEvent) {
   if event.touch and not fingers.may_aim { return }
-  if aim.is_choosing and piece_under(event) is some(piece) { aim.choose(piece) }
-  if not (aim.is_choosing and event.touch) { aim.point_at(spot_under(event)) }
+  if hand.is_choosing and piece_under(event) is some(piece) { choice.choose(piece) }
+  if not (hand.is_choosing and event.touch) { actions.point_at(spot_under(event)) }
 }
 
 // A finger only aims or chooses, since it hides what's under it. The button does the rest.
@@ -100,13 +104,13 @@ fn press(event: PointerEvent) {
   if is_left_over(event) { return }
   if event.touch and not fingers.land(event) { return }
   follow(event)
-  aim.single_out(spot_under(event))
+  actions.single_out(spot_under(event))
   if event.touch { return }
-  if event.button == 2 or event.ctrl { aim.turn() } else if event.button == 0 { click(event) }
+  if event.button == 2 or event.ctrl { actions.rotate() } else if event.button == 0 { click(event) }
 }
 
 fn click(event: PointerEvent) {
-  if aim.is_choosing {
+  if hand.is_choosing {
     if piece_under(event) is none { return }
     @taking_click = event
   } else if aim.tent is not none and @taking_click is some(first) {
@@ -114,7 +118,7 @@ fn click(event: PointerEvent) {
     if is_double_click(first, event) { return }
   }
 
-  aim.confirm()
+  actions.confirm()
 }
 
 pub view FieldView() {
@@ -125,7 +129,7 @@ pub view FieldView() {
     role="application"
     tabindex="0"
     autofocus
-    class.aiming={aim.is_aiming}
+    class.aiming={not hand.is_empty}
     aria-label="The field, with {@camp.site.tents.size.with_noun("tent", "tents")}"
     on.mount={
       fingers.watch()
@@ -133,7 +137,7 @@ pub view FieldView() {
     }
     on.keydown={keys.press(event, keys.field_commands)}
     on.pointerdown={press(event)}
-    on.pointerenter={if not event.touch { aim.single_out(spot_under(event)) }}
+    on.pointerenter={if not event.touch { actions.single_out(spot_under(event)) }}
     on.pointermove={follow(event)}
     on.pointercancel={fingers.cancel(event)}
     on.contextmenu={event.prevent_default()}

@@ -1,10 +1,11 @@
 // A finger aims as soon as it lands, before it can be known whether it's the start of a pinch or a
 // scroll. If it is, the aim goes back to where it was.
 import browser
-import ./aim { Aim }
+import ./actions { Bookmark }
+import ./hand
 
 // The aim from before the latest finger landed, for as long as that finger may move it.
-var earlier_aim: Aim? = none
+var earlier_aim: Bookmark? = none
 
 pub live may_aim = @earlier_aim is not none
 
@@ -20,7 +21,7 @@ pub fn watch() {
 // it may.
 pub fn land(event: PointerEvent) -> Bool {
   is_alone = browser.event_of(event.handle)?.as<browser.PointerEvent>()?.is_primary == true
-  if is_alone and is_on_canvas(event) { @earlier_aim = aim.current() }
+  if is_alone and is_on_canvas(event) { @earlier_aim = actions.bookmark() }
   @may_aim
 }
 
@@ -31,10 +32,10 @@ fn is_on_canvas(event: PointerEvent) -> Bool {
 
 // With nothing in hand, this means that the browser has taken the finger to scroll with.
 pub fn cancel(event: PointerEvent) {
-  if event.touch and not aim.is_aiming { take_back() }
+  if event.touch and hand.is_empty { take_back() }
 }
 
 fn take_back() {
-  if @earlier_aim is some(earlier) { aim.restore(earlier) }
+  if @earlier_aim is some(earlier) { actions.go_back(earlier) }
   @earlier_aim = none
 }

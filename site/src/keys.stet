@@ -1,7 +1,6 @@
 // Playing by keyboard.
 import widgets/shortcuts { Command, Listener }
 import ./actions
-import ./aim
 import ./play
 import ./rules/gear { Kind }
 import ./rules/grid { Heading }
@@ -42,12 +41,12 @@ pub fn press(event: KeyEvent, commands: [Command<Action>]) {
   chosen = @listener.press(event, commands) else return
   if event.repeat and chosen is not :nudge(_) { return }
   match chosen {
-    :nudge(heading) => aim.nudge(heading)
-    :rotate => aim.turn()
-    :confirm => aim.confirm()
+    :nudge(heading) => actions.nudge(heading)
+    :rotate => actions.rotate()
+    :confirm => actions.confirm()
     :pick(kind) => actions.pick(kind)
     :take_up => actions.start_or_stop_choosing()
-    :put_back => aim.put_back()
+    :put_back => actions.put_back()
     :pass_time => if not play.make(:nightfall) { actions.wake_up() }
     :undo => play.undo()
   }

@@ -1,13 +1,13 @@
 // What the panel shows once the day's tents are up.
 import icons { Icon }
 import ./actions
-import ./aim
 import ./finale { Finale }
 import ./outlook
 import ./panel { StarRow }
-import ./words
 import ./play
 import ./rules/reviews { Sleep, total_stars }
+import ./spotlight
+import ./words
 
 pub view Evening() {
   <hgroup>
@@ -50,7 +50,7 @@ pub view Night() {
 pub view Overheard() {
   fewest = outlook.verdicts.map(review => review.stars()).min()
   index =
-    aim.spotlight else outlook.verdicts.find_where(review => review.stars() == fewest) else return
+    spotlight.tent else outlook.verdicts.find_where(review => review.stars() == fewest) else return
 
   <figure class="overheard">
     <blockquote>"“{words.remark(outlook.verdicts[index], index + play.current.day)}”"</blockquote>

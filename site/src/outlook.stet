@@ -1,8 +1,12 @@
 // The camp that the page shows, which includes a tent or a piece that's being tried out, and how it
 // would fare in the wind that the player is looking at.
 import ./aim
+import ./choice
 import ./play
+import ./rules/camp { Camp, Obstacle }
 import ./rules/reviews { review_all, total_stars }
+
+pub type Trial = idle | fits(Camp) | refused(Obstacle)
 
 // A later night whose forecast the player has asked for, and the day on which they asked.
 data Peek { day: Size, asked_on: Size }
@@ -15,7 +19,8 @@ pub live day = match @peek {
 }
 
 pub live forecast = play.current.festival.days[@day]
-pub live camp = if aim.trial is :fits(tried) { tried } else { play.current.camp }
+pub live trial = try_out()
+pub live camp = if @trial is :fits(tried) { tried } else { play.current.camp }
 pub live guests = (play.current.guests + play.current.queue())[..@camp.site.tents.size]
 pub live verdicts = review_all(@camp, @forecast.wind)
 
@@ -25,6 +30,23 @@ pub live standing_verdicts = review_all(play.current.camp, @forecast.wind)
 // The stars that the tents already standing would gain from it.
 pub live neighbors_gain =
   total_stars(@verdicts[..@standing_verdicts.size]) - total_stars(@standing_verdicts)
+
+fn try_out() -> Trial {
+  if choice.index is some(index) {
+    cleared = play.current.camp.without_piece(index) catch _ { panic("it's proved to succeed") }
+    return :fits(cleared)
+  }
+
+  if aim.piece is some(piece) {
+    return :fits(play.current.camp.with_piece(piece) catch obstacle { return :refused(obstacle) })
+  }
+
+  tried = play.current.camp.with_tent(aim.tent else return :idle) catch obstacle {
+    return if aim.has_moved { :refused(obstacle) } else { :idle }
+  }
+
+  :fits(tried)
+}
 
 pub fn can_look_at(later: Size) -> Bool { later >= play.current.day and not play.current.is_dark() }
 

@@ -1,6 +1,8 @@
 // The panel beside the field: what to do now, who is waiting, and the weather.
 import icons { Icon }
-import ./aim
+import ./actions
+import ./choice
+import ./hand
 import ./help { ChoosingControls, Controls }
 import ./nightfall { Evening, Night, Overheard }
 import ./outlook
@@ -18,12 +20,11 @@ pub view Panel() {
     <Forecast/>
     <GearTray/>
     <section class="turn" tabindex="-1">
-      match play.current.phase {
-        _ if aim.held_kind is some(kind) => <HeldPiece kind={kind}/>
-        _ if aim.is_choosing => <TakingUp/>
-        :arrivals => if aim.camper is some(camper) { <Arrival camper={camper}/> }
-        :evening => <Evening/>
-        :night | :over => <Night/>
+      match hand.holding {
+        :tent(camper) => <Arrival camper={camper}/>
+        :piece(kind) => <HeldPiece kind={kind}/>
+        :choosing => <TakingUp/>
+        :nothing => if play.current.is_dark() { <Night/> } else { <Evening/> }
       }
     </section>
     if play.current.queue().size > 1 { <Queue/> }
@@ -59,17 +60,17 @@ view Arrival(camper: Camper) {
     <h2 aria-live="polite">"{camper.name}’s {camper.shape.label}"</h2>
   </hgroup>
   <div class="prospect" role="status">
-    match aim.trial {
+    match outlook.trial {
       :idle => <p class="hint"><TentIcon camper={camper}/>"Point at some open ground."</p>
       :refused(obstacle) => <Refusal obstacle={obstacle}/>
       :fits(_) => if outlook.verdicts.last() is some(review) { <Prospect review={review}/> }
     }
   </div>
   <div class="buttons">
-    <button class="primary" disabled={aim.trial is not :fits(_)} on.click={aim.confirm()}>
+    <button class="primary" disabled={outlook.trial is not :fits(_)} on.click={actions.confirm()}>
       "Pitch here"
     </button>
-    <button on.click={aim.turn()}><Icon name={icons.rotate_cw}/>"Rotate"</button>
+    <button on.click={actions.rotate()}><Icon name={icons.rotate_cw}/>"Rotate"</button>
   </div>
   <Controls piece={none}/>
   <button class="link small" on.click={play.make(:turn_away)}>
@@ -106,12 +107,12 @@ view Prospect(review: Review) {
 
 // The buttons go away with the piece, so the field takes the focus.
 fn confirm() {
-  aim.confirm()
+  actions.confirm()
   Window.focus("field")
 }
 
 fn put_back() {
-  aim.put_back()
+  actions.put_back()
   Window.focus("field")
 }
 
@@ -133,17 +134,17 @@ view GearHeader(title: Str, way_out: Str) {
 view HeldPiece(kind: Kind) {
   <GearHeader title="A {kind.label}" way_out="Put back"/>
   <div class="prospect" role="status">
-    if aim.trial is :refused(obstacle) {
+    if outlook.trial is :refused(obstacle) {
       <Refusal obstacle={obstacle}/>
     } else {
       <Gain about={purpose(kind)}/>
     }
   </div>
   <div class="buttons">
-    <button class="primary" disabled={aim.trial is not :fits(_)} on.click={confirm()}>
+    <button class="primary" disabled={outlook.trial is not :fits(_)} on.click={confirm()}>
       "Place here"
     </button>
-    <button disabled={kind == :stake} on.click={aim.turn()}>
+    <button disabled={kind == :stake} on.click={actions.rotate()}>
       <Icon name={icons.rotate_cw}/>"Rotate"
     </button>
   </div>
@@ -156,15 +157,13 @@ view HeldPiece(kind: Kind) {
 view TakingUp() {
   <GearHeader title="Take up a piece" way_out="Cancel"/>
   <div class="prospect" role="status">
-    if aim.chosen_piece is some(piece) {
+    if choice.piece is some(piece) {
       <Gain about="Without this {piece.kind.label}:"/>
     } else {
       <p class="hint"><Icon name={icons.hand}/>"Choose a piece on the field."</p>
     }
   </div>
-  <button class="primary" disabled={aim.chosen_piece is none} on.click={confirm()}>
-    "Take it up"
-  </button>
+  <button class="primary" disabled={choice.piece is none} on.click={confirm()}>"Take it up"</button>
   <ChoosingControls/>
   if play.current.phase == :evening {
     <button class="link small" on.click={play.make(:nightfall)}>

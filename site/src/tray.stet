@@ -1,7 +1,7 @@
 // The gear that's left, with a button to pick up each kind, and one to take a piece up again.
 import icons { Icon }
 import ./actions
-import ./aim
+import ./hand
 import ./help { GearMark }
 import ./play
 import ./rules/gear { Kind }
@@ -18,7 +18,7 @@ pub view GearTray() {
       left = play.current.gear_left(kind)
       <button
         aria-label="{title(kind)}: {left} left"
-        aria-pressed={aim.held_kind == kind}
+        aria-pressed={hand.holding == :piece(kind)}
         disabled={not play.current.can_place(kind)}
         on.click={actions.pick(kind)}
       >
@@ -29,7 +29,7 @@ pub view GearTray() {
     }
     <button
       class="take-up"
-      aria-pressed={aim.is_choosing}
+      aria-pressed={hand.is_choosing}
       disabled={not play.current.can_take_up()}
       on.click={actions.start_or_stop_choosing()}
     >

@@ -28,7 +28,7 @@ pub fn Air.gust(self, spot: Vector, seconds: F64) -> Vector {
   @downwind * @force * (0.8 + 0.35 * wave + 0.12 * (seconds * 5.3 + spot.x + spot.y).sin())
 }
 
-fn Air.speed_at(self, spot: Vector) -> F64 { @speeds[paint.nearest_cell(spot)] }
+fn Air.speed_at(self, spot: Vector) -> F64 { @speeds[grid.nearest_cell(paint.nearest_point(spot))] }
 
 pub fn Air.draw_shelter(self, pen: Pen) {
   for cell, speed in @speeds {

@@ -21,11 +21,6 @@ pub fn nearest_point(spot: Vector) -> Point {
   Point(spot.x.to_int_clamped(0, grid.width - 1), spot.y.to_int_clamped(0, grid.height - 1))
 }
 
-pub fn nearest_cell(spot: Vector) -> grid.Cell {
-  point = nearest_point(spot)
-  point.y / grid.cell_size * grid.columns + point.x / grid.cell_size
-}
-
 pub fn toward(angle: F64) -> Vector { vec2(angle.cos(), angle.sin()) }
 
 pub fn across(direction: Vector) -> Vector { vec2(-direction.y, direction.x) }

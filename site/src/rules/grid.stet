@@ -39,6 +39,11 @@ pub fn cell_under(point: Point) -> Cell? {
   cell_at(point.x.floor_div(cell_size), point.y.floor_div(cell_size))
 }
 
+// The cell under a point, or the nearest to one that's outside the fence.
+pub fn nearest_cell(point: Point) -> Cell {
+  point.y.clamp(0, height - 1) / cell_size * columns + point.x.clamp(0, width - 1) / cell_size
+}
+
 pub fn neighbor(cell: Cell, heading: Heading) -> Cell? {
   cell_at(cell % columns + heading.dx, cell / columns + heading.dy)
 }

@@ -17,6 +17,15 @@ test "a walker stands in their own cell" (cell: Cell, side: Side) {
 
 expect cell_under(Point(-1, 5)) is none
 
+test "the nearest cell to a point is the one under it, or else one along the fence" (cell: Cell) {
+  spot = middle(cell)
+  expect nearest_cell(spot) == cell
+  expect nearest_cell(Point(-1, spot.y)) == cell_at(0, cell / columns)
+  expect nearest_cell(Point(spot.x, height)) == cell_at(cell % columns, rows - 1)
+}
+
+expect [Point(-500, -500), Point(width, 500)].map(nearest_cell) == [0, cell_count - 1]
+
 test "no rope between two grid points runs under a walker's feet" {
   // Every cell is alike, and a rope spans at most four of them.
   for from in points_near(Point(100, 100), 40) {
