@@ -1,3 +1,4 @@
+// The page, with every listener for the keys and the pointer.
 import ./double_click
 import ./field_view { FieldView }
 import ./guest_book { GuestBook }
@@ -5,12 +6,16 @@ import ./help { Legend }
 import ./keys
 import ./panel { Panel }
 import ./play
+import ./pointer
 import ./toolbar { Toolbar }
 
 view Page() {
   <main
     class={if play.current.is_dark() { "dark" } else { "light" }}
-    on.mount={double_click.guard_buttons()}
+    on.mount={
+      double_click.guard_buttons()
+      pointer.count_fingers_elsewhere()
+    }
     on.pointerdown={double_click.begin_press(event)}
     on.pointerup={double_click.end_press(event)}
     on.keydown={keys.press(event, keys.page_commands)}
@@ -23,7 +28,16 @@ view Page() {
       <Toolbar/>
     </header>
     // On a phone held sideways, the field slides within this box as the page scrolls.
-    <div><FieldView/></div>
+    <div>
+      <FieldView
+        on.keydown={keys.press(event, keys.field_commands)}
+        on.pointerenter={pointer.enter(event)}
+        on.pointermove={pointer.move(event)}
+        on.pointerdown={pointer.press(event)}
+        on.pointercancel={pointer.cancel(event)}
+        on.contextmenu={event.prevent_default()}
+      />
+    </div>
     <Panel/>
     <Legend/>
     <GuestBook/>

@@ -1,29 +1,29 @@
-// Keeps the rest of a double click off whatever its first click uncovered.
+// Keeps the rest of a double click off whatever its first click uncovered. Closing a dialog
+// uncovers the whole page, and taking up a piece uncovers ground where a tent could be pitched.
 import browser
 import vectors { vec2 }
 
 // The end of the last press, if that was on a dialog or its backdrop, or was left over from one.
 var dialog_press: PointerEvent? = none
+
+// The click that last took up a piece.
+var taking_click: PointerEvent? = none
+
+// Whether the click at the end of the latest press is to be kept from the buttons.
 var is_press_left_over = false
 
-// The browser doesn't count clicks for a pointerdown. A finger wanders further than a mouse.
-pub fn is_double_click(first: PointerEvent, second: PointerEvent) -> Bool {
-  drift = vec2(second.client_x, second.client_y) - vec2(first.client_x, first.client_y)
-  second.time_stamp - first.time_stamp < 500.0
-    and drift.length() < (if second.touch { 32.0 } else { 8.0 })
-}
-
 // Whether this pointerdown is the rest of a double click that closed a dialog.
-pub fn is_left_over(event: PointerEvent) -> Bool {
-  @dialog_press is some(first) and is_double_click(first, event) and not is_on_dialog(event)
+pub fn follows_dialog(event: PointerEvent) -> Bool {
+  repeats(@dialog_press, event) and not is_on_dialog(event)
 }
 
-fn is_on_dialog(event: PointerEvent) -> Bool {
-  browser.event_of(event.handle)?.target_element?.closest("dialog") is not none
-}
+// Whether it's the rest of one that took up a piece.
+pub fn follows_taking_up(event: PointerEvent) -> Bool { repeats(@taking_click, event) }
+
+pub fn note_taking_up(event: PointerEvent) { @taking_click = event }
 
 // These two hear every press on the page, so no dialog has to say when it closes.
-pub fn begin_press(event: PointerEvent) { @is_press_left_over = is_left_over(event) }
+pub fn begin_press(event: PointerEvent) { @is_press_left_over = follows_dialog(event) }
 
 pub fn end_press(event: PointerEvent) {
   @dialog_press = if @is_press_left_over or is_on_dialog(event) { event } else { none }
@@ -35,4 +35,16 @@ pub fn guard_buttons() {
     event => if @is_press_left_over and event.detail > 0 { event.stop_propagation() },
     capture: true,
   )
+}
+
+// The browser doesn't count clicks for a pointerdown. A finger wanders further than a mouse.
+fn repeats(earlier: PointerEvent?, second: PointerEvent) -> Bool {
+  first = earlier else return false
+  drift = vec2(second.client_x, second.client_y) - vec2(first.client_x, first.client_y)
+  second.time_stamp - first.time_stamp < 500.0
+    and drift.length() < (if second.touch { 32.0 } else { 8.0 })
+}
+
+fn is_on_dialog(event: PointerEvent) -> Bool {
+  browser.event_of(event.handle)?.target_element?.closest("dialog") is not none
 }

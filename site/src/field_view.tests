@@ -103,17 +103,3 @@ test "a loose rope lies on its own tent, and not on the board beside it" {
   expect color_at(tab, 7.35, 4.3).2 > 200
   expect color_at(tab, 7.65, 4.7) == (0xe8, 0xae, 0x6b)
 }
-
-type Pixel = Int where -2000 <= it <= 4000
-type CanvasWidth = Int where 200 <= it <= 4000
-
-test "a pointer is taken to be where it is, on the canvas or dragged off it" (
-  x: Pixel,
-  y: Pixel,
-  width: CanvasWidth,
-) {
-  spot = spot_under(PointerEvent { x: F64(x), y: F64(y), width: F64(width) })
-  for (units, pixels) in [(spot.x, x), (spot.y, y)] {
-    expect ((units + 12) * width - pixels * 344).abs() <= width
-  }
-}

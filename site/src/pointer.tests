@@ -64,6 +64,16 @@ test "on a phone, a finger aims and the button pitches" {
   expect tab.has_text(css("tbody"), "3.0 m")
 }
 
+test "a mouse that's held down goes on aiming off the canvas" {
+  set_time_limit(2m)
+  tab = open_game()
+  point_at(tab, 9.75, 5.75)
+  tab.pointer_down()
+  point_at(tab, 9.75, -1.0)
+  tab.pointer_up()
+  expect figures(tab).ends_with("hold 12, 4.0 m")
+}
+
 test "a finger that slides off the canvas leaves the tent at the fence" {
   set_time_limit(2m)
   tab = open_phone(390, 844)
@@ -73,6 +83,20 @@ test "a finger that slides off the canvas leaves the tent at the fence" {
   expect figures(tab).ends_with("hold 12, 4.0 m")
   tab.tap("Pitch here")
   expect last_move_is(tab, pitched(9.75, 1.25))
+}
+
+type Pixel = Int where -2000 <= it <= 4000
+type CanvasWidth = Int where 200 <= it <= 4000
+
+test "a pointer is taken to be where it is, on the canvas or dragged off it" (
+  x: Pixel,
+  y: Pixel,
+  width: CanvasWidth,
+) {
+  spot = spot_under(PointerEvent { x: F64(x), y: F64(y), width: F64(width) })
+  for (units, pixels) in [(spot.x, x), (spot.y, y)] {
+    expect ((units + 12) * width - pixels * 344).abs() <= width
+  }
 }
 
 // `x` and `y` are a point of the fence in meters, and `dx` and `dy` lead out of the field.
