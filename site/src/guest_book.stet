@@ -2,9 +2,9 @@
 import fields
 import extra/data_table { column }
 import ./outlook
-import ./panel
 import ./play
 import ./rules/reviews { Sleep, Stars }
+import ./star_row { StarRow }
 import ./words
 
 pub data Entry {
@@ -56,7 +56,7 @@ pub view GuestBook() {
           "name" => "{entry.name}’s {entry.tent}"
           "sleep" => <span class="sleep-{entry.sleep.name}">{entry.sleep.label}</span>
           "length" => "{words.meters(entry.length)}"
-          "stars" => <panel.StarRow stars={entry.stars}/>
+          "stars" => <StarRow stars={entry.stars}/>
           else => "{@table.cell_text(entry, field)}"
         }
       }

@@ -3,10 +3,10 @@ import icons { Icon }
 import ./actions
 import ./finale { Finale }
 import ./outlook
-import ./panel { StarRow }
 import ./play
-import ./rules/reviews { Sleep, total_stars }
+import ./rules/reviews { Sleep }
 import ./spotlight
+import ./star_row { StarRow }
 import ./words
 
 pub view Evening() {
@@ -14,9 +14,7 @@ pub view Evening() {
     <p>"{play.current.today().name} evening"</p>
     <h2>"The gate is shut"</h2>
   </hgroup>
-  <p>
-    "As it stands, the camp would earn {total_stars(outlook.verdicts).with_noun("star", "stars")} on {outlook.forecast.name} night."
-  </p>
+  <p>"As it stands, the camp {words.earnings(outlook.stars, outlook.forecast.name)}"</p>
   <button class="primary" on.click={play.make(:nightfall)}>
     <Icon name={icons.moon}/>"Let night fall"
   </button>
@@ -25,7 +23,7 @@ pub view Evening() {
 pub view Night() {
   <hgroup role="status">
     <p>"{play.current.today().name} night"</p>
-    <h2>"{total_stars(outlook.verdicts).with_noun("star", "stars")} tonight"</h2>
+    <h2>"{outlook.stars.with_noun("star", "stars")} tonight"</h2>
   </hgroup>
   <dl class="tally">
     for sleep in Sleep.all {

@@ -23,12 +23,14 @@ pub live trial = try_out()
 pub live camp = if @trial is :fits(tried) { tried } else { play.current.camp }
 pub live guests = (play.current.guests + play.current.queue())[..@camp.site.tents.size]
 pub live verdicts = review_all(@camp, @forecast.wind)
+pub live stars = total_stars(@verdicts)
 
-// The same reviews, without what's being tried out.
+// The reviews without what's being tried out.
 pub live standing_verdicts = review_all(play.current.camp, @forecast.wind)
 
-// The stars that the tents already standing would gain from it.
-pub live neighbors_gain =
+// The stars that the tents already standing would gain from it. For a tent those are its neighbors,
+// and for gear they're the whole camp.
+pub live standing_gain =
   total_stars(@verdicts[..@standing_verdicts.size]) - total_stars(@standing_verdicts)
 
 fn try_out() -> Trial {

@@ -10,8 +10,9 @@ import ./play
 import ./rules/camp { Obstacle }
 import ./rules/festival { Camper, arrivals_per_day }
 import ./rules/gear { Kind }
-import ./rules/reviews { Review, Stars, total_stars }
+import ./rules/reviews { Review }
 import ./rules/tents { Placement, Tent }
+import ./star_row { StarRow }
 import ./tray { GearTray }
 import ./words
 
@@ -98,25 +99,35 @@ view Prospect(review: Review) {
     </dd>
     <dt>"Neighbors"</dt>
     <dd>
-      <b class.success={outlook.neighbors_gain > 0} class.danger={outlook.neighbors_gain < 0}>
-        {words.gain(outlook.neighbors_gain)}
+      <b class.success={outlook.standing_gain > 0} class.danger={outlook.standing_gain < 0}>
+        {words.gain(outlook.standing_gain)}
       </b>
     </dd>
   </dl>
 }
 
-// The buttons go away with the piece, so the field takes the focus.
-fn confirm() {
-  actions.confirm()
-  Window.focus("field")
+view HeldPiece(kind: Kind) {
+  <GearTurn title="A {kind.label}" way_out="Put back" nightfall="Let night fall without it">
+    <div class="buttons">
+      <ConfirmGear label="Place here"/>
+      <button disabled={kind == :stake} on.click={actions.rotate()}>
+        <Icon name={icons.rotate_cw}/>"Rotate"
+      </button>
+    </div>
+    <Controls piece={kind}/>
+  </GearTurn>
 }
 
-fn put_back() {
-  actions.put_back()
-  Window.focus("field")
+view TakingUp() {
+  <GearTurn title="Take up a piece" way_out="Cancel" nightfall="Leave it, and let night fall">
+    <ConfirmGear label="Take it up"/>
+    <ChoosingControls/>
+  </GearTurn>
 }
 
-view GearHeader(title: Str, way_out: Str) {
+// What placing a piece and taking one up have in common. Their buttons go away with the piece, so
+// they hand the focus to the field.
+view GearTurn(title: Str, way_out: Str, nightfall: Str, children: view()) {
   <header class="held">
     <hgroup>
       <p>
@@ -127,60 +138,53 @@ view GearHeader(title: Str, way_out: Str) {
       </p>
       <h2 aria-live="polite">{title}</h2>
     </hgroup>
-    <button class="ghost small" on.click={put_back()}><Icon name={icons.x}/>{way_out}</button>
+    <button
+      class="ghost small"
+      on.click={
+        actions.put_back()
+        actions.focus_field()
+      }
+    >
+      <Icon name={icons.x}/>{way_out}
+    </button>
   </header>
-}
-
-view HeldPiece(kind: Kind) {
-  <GearHeader title="A {kind.label}" way_out="Put back"/>
   <div class="prospect" role="status">
     if outlook.trial is :refused(obstacle) {
       <Refusal obstacle={obstacle}/>
-    } else {
+    } else if hand.holding is :piece(kind) {
       <Gain about={purpose(kind)}/>
-    }
-  </div>
-  <div class="buttons">
-    <button class="primary" disabled={outlook.trial is not :fits(_)} on.click={confirm()}>
-      "Place here"
-    </button>
-    <button disabled={kind == :stake} on.click={actions.rotate()}>
-      <Icon name={icons.rotate_cw}/>"Rotate"
-    </button>
-  </div>
-  <Controls piece={kind}/>
-  if play.current.phase == :evening {
-    <button class="link small" on.click={play.make(:nightfall)}>"Let night fall without it"</button>
-  }
-}
-
-view TakingUp() {
-  <GearHeader title="Take up a piece" way_out="Cancel"/>
-  <div class="prospect" role="status">
-    if choice.piece is some(piece) {
+    } else if choice.piece is some(piece) {
       <Gain about="Without this {piece.kind.label}:"/>
     } else {
       <p class="hint"><Icon name={icons.hand}/>"Choose a piece on the field."</p>
     }
   </div>
-  <button class="primary" disabled={choice.piece is none} on.click={confirm()}>"Take it up"</button>
-  <ChoosingControls/>
+  children()
   if play.current.phase == :evening {
-    <button class="link small" on.click={play.make(:nightfall)}>
-      "Leave it, and let night fall"
-    </button>
+    <button class="link small" on.click={play.make(:nightfall)}>{nightfall}</button>
   }
 }
 
+view ConfirmGear(label: Str) {
+  <button
+    class="primary"
+    disabled={outlook.trial is not :fits(_)}
+    on.click={
+      actions.confirm()
+      actions.focus_field()
+    }
+  >
+    {label}
+  </button>
+}
+
 view Gain(about: Str) {
-  gain = outlook.neighbors_gain
+  gain = outlook.standing_gain
 
   <div class="hint">
     <p>{about}</p>
     <b class="gain" class.success={gain > 0} class.danger={gain < 0}>{words.gain(gain)}</b>
-    <p>
-      "The camp would earn {total_stars(outlook.verdicts).with_noun("star", "stars")} on {outlook.forecast.name} night."
-    </p>
+    <p>"The camp {words.earnings(outlook.stars, outlook.forecast.name)}"</p>
   </div>
 }
 
@@ -188,12 +192,6 @@ table purpose(kind: Kind) -> Str {
   :stake     => "A strong anchor for three ropes, in any soil."
   :board     => "Keeps ropes off a path."
   :windbreak => "Stops the wind, but also ropes and walkers."
-}
-
-pub view StarRow(stars: Stars) {
-  <span class="stars" role="img" aria-label={stars.with_noun("star", "stars")}>
-    {words.star_row(stars)}
-  </span>
 }
 
 view Queue() {

@@ -2,9 +2,7 @@
 import ./rules/camp { Obstacle }
 import ./rules/festival { Camper }
 import ./rules/geometry { units_per_meter }
-import ./rules/reviews { Review, Stars, most_stars }
-
-pub fn star_row(stars: Stars) -> Text { "★".repeat(stars) + "☆".repeat(most_stars - stars) }
+import ./rules/reviews { Review }
 
 pub fn meters(length: Int) -> Text { "{(F64(length) / F64(units_per_meter)).to_fixed(1)} m" }
 
@@ -15,6 +13,11 @@ pub fn ropes(count: Int) -> Text {
 pub fn gain(stars: Int) -> Text {
   if stars == 0 { return "No change" }
   "{if stars > 0 { "Gain" } else { "Lose" }} {stars.abs().with_noun("star", "stars")}"
+}
+
+// What the camp would earn, as the end of a sentence.
+pub fn earnings(stars: Int, day: Str) -> Text {
+  "would earn {stars.with_noun("star", "stars")} on {day} night."
 }
 
 // `guests` are those whose tents are already standing.
