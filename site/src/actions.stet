@@ -56,7 +56,7 @@ pub fn rotate() {
 
 // Makes the move that's being tried out.
 pub fn confirm() {
-  if outlook.trial is not :fits(_) { return }
+  if outlook.trial is not :fits(_, _) { return }
   move = choice.index.map(it => Move.take_up(it))
     else aim.placing.map(it => Move.place(it))
     else Move.pitch(aim.placement)

@@ -1,7 +1,5 @@
 // The canvas that shows the field.
 import browser
-import ./aim
-import ./choice
 import ./hand
 import ./outlook
 import ./picture/air { Air }
@@ -15,15 +13,7 @@ live shown = Scene {
   camp: outlook.camp,
   air: Air(outlook.forecast.wind, outlook.camp.site),
   pitches: List.filled_by(outlook.guests.size, index => pitch_to_draw(index)),
-  ghost: if outlook.trial is :fits(_) and aim.tent is not none {
-    play.current.guests.size
-  } else {
-    none
-  },
-  misfit: if outlook.trial is :refused(_) { aim.tent } else { none },
-  ghost_piece: if outlook.trial is :fits(_) { aim.piece } else { none },
-  misfit_piece: if outlook.trial is :refused(_) { aim.piece } else { none },
-  chosen_piece: choice.piece,
+  trial: outlook.trial,
   spotlight: spotlight.tent,
   is_dark: play.current.is_dark(),
 }

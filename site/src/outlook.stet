@@ -3,10 +3,8 @@
 import ./aim
 import ./choice
 import ./play
-import ./rules/camp { Camp, Obstacle }
 import ./rules/reviews { review_all, total_stars }
-
-pub type Trial = idle | fits(Camp) | refused(Obstacle)
+import ./rules/trials { Trial }
 
 // A later night whose forecast the player has asked for, and the day on which they asked.
 data Peek { day: Size, asked_on: Size }
@@ -20,7 +18,7 @@ pub live day = match @peek {
 
 pub live forecast = play.current.festival.days[@day]
 pub live trial = try_out()
-pub live camp = if @trial is :fits(tried) { tried } else { play.current.camp }
+pub live camp = if @trial is :fits(_, tried) { tried } else { play.current.camp }
 pub live guests = (play.current.guests + play.current.queue())[..@camp.site.tents.size]
 pub live verdicts = review_all(@camp, @forecast.wind)
 pub live stars = total_stars(@verdicts)
@@ -34,20 +32,23 @@ pub live standing_gain =
   total_stars(@verdicts[..@standing_verdicts.size]) - total_stars(@standing_verdicts)
 
 fn try_out() -> Trial {
+  standing = play.current.camp
   if choice.index is some(index) {
-    cleared = play.current.camp.without_piece(index) catch _ { panic("it's proved to succeed") }
-    return :fits(cleared)
+    cleared = standing.without_piece(index) catch _ { panic("it's proved to succeed") }
+    return :fits(:take_up(standing.site.gear[index]), cleared)
   }
 
   if aim.piece is some(piece) {
-    return :fits(play.current.camp.with_piece(piece) catch obstacle { return :refused(obstacle) })
+    tried = standing.with_piece(piece) catch obstacle { return :refused(:place(piece), obstacle) }
+    return :fits(:place(piece), tried)
   }
 
-  tried = play.current.camp.with_tent(aim.tent else return :idle) catch obstacle {
-    return if aim.has_moved { :refused(obstacle) } else { :idle }
+  tent = aim.tent else return :idle
+  tried = standing.with_tent(tent) catch obstacle {
+    return if aim.has_moved { :refused(:pitch(tent), obstacle) } else { :idle }
   }
 
-  :fits(tried)
+  :fits(:pitch(tent), tried)
 }
 
 pub fn can_look_at(later: Size) -> Bool { later >= play.current.day and not play.current.is_dark() }

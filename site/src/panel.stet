@@ -1,7 +1,6 @@
 // The panel beside the field: what to do now, who is waiting, and the weather.
 import icons { Icon }
 import ./actions
-import ./choice
 import ./hand
 import ./help { ChoosingControls, Controls }
 import ./nightfall { Evening, Night, Overheard }
@@ -63,12 +62,16 @@ view Arrival(camper: Camper) {
   <div class="prospect" role="status">
     match outlook.trial {
       :idle => <p class="hint"><TentIcon camper={camper}/>"Point at some open ground."</p>
-      :refused(obstacle) => <Refusal obstacle={obstacle}/>
-      :fits(_) => if outlook.verdicts.last() is some(review) { <Prospect review={review}/> }
+      :refused(_, obstacle) => <Refusal obstacle={obstacle}/>
+      :fits(_, _) => if outlook.verdicts.last() is some(review) { <Prospect review={review}/> }
     }
   </div>
   <div class="buttons">
-    <button class="primary" disabled={outlook.trial is not :fits(_)} on.click={actions.confirm()}>
+    <button
+      class="primary"
+      disabled={outlook.trial is not :fits(_, _)}
+      on.click={actions.confirm()}
+    >
       "Pitch here"
     </button>
     <button on.click={actions.rotate()}><Icon name={icons.rotate_cw}/>"Rotate"</button>
@@ -149,14 +152,11 @@ view GearTurn(title: Str, way_out: Str, nightfall: Str, children: view()) {
     </button>
   </header>
   <div class="prospect" role="status">
-    if outlook.trial is :refused(obstacle) {
-      <Refusal obstacle={obstacle}/>
-    } else if hand.holding is :piece(kind) {
-      <Gain about={purpose(kind)}/>
-    } else if choice.piece is some(piece) {
-      <Gain about="Without this {piece.kind.label}:"/>
-    } else {
-      <p class="hint"><Icon name={icons.hand}/>"Choose a piece on the field."</p>
+    match outlook.trial {
+      :refused(_, obstacle) => <Refusal obstacle={obstacle}/>
+      :fits(:place(piece), _) => <Gain about={purpose(piece.kind)}/>
+      :fits(:take_up(piece), _) => <Gain about="Without this {piece.kind.label}:"/>
+      else => <p class="hint"><Icon name={icons.hand}/>"Choose a piece on the field."</p>
     }
   </div>
   children()
@@ -168,7 +168,7 @@ view GearTurn(title: Str, way_out: Str, nightfall: Str, children: view()) {
 view ConfirmGear(label: Str) {
   <button
     class="primary"
-    disabled={outlook.trial is not :fits(_)}
+    disabled={outlook.trial is not :fits(_, _)}
     on.click={
       actions.confirm()
       actions.focus_field()

@@ -1,8 +1,10 @@
 // Puts one frame of the picture together, from the ground up.
 import browser
 import vectors { vec2 }
+import ../rules/camp { Camp }
 import ../rules/field { Field }
-import ../rules/gear { Kind }
+import ../rules/gear { Kind, Piece }
+import ../rules/trials { Attempt }
 import ./badges
 import ./canopy { Pose }
 import ./ground
@@ -140,40 +142,53 @@ fn draw_notes(pen: Pen, scene: Scene, timing: Timing) {
     for hazard in pitch.trail.hazards { trails.draw_hazard(pen, hazard, 1.3) }
   }
 
-  if scene.ghost is some(index) {
-    draw_held(pen, scene.pitches[index].tent.outline.corners.map(at), ghost_tint, timing.now)
-    trails.draw_marked(pen, [scene.pitches[index].trail], timing.now)
-  }
-
-  if scene.chosen_piece is some(piece) {
-    pen.global_alpha = 0.4
-    pieces.draw(pen, scene.camp, piece, vec2(0.0, 0.0))
-    pen.global_alpha = 1
-
-    // In a crowded camp, white dashes alone would be lost among the dotted routes.
-    paint.trace_path(pen, pieces.halo(pen, piece))
-    pen.close_path()
-    paint.stroke(pen, 3.0, chosen_color)
-  }
-
-  // Placing a piece, or taking one up, can change anyone's route.
-  if (scene.ghost_piece else scene.chosen_piece) is some(piece) {
-    draw_held(pen, pieces.halo(pen, piece), ghost_tint, timing.now)
-    trails.draw_marked(pen, scene.pitches.map(pitch => pitch.trail), timing.now)
-  }
-
+  // The badges go over something that fits, and under something that doesn't.
+  if scene.trial is :fits(attempt, _) { draw_ghost(pen, scene, attempt, timing.now) }
   for pitch in scene.pitches {
     badges.draw_stars(pen, at(pitch.tent.outline.center()), pitch.review.stars(), pitch.change)
   }
 
-  if scene.misfit is some(tent) {
-    draw_held(pen, tent.outline.corners.map(at), misfit_tint, timing.now)
-    paint.disc(pen, at(tent.doormat), 2.0, "white")
-  }
+  if scene.trial is :refused(attempt, _) { draw_misfit(pen, scene.camp, attempt, timing.now) }
+}
 
-  if scene.misfit_piece is some(piece) {
-    pieces.draw(pen, scene.camp, piece, vec2(0.0, 0.0))
-    draw_held(pen, pieces.halo(pen, piece), misfit_tint, timing.now)
+// Outlines a tent or a piece that fits, and marks the routes that go with it.
+fn draw_ghost(pen: Pen, scene: Scene, attempt: Attempt, seconds: F64) {
+  if attempt is :take_up(piece) { draw_chosen(pen, scene.camp, piece) }
+  match attempt {
+    :pitch(tent) => {
+      draw_held(pen, tent.outline.corners.map(at), ghost_tint, seconds)
+      trails.draw_marked(pen, [scene.pitches[scene.pitches.size - 1].trail], seconds)
+    }
+    // Placing a piece, or taking one up, can change anyone's route.
+    :place(piece) | :take_up(piece) => {
+      draw_held(pen, pieces.halo(pen, piece), ghost_tint, seconds)
+      trails.draw_marked(pen, scene.pitches.map(pitch => pitch.trail), seconds)
+    }
+  }
+}
+
+// A piece that may be taken up is left out of the camp, and drawn faintly here.
+fn draw_chosen(pen: Pen, camp: Camp, piece: Piece) {
+  pen.global_alpha = 0.4
+  pieces.draw(pen, camp, piece, vec2(0.0, 0.0))
+  pen.global_alpha = 1
+
+  // In a crowded camp, white dashes alone would be lost among the dotted routes.
+  paint.trace_path(pen, pieces.halo(pen, piece))
+  pen.close_path()
+  paint.stroke(pen, 3.0, chosen_color)
+}
+
+fn draw_misfit(pen: Pen, camp: Camp, attempt: Attempt, seconds: F64) {
+  match attempt {
+    :pitch(tent) => {
+      draw_held(pen, tent.outline.corners.map(at), misfit_tint, seconds)
+      paint.disc(pen, at(tent.doormat), 2.0, "white")
+    }
+    :place(piece) | :take_up(piece) => {
+      pieces.draw(pen, camp, piece, vec2(0.0, 0.0))
+      draw_held(pen, pieces.halo(pen, piece), misfit_tint, seconds)
+    }
   }
 }
 

@@ -1,10 +1,10 @@
 // What there is to draw, and how it stands at a given moment.
 import ../rules/camp { Camp }
 import ../rules/festival { Camper }
-import ../rules/gear { Piece }
 import ../rules/reviews { Review }
 import ../rules/rigging { Rope }
 import ../rules/tents { Tent }
+import ../rules/trials { Trial }
 import ./air { Air }
 import ./canopy { Pose }
 import ./paint { at }
@@ -14,19 +14,13 @@ import ./walkers { Walker }
 // One tent and its camper. `change` is the stars that they'd gain from what's being tried out.
 pub data Pitch { tent: Tent, camper: Camper, review: Review, trail: Trail, change: Int }
 
-// `ghost` is the number of a tent that's only being tried out, and `misfit` is a tent that's being
-// held where it can't stand. `ghost_piece` and `misfit_piece` are the same for gear, and
-// `chosen_piece` is one that's left out of the camp because it may be taken up. `spotlight` is the
-// number of a tent whose route is picked out.
+// The camp and the pitches are as they would be after a `trial` that fits, so a tent that's being
+// tried out is the last of them. `spotlight` is the number of a tent whose route is picked out.
 pub data Scene {
   camp: Camp,
   air: Air,
   pitches: List<Pitch>,
-  ghost: Size?,
-  misfit: Tent?,
-  ghost_piece: Piece? = none,
-  misfit_piece: Piece? = none,
-  chosen_piece: Piece? = none,
+  trial: Trial,
   spotlight: Size?,
   is_dark: Bool,
 }
@@ -37,8 +31,8 @@ pub data Timing { now: F64 = 0.0, ages: List<F64> = [], night: F64 = 0.0, darkne
 
 pub fn Timing.advance(edit self, scene: Scene, seconds: F64) {
   @now += seconds
-  @ages =
-    List.filled_by(scene.ghost else scene.pitches.size, i => (@ages.get(i) else 0.0) + seconds)
+  standing = scene.pitches.size - (if scene.trial is :fits(:pitch(_), _) { 1 } else { 0 })
+  @ages = List.filled_by(standing, i => (@ages.get(i) else 0.0) + seconds)
   @night = if scene.is_dark { @night + seconds } else { 0.0 }
   @darkness = (@darkness + (if scene.is_dark { seconds / 2.0 } else { -seconds })).clamp(0.0, 1.0)
 }

@@ -21,15 +21,7 @@ const finishes = [Point(105, 194), Point(105, 196), Point(105, 196)]
 test "each camper sets out from their own door" {
   camp = three_pyramids()
   air = Air(Wind { from: :west, force: :breeze }, camp.site)
-  scene = Scene {
-    camp,
-    air,
-    pitches: [],
-    ghost: none,
-    misfit: none,
-    spotlight: none,
-    is_dark: true,
-  }
+  scene = Scene { camp, air, pitches: [], trial: :idle, spotlight: none, is_dark: true }
 
   tent = each(0..3)
   walker = scene.walker(tent, Timing { night: 2.01 + 0.55 * F64(tent) })
